@@ -1,0 +1,13 @@
+# Notes
+
+## Open questions about the spec
+- **How does the user say what's cold?** The spec doesn't say. Here each arm of a choice has a weight, and each loop an expected number of passes. A user may instead give an expected count for every block, such as last week's.
+- **What about a block that only leads into a loop with no way out?** The spec only covers completed runs, and no completed run has such a block. So it gets no counter, and its count is 0, as for code after an exit.
+- **Should readings be rejected if they're impossible, but imply no negative count?** They can say that a loop's body ran though the loop was never entered. Here they're rejected, since a part would otherwise be listed as never reached while something in it had run.
+
+## Rules that must always hold
+1. If all my runs completed, my readings are accepted, and every block's count is what a counter on that block would have shown.
+2. I never pay for a counter whose reading could be worked out from the others.
+3. The counters are on the paths that I expect to be coldest: no other set that gives every count is expected to be hit less often.
+4. Readings that imply a negative count are rejected, and I'm told which block it is.
+5. The parts that are listed as never reached hold every block that didn't run and none that did, and none of them is inside another.
