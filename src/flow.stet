@@ -1,0 +1,79 @@
+// Turns a tree into a graph that has one edge for each block. A completed run is a round trip in
+// that graph, which takes a block's edge each time that the block starts.
+
+import graph { Graph }
+import ./outline { Node, Outline, root }
+
+pub data Edge { source: Size, target: Size }
+
+// The edges run between junctions. A junction is a group of points in the program that control
+// moves between without starting a block. A block has no edge if it can't be part of a completed
+// run.
+pub data Flow { edges: List<Edge?>, junction_count: Size }
+
+pub fn Flow.of(outline: Outline) -> Flow {
+  block_count = outline.nodes.size
+  point_count = points_per_block * block_count
+  starts = List.filled_by(block_count, block => (before(block), inside(block)))
+  moves = moves_between_starts(outline)
+
+  // What no completed run can use is left out. If it stayed, a counter would be spent on measuring
+  // a path that's always zero.
+  program = graph_of(point_count, starts + moves)
+  is_reachable = program.reached([before(root)])
+  can_complete = program.reversed().reached([after(root)])
+  is_live = List.filled_by(point_count, point => is_reachable[point] and can_complete[point])
+
+  live_moves = moves.filter(((source, target)) => is_live[source] and is_live[target])
+  junctions = graph_of(point_count, live_moves).connected_components()
+  edges = starts.map(((source, target)) => {
+    edge = Edge { source: junctions.labels[source], target: junctions.labels[target] }
+    if is_live[source] { some(edge) } else { none }
+  })
+
+  Flow { edges, junction_count: junctions.count }
+}
+
+// Control is at one of these points just before a block starts, just after it starts, and when it
+// ends.
+const points_per_block = 3
+
+fn before(block: Int) -> Int { points_per_block * block }
+fn inside(block: Int) -> Int { points_per_block * block + 1 }
+fn after(block: Int) -> Int { points_per_block * block + 2 }
+
+// Every way that control can go from one point to the next, apart from starting a block.
+fn moves_between_starts(outline: Outline) -> List<(Int, Int)> {
+  // The end of one run leads to the start of the next.
+  var moves: List<(Int, Int)> = [(after(root), before(root))]
+  for block, node in outline.nodes {
+    moves.append(moves_within(block, node))
+    for exit in node.exits { moves.push((inside(exit), after(block))) }
+  }
+
+  moves
+}
+
+fn moves_within(block: Int, node: Node) -> List<(Int, Int)> {
+  top = inside(block)
+  end = after(block)
+  match node.kind {
+    :step | :sequence => {
+      sources = [top] + node.children.map(child => after(child))
+      targets = node.children.map(child => before(child)) + [end]
+      List.filled_by(sources.size, at => (sources[at], targets[at]))
+    }
+    :choice(_) => node.children.flat_map(arm => [(top, before(arm)), (after(arm), end)])
+    :while_loop(_) => lap(top, node.children[0]) + [(top, end)]
+    :do_while(_) => lap(top, node.children[0]) + [(after(node.children[0]), end)]
+    :forever => lap(top, node.children[0])
+    :exit(_) => []  // Its move is listed with its target.
+  }
+}
+
+// The moves from the top of a loop into its body, and back again.
+fn lap(top: Int, body: Int) -> List<(Int, Int)> { [(top, before(body)), (after(body), top)] }
+
+fn graph_of(point_count: Size, moves: [(Int, Int)]) -> Graph {
+  Graph.from_edges(point_count, moves) else panic("a graph holds at most 2^30 points and moves")
+}

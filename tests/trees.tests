@@ -1,0 +1,80 @@
+// Makes trees for the tests.
+
+import random { Rng }
+import ../fewcounters { Block, arm, choice, do_while, exit, forever, sequence, step, while_loop }
+
+pub type TreeSize = Int where 1 <= it <= 30
+
+pub fn random_tree(size: Int, edit rng: Rng) -> Block {
+  grow("b", size, [], edit rng, (options, edit dice) => dice.below(options))
+}
+
+// Every shape of tree that has at most this many blocks, with every target for each exit.
+pub fn all_trees(max_size: Int) -> List<Block> {
+  var trees = List<Block>(), rng = random.new(0)
+  for size in 1..=max_size {
+    // The picks that make a tree count up like an odometer, whose wheels appear as they're needed.
+    var wheels = List<Wheel>()
+    loop {
+      var used = 0
+      trees.push(grow("b", size, [], edit rng, (options, edit _) => {
+        if used == wheels.size { wheels.push(Wheel { options }) }
+        used += 1
+        wheels[used - 1].pick
+      }))
+
+      turning = wheels.find_last_where(wheel => wheel.pick + 1 < wheel.options) else break
+      wheels.truncate(turning + 1)
+      wheels[turning].pick += 1
+    }
+  }
+
+  trees
+}
+
+data Wheel { options: Int, pick: Int = 0 }
+
+// Makes a tree of `size` blocks. `pick` decides its shape, and its frequencies are random.
+fn grow(
+  name: Str,
+  size: Int,
+  enclosing: [Text],
+  edit rng: Rng,
+  pick: fn(Int, edit Rng) -> Int,
+) -> Block {
+  if size == 1 {
+    if enclosing.is_empty() or pick(2, edit rng) == 0 { return step(name) }
+    return exit(name, enclosing[pick(enclosing.size, edit rng)])
+  }
+
+  shape = Shape.all[pick(Shape.all.size, edit rng)]
+  var path = copy enclosing, children = List<Block>(), left = size - 1
+  path.push(name)
+  while left > 0 {
+    child_size = if shape == :any_loop { left } else { 1 + pick(left, edit rng) }
+    children.push(grow("{name}.{children.size}", child_size, path, edit rng, pick))
+    left -= child_size
+  }
+
+  match shape {
+    :sequence => sequence(name, children)
+    :choice => choice(name, children.map(child => arm(F64(rng.below(10)), child)))
+    :any_loop => match pick(3, edit rng) {
+      0 => while_loop(name, children[0], F64(rng.below(10)) / 2.0)
+      1 => do_while(name, children[0], F64(rng.below(10)) / 2.0)
+      else => forever(name, children[0])
+    }
+  }
+}
+
+type Shape = sequence | choice | any_loop
+
+// The names of a tree's blocks, in the order that they're written.
+pub fn names_in(tree: Block) -> List<Text> {
+  var names: List<Text> = [tree.name]
+  for child in tree.children { names.append(names_in(child)) }
+  names
+}
+
+// There's a lone step, and five kinds of parent around either a step or an exit.
+expect all_trees(2).size == 1 + 5 * 2
