@@ -1,0 +1,116 @@
+// Works out every block's count from the counts of a few. Completed runs leave each junction as
+// often as they arrive at it, so when only one of its edges is unknown, the others give that edge's
+// count.
+
+import ./flow { Flow }
+
+// The count of `block` is the total of those in `plus`, less the total of those in `minus`.
+pub data Equation { block: Size, plus: List<Size>, minus: List<Size> }
+
+pub type Solver {
+  pub readonly flow: Flow,
+  pub readonly counted: List<Size>,
+  // Each one only uses counted blocks, and those of earlier equations.
+  pub readonly equations: List<Equation>,
+}
+
+// The readings give a block a count that's negative, or too large for an Int.
+pub data OutOfRange { block: Size, count: i128 }
+
+// The edges that aren't counted mustn't form a cycle, whichever way they point.
+pub fn Solver.new(take flow: Flow, take counted: List<Size>) -> Solver {
+  junctions = junctions_of(flow)
+  var equations = List<Equation>()
+  for (junction, block) in solving_order(flow, junctions, counted) {
+    equations.push(junctions[junction].solved_for(block))
+  }
+
+  Solver { flow, counted, equations }
+}
+
+// Returns every block's count, given those of the counted blocks.
+pub fn Solver.solve(self, readings: [Int]) -> List<Int> fails OutOfRange {
+  require readings.size == @counted.size
+
+  var known: List<Int?> = @flow.edges.map(edge => if edge is none { some(0) } else { none })
+  for counter, block in @counted { known[block] = checked_count(block, readings[counter]) }
+  for equation in @equations {
+    count = known_total(equation.plus, known) - known_total(equation.minus, known)
+    known[equation.block] = checked_count(equation.block, count)
+  }
+
+  known.map(count => count else panic("every block is counted or has an equation"))
+}
+
+fn checked_count(block: Size, count: i128) -> Int fails OutOfRange {
+  if not 0 <= count <= Int.max_value() { fail OutOfRange { block, count } }
+  Int(count)
+}
+
+// A total may be too large for an Int even when the difference of two isn't.
+fn known_total(blocks: [Size], known: [Int?]) -> i128 {
+  var sum: i128 = 0
+  for block in blocks {
+    sum += known[block] else panic("an equation only uses known counts")
+  }
+
+  sum
+}
+
+// The blocks whose edges join a junction to another. An edge that returns to where it began adds
+// the same to both sides of the balance, so it's in neither list.
+data Junction { arriving: List<Size> = [], leaving: List<Size> = [] }
+
+fn junctions_of(flow: Flow) -> List<Junction> {
+  var junctions = List.filled(flow.junction_count, Junction {})
+  for block in 0..flow.edges.size {
+    if flow.edges[block] is some(edge) and edge.source != edge.target {
+      junctions[edge.source].leaving.push(block)
+      junctions[edge.target].arriving.push(block)
+    }
+  }
+
+  junctions
+}
+
+fn Junction.solved_for(self, block: Size) -> Equation {
+  if @arriving.has(block) {
+    isolate(block, @arriving, @leaving)
+  } else {
+    isolate(block, @leaving, @arriving)
+  }
+}
+
+// Rearranges "the total of `side` equals the total of `other_side`" to give one block of `side`.
+fn isolate(block: Size, take side: List<Size>, take other_side: List<Size>) -> Equation {
+  _ = side.remove(side.find(block) else panic("a block is solved at one of its own junctions"))
+  Equation { block, plus: other_side, minus: side }
+}
+
+// Pairs each block that isn't counted with a junction at which it's the last unknown edge. Those
+// edges form a forest, so this strips its leaves until nothing is left.
+fn solving_order(flow: Flow, junctions: [Junction], counted: [Size]) -> List<(Size, Size)> {
+  var is_known = List.filled(flow.edges.size, false)
+  for block in counted { is_known[block] = true }
+
+  var unknown_counts =
+    junctions.map(junction => junction.blocks().count(block => not is_known[block]))
+  var order = List<(Size, Size)>()
+  for first in reverse 0..junctions.size {
+    var leaf: Size = first
+    while unknown_counts[leaf] == 1 {
+      block = junctions[leaf].blocks().first_where(each_block => not is_known[each_block])
+        else panic("a leaf has an unknown edge")
+      edge = flow.edges[block] else panic("a junction's blocks have edges")
+      order.push((leaf, block))
+      is_known[block] = true
+      unknown_counts[edge.source] -= 1
+      unknown_counts[edge.target] -= 1
+      leaf = if leaf == edge.source { edge.target } else { edge.source }
+    }
+  }
+
+  order
+}
+
+fn Junction.blocks(self) -> List<Size> { @arriving + @leaving }
