@@ -2,4 +2,10 @@
 
 pub module
 
-part src/tree
+part src/tree, src/plan
+
+import ./src/estimate
+import ./src/flow { Flow }
+import ./src/outline { Outline }
+import ./src/placement
+import ./src/solver { Solver }

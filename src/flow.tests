@@ -11,8 +11,8 @@ test "a completed run is a round trip" (seed: u32, size: TreeSize) {
   for _ in 0..10 {
     started = random_run(tree, edit rng) else continue
     for at, name in started {
-      edge = try flow.edges[try outline.number_of(name)]
-      next = try flow.edges[try outline.number_of(started[(at + 1) % started.size])]
+      edge = try flow.edges[outline.number_of(name)]
+      next = try flow.edges[outline.number_of(started[(at + 1) % started.size])]
       expect edge.target == next.source
     }
   }

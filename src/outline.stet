@@ -32,7 +32,17 @@ pub fn Outline.of(tree: Block) -> Outline fails BadTree {
   outline
 }
 
-pub fn Outline.number_of(self, name: Str) -> Size? { @numbers.get(name) }
+pub fn Outline.has(self, name: Str) -> Bool { @numbers.has(name) }
+
+pub fn Outline.number_of(self, name: Str) -> Size {
+  require @has(name)
+
+  @numbers[name]
+}
+
+pub fn Outline.names_of(self, blocks: [Size]) -> List<Text> {
+  blocks.map(block => @nodes[block].name)
+}
 
 // Adds a block without its children, and returns its number. `path` has the blocks that enclose it.
 fn Outline.add(edit self, block: Block, path: [Open]) -> Size fails BadTree {
@@ -52,7 +62,7 @@ fn Outline.add(edit self, block: Block, path: [Open]) -> Size fails BadTree {
 }
 
 fn Outline.find_enclosing(self, name: Str, path: [Open]) -> Size? {
-  number = try @number_of(name)
+  number = try @numbers.get(name)
 
   // Numbers rise along a path, so a deep one can be searched by halves.
   found = try path.get(path.partition_point(open => open.number < number))

@@ -10,7 +10,7 @@ test "blocks are numbered as they're written, and each exit is tied to its targe
   expect outline.nodes.map(node => node.parent) == [none, 0, 1, 2, 2, 0]
   expect outline.nodes[root].children == [1, 5]
   expect outline.nodes[root].exits == [5] and outline.nodes[1].exits == [4]
-  expect outline.number_of("keep") == 3 and outline.number_of("drop") is none
+  expect outline.number_of("keep") == 3 and outline.names_of([3, 0]) == ["keep", "main"]
 }
 
 test "two blocks can't share a name" {

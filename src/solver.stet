@@ -88,29 +88,30 @@ fn isolate(block: Size, take side: List<Size>, take other_side: List<Size>) -> E
 }
 
 // Pairs each block that isn't counted with a junction at which it's the last unknown edge. Those
-// edges form a forest, so this strips its leaves until nothing is left.
+// edges form a forest, so this strips its leaves until nothing is left. Taking the oldest leaf
+// first keeps the chains of equations short.
 fn solving_order(flow: Flow, junctions: [Junction], counted: [Size]) -> List<(Size, Size)> {
-  var is_known = List.filled(flow.edges.size, false)
-  for block in counted { is_known[block] = true }
+  var is_unknown = List.filled(flow.edges.size, true)
+  for block in counted { is_unknown[block] = false }
 
-  var unknown_counts =
-    junctions.map(junction => junction.blocks().count(block => not is_known[block]))
-  var order = List<(Size, Size)>()
-  for first in reverse 0..junctions.size {
-    var leaf: Size = first
-    while unknown_counts[leaf] == 1 {
-      block = junctions[leaf].blocks().first_where(each_block => not is_known[each_block])
-        else panic("a leaf has an unknown edge")
-      edge = flow.edges[block] else panic("a junction's blocks have edges")
-      order.push((leaf, block))
-      is_known[block] = true
-      unknown_counts[edge.source] -= 1
-      unknown_counts[edge.target] -= 1
-      leaf = if leaf == edge.source { edge.target } else { edge.source }
+  blocks_at = junctions.map(junction => junction.arriving + junction.leaving)
+  var unknowns_at = blocks_at.map(blocks => blocks.count(block => is_unknown[block]))
+  var leaves = Deque<Size>(), order = List<(Size, Size)>()
+  for junction, unknowns in unknowns_at {
+    if unknowns == 1 { leaves.push_back(junction) }
+  }
+
+  while leaves.pop_front() is some(leaf) {
+    // A tree's last edge has a leaf at each end, so it may have been taken already.
+    block = blocks_at[leaf].first_where(candidate => is_unknown[candidate]) else continue
+    edge = flow.edges[block] else panic("a junction's blocks have edges")
+    order.push((leaf, block))
+    is_unknown[block] = false
+    for end in [edge.source, edge.target] {
+      unknowns_at[end] -= 1
+      if unknowns_at[end] == 1 { leaves.push_back(end) }
     }
   }
 
   order
 }
-
-fn Junction.blocks(self) -> List<Size> { @arriving + @leaving }

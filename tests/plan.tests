@@ -1,0 +1,84 @@
+import random { Rng }
+import sim
+import tasks
+import ../fewcounters {
+  Block, Frequency, Plan, arm, choice, do_while, exit, forever, sequence, step, while_loop,
+}
+import ./deduction { RunSpace }
+import ./trees { TreeSize, all_trees, names_in, random_tree }
+
+fn either(name: Str, take first: Block, take second: Block) -> Block {
+  choice(name, [arm(1.0, first), arm(1.0, second)])
+}
+
+fn counters_needed(tree: Block) -> Int { Plan.from_expected(tree, _ => 1.0).counters().size }
+
+test "cold blocks get the counters, and the others get formulas" {
+  tree = sequence("main", [either("ab", step("a"), step("b")), either("cd", step("c"), step("d"))])
+  plan = Plan.from_expected(tree, name => if name is "a" | "b" | "d" { 1.0 } else { 5.0 })
+  expect plan.counters() == ["a", "b", "d"]
+  expect plan.counter_on("d") == 2 and plan.counter_on("c") is none
+  expect plan.source("c") is :derived(difference) and "{difference}" == "cd - d"
+  expect plan.source("ab") is :derived(sum) and "{sum}" == "a + b"
+}
+
+test "a misspelled name doesn't pass for a block with no counter" {
+  sim.allow_panics(1)
+  plan = Plan.new(step("main"))
+  expect plan.has("main") and not plan.has("misspelled")
+  expect tasks.isolated(() => plan.counter_on("misspelled")) fails tasks.StopReport { .. }
+}
+
+test "a loop's counters avoid the arm that's expected to be hot" {
+  (first, second, cold) = each((99.0, 1.0, "b"), (1.0, 99.0, "a"))
+  pick = choice("pick", [arm(first, step("a")), arm(second, step("b"))])
+  tree = while_loop("loop", sequence("body", [either("toss", step("heads"), step("tails")), pick]))
+  expect Plan.new(tree).counters() == ["loop", "heads", "tails", cold]
+}
+
+test "a loop with no test needs one counter less than a while loop" {
+  body = either("poll", step("wait"), exit("stop", "loop"))
+  expect counters_needed(while_loop("loop", body)) == 3
+  expect counters_needed(forever("loop", body)) == 2
+}
+
+test "a loop that can never repeat needs no counter of its own" {
+  expect counters_needed(do_while("once", exit("stop", "once"))) == 1
+}
+
+test "a block that no completed run includes has no counter" {
+  tree = sequence("main", [exit("return", "main"), either("late", step("a"), step("b"))])
+  plan = Plan.from_expected(tree, _ => 1.0)
+  expect plan.counters() == ["main"] and plan.source("late") == :impossible
+  expect counters_needed(forever("spin", step("wait"))) == 0
+}
+
+fn check_placement(tree: Block, edit rng: Rng) {
+  var costs = Map<Text, Frequency>()
+  for name in names_in(tree) { costs[name] = F64(rng.below(8)) }
+  counters = Plan.from_expected(tree, name => costs[name]).counters()
+
+  space = RunSpace.of(tree)
+  expect space.are_enough(counters)
+  expect space.are_independent(counters)
+
+  // Among the bases of a vector space, one that no single swap makes cheaper is the cheapest of
+  // all.
+  for at, counter in counters {
+    for colder in costs.keys().filter(name => costs[name] < costs[counter]) {
+      var swapped = copy counters
+      swapped[at] = colder
+      expect not space.are_independent(swapped)
+    }
+  }
+}
+
+test "in every small tree, the counters are enough, none is spare, and no others are colder" {
+  var rng = random.new(1)
+  for tree in all_trees(5) { check_placement(tree, edit rng) }
+}
+
+test "the same holds in larger trees" (seed: u32, size: TreeSize) {
+  var rng = random.new(seed)
+  check_placement(random_tree(size, edit rng), edit rng)
+}
