@@ -2,8 +2,9 @@
 
 pub module
 
-part src/tree, src/plan
+part src/tree, src/plan, src/report
 
+import ./src/consistency
 import ./src/estimate
 import ./src/flow { Flow }
 import ./src/outline { Outline }

@@ -15,7 +15,7 @@ pub type Source =
   | derived(Formula)  // Following formulas always ends at counters.
   | impossible        // No completed run includes the block, so its count is 0.
 
-pub type Plan { outline: Outline, solver: Solver, sources: List<Source> }
+pub type Plan { outline: Frozen<Outline>, solver: Solver, sources: List<Source> }
 
 // Places the counters where the tree's weights and passes say that they'll be hit least often.
 pub fn Plan.new(tree: Block) -> Plan fails BadTree {
@@ -45,7 +45,7 @@ fn Plan.place(take outline: Outline, expected_counts: [F64]) -> Plan {
     sources[equation.block] = :derived(Formula { plus, minus })
   }
 
-  Plan { outline, solver, sources }
+  Plan { outline: Frozen.of(outline), solver, sources }
 }
 
 // The names of the blocks that have counters, in the order that they're written. Counter 0 is

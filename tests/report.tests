@@ -1,0 +1,121 @@
+import random
+import ../fewcounters {
+  BadReadings, Block, Plan, arm, choice, do_while, exit, sequence, step, while_loop,
+}
+import ./interpreter { random_run }
+import ./possible { possible_counts }
+import ./trees { TreeSize, all_trees, names_in, random_tree }
+
+// A plan that has counters on just these blocks.
+fn counting(tree: Block, blocks: [Str]) -> Plan {
+  plan = Plan.from_expected(tree, name => if blocks.has(name) { 0.0 } else { 1.0 })
+  expect plan.counters().join(" ") == blocks.join(" ")
+  plan
+}
+
+fn search() -> Block {
+  item = choice("item", [arm(9.0, step("skip")), arm(1.0, exit("found", "search"))])
+  sequence("search", [while_loop("scan", item), step("give up")])
+}
+
+test "readings become a count for every block" {
+  report = counting(search(), ["search", "skip", "found"]).report([10, 50, 7])
+  expect names_in(search()).map(name => report.count(name)) == [10, 10, 57, 50, 7, 3]
+  expect report.never_reached().is_empty()
+  expect report.has("scan") and not report.has("scam")
+}
+
+test "a negative count is rejected, and its block is named" {
+  plan = counting(search(), ["search", "skip", "found"])
+  expect plan.report([10, 50, 12]) fails :negative_count("give up", -2)
+  expect plan.report([10, -1, 0]) fails :negative_count("skip", -1)
+  expect plan.report([10, Int.min_value(), 0]) fails :negative_count("skip", _)
+  expect "{BadReadings.negative_count("skip", -1)}" == `the readings imply a count of -1 for "skip"`
+}
+
+test "there has to be one reading for each counter, and every count has to fit" {
+  plan = counting(search(), ["search", "skip", "found"])
+  expect plan.report([]) fails :wrong_size(3, 0)
+  expect plan.report([1, 1, 1, 1]) fails :wrong_size(3, 4)
+  expect plan.report([1, Int.max_value(), 1]) fails :count_too_large("item")
+  expect plan.report([1, Int.max_value() - 1, 1]).count("item") == Int.max_value()
+}
+
+test "a loop whose test would have a negative count is named" {
+  item = choice("item", [arm(9.0, step("skip")), arm(1.0, exit("break", "loop"))])
+  tree = each(while_loop("loop", item), do_while("loop", item))
+  expect counting(tree, ["loop", "skip", "break"]).report([1, 9, 2]) fails :too_many_exits("loop")
+
+  retry = counting(do_while("retry", step("send")), ["retry", "send"])
+  expect retry.report([3, 2]) fails :too_few_passes("retry")
+}
+
+test "a loop can't make passes without being entered" {
+  plan = counting(search(), ["search", "skip", "found"])
+  expect plan.report([0, 5, 0]) fails :never_entered("scan")
+}
+
+test "only the outermost parts are listed as never reached" {
+  plan = counting(search(), ["search", "skip", "found"])
+  expect plan.report([0, 0, 0]).never_reached() == ["search"]
+  expect plan.report([2, 0, 0]).never_reached() == ["item"]
+  expect plan.report([2, 0, 2]).never_reached() == ["skip", "give up"]
+}
+
+fn outermost_missing(block: Block, started: [Text]) -> List<Text> {
+  if not started.has(block.name) { return [block.name] }
+  block.children.flat_map(child => outermost_missing(child, started))
+}
+
+fn times_started(names: [Text], started: [Text]) -> Int {
+  names.sum(name => started.count(each_name => each_name == name))
+}
+
+test "every count and formula agrees with a counter on each block" (seed: u32, size: TreeSize) {
+  var rng = random.new(seed), started = List<Text>()
+  tree = random_tree(size, edit rng)
+  for _ in 0..rng.below(12) {
+    if random_run(tree, edit rng) is some(completed) { started += completed }
+  }
+
+  plan = Plan.new(tree)
+  var readings = List.filled(plan.counters().size, 0)
+  for name in started {
+    if plan.counter_on(name) is some(counter) { readings[counter] += 1 }
+  }
+
+  report = plan.report(readings)
+  expect report.never_reached() == outermost_missing(tree, started)
+  for name in names_in(tree) {
+    expect report.count(name) == times_started([name], started)
+    expect report.count(name) == match plan.source(name) {
+      :counter(counter) => readings[counter]
+      :derived(formula) =>
+        times_started(formula.plus, started) - times_started(formula.minus, started)
+      :impossible => 0
+    }
+  }
+}
+
+// Every list of this size whose items are from 0 to `limit`.
+fn all_readings(size: Int, limit: Int) -> List<List<Int>> {
+  if size == 0 { return [[]] }
+  all_readings(size - 1, limit)
+    .flat_map(shorter => List.filled_by(limit + 1, last => shorter + [last]))
+}
+
+test "in every small tree, readings are accepted just when completed runs could give them" {
+  limit = 3
+  for tree in all_trees(5) {
+    plan = Plan.new(tree)
+    names = names_in(tree)
+    var accepted = Set<List<Int>>()
+    for readings in all_readings(plan.counters().size, limit) {
+      report = plan.report(readings) catch _ { continue }
+      counts = names.map(name => report.count(name))
+      if counts.all(count => count <= limit) { accepted.add(counts) }
+    }
+
+    expect accepted == Set.of(possible_counts(tree, limit))
+  }
+}
