@@ -2,7 +2,7 @@
 
 pub module
 
-part src/tree, src/plan, src/report
+part src/tree, src/plan, src/report, src/annotated
 
 import ./src/consistency
 import ./src/estimate

@@ -1,0 +1,61 @@
+import random
+import ../fewcounters { Annotated, Block, Plan, arm, choice, exit, sequence, step }
+import ./interpreter { random_run }
+import ./trees { TreeSize, random_tree }
+
+fn sign_in() -> Block {
+  refuse = sequence("refuse", [exit("return", "sign_in"), step("log")])
+  sequence("sign_in", [
+    choice("check", [arm(9.0, step("accept")), arm(1.0, refuse)]),
+    step("greet"),
+  ])
+}
+
+test "a plan prints each block's counter or formula" {
+  expect "{Plan.new(sign_in())}" == """
+    sign_in = check
+      check = accept + refuse
+        accept  [counter 0]
+        refuse  [counter 1]
+          return = refuse
+          log = 0  [in no completed run]
+      greet = accept
+    """
+}
+
+test "a report prints each block's count, and marks the outermost that weren't reached" {
+  expect "{Plan.new(sign_in()).report([120, 0])}" == """
+    120  sign_in
+    120    check
+    120      accept
+      0      refuse  [never reached]
+      0        return
+      0        log
+    120    greet
+    """
+}
+
+fn check_same_shape<Note: Owned + Equal>(
+  annotated: Annotated<Note>,
+  block: Block,
+  note_on: fn(Str) -> Note,
+) {
+  expect annotated.name == block.name and annotated.kind == block.kind
+  expect annotated.note == note_on(block.name)
+  expect annotated.children.size == block.children.size
+  for at, child in block.children { check_same_shape(annotated.children[at], child, note_on) }
+}
+
+test "an annotated tree is the user's own, with the right note on each block" (
+  seed: u32,
+  size: TreeSize,
+) {
+  var rng = random.new(seed)
+  tree = random_tree(size, edit rng)
+  plan = Plan.new(tree)
+  check_same_shape(plan.tree(), tree, name => plan.source(name))
+
+  started = random_run(tree, edit rng) else []
+  report = plan.report(plan.counters().map(counter => started.count(name => name == counter)))
+  check_same_shape(report.tree(), tree, name => report.count(name))
+}
