@@ -20,7 +20,7 @@ pub fn Flow.of(outline: Outline) -> Flow {
   // What no completed run can use is left out. If it stayed, a counter would be spent on measuring
   // a path that's always zero.
   program = graph_of(point_count, starts + moves)
-  is_reachable = program.reached([before(root)])
+  is_reachable = program.reached([before(root)])  // allow(slow-guard): it checks one item.
   can_complete = program.reversed().reached([after(root)])
   is_live = List.filled_by(point_count, point => is_reachable[point] and can_complete[point])
 
