@@ -2,6 +2,7 @@
 // often as they arrive at it, so when only one of its edges is unknown, the others give that edge's
 // count.
 
+import ./balance { arriving, is_balanced, leaving, total }
 import ./flow { Flow }
 
 // The count of `block` is the total of those in `plus`, less the total of those in `minus`.
@@ -13,15 +14,21 @@ pub type Solver {
   // Each one only uses counted blocks, and those of earlier equations.
   pub readonly equations: List<Equation>,
 }
+  // Each equation holds for any counts that balance.
+  claim every equation in @equations { equation.follows_from(@flow) }
 
 // The readings give a block a count that's negative, or too large for an Int.
 pub data OutOfRange { block: Size, count: i128 }
 
 // The edges that aren't counted mustn't form a cycle, whichever way they point.
 pub fn Solver.new(take flow: Flow, take counted: List<Size>) -> Solver {
+  claim result.flow == old flow and result.counted == old counted
+
   junctions = junctions_of(flow)
   var equations = List<Equation>()
   for (junction, block) in solving_order(flow, junctions, counted) {
+    invariant every equation in equations { equation.follows_from(flow) }
+
     equations.push(junctions[junction].solved_for(block))
   }
 
@@ -31,10 +38,42 @@ pub fn Solver.new(take flow: Flow, take counted: List<Size>) -> Solver {
 // Returns every block's count, given those of the counted blocks.
 pub fn Solver.solve(self, readings: [Int]) -> List<Int> fails OutOfRange {
   require readings.size == @counted.size
+  claim if succeeds {
+    result.size == @flow.edges.size and every count in result { count >= 0 }
+  }
+
+  // If some counts balance and match the readings, they're the answer, unless one of them is
+  // negative.
+  claim if succeeds {
+    every counts: List<Int> {
+      if @explains(counts, readings) { result == counts }
+    }
+  }
+
+  claim if fails OutOfRange { block, count } {
+    every counts: List<Int> {
+      if @explains(counts, readings) {
+        count < 0 and block < counts.size and counts[block] == count
+      }
+    }
+  }
 
   var known: List<Int?> = @flow.edges.map(edge => if edge is none { some(0) } else { none })
-  for counter, block in @counted { known[block] = checked_count(block, readings[counter]) }
+  for counter, block in @counted {
+    invariant known.size == @flow.edges.size and every count in known { (count else 0) >= 0 }
+    invariant every counts: List<Int> {
+      if @explains(counts, readings) { agrees(known, counts) }
+    }
+
+    known[block] = checked_count(block, readings[counter])
+  }
+
   for equation in @equations {
+    invariant known.size == @flow.edges.size and every count in known { (count else 0) >= 0 }
+    invariant every counts: List<Int> {
+      if @explains(counts, readings) { agrees(known, counts) }
+    }
+
     count = known_total(equation.plus, known) - known_total(equation.minus, known)
     known[equation.block] = checked_count(equation.block, count)
   }
@@ -49,8 +88,16 @@ fn checked_count(block: Size, count: i128) -> Int fails OutOfRange {
 
 // A total may be too large for an Int even when the difference of two isn't.
 fn known_total(blocks: [Size], known: [Int?]) -> i128 {
+  claim every counts: List<Int> {
+    if agrees(known, counts) { result == total(blocks, counts) }
+  }
+
   var sum: i128 = 0
-  for block in blocks {
+  for at, block in blocks {
+    invariant every counts: List<Int> {
+      if agrees(known, counts) { sum == total(blocks[..at], counts) }
+    }
+
     sum += known[block] else panic("an equation only uses known counts")
   }
 
@@ -62,8 +109,12 @@ fn known_total(blocks: [Size], known: [Int?]) -> i128 {
 data Junction { arriving: List<Size> = [], leaving: List<Size> = [] }
 
 fn junctions_of(flow: Flow) -> List<Junction> {
+  claim result.size == flow.junction_count and lists_blocks(result, flow, flow.edges.size)
+
   var junctions = List.filled(flow.junction_count, Junction {})
   for block in 0..flow.edges.size {
+    invariant lists_blocks(junctions, flow, block)
+
     if flow.edges[block] is some(edge) and edge.source != edge.target {
       junctions[edge.source].leaving.push(block)
       junctions[edge.target].arriving.push(block)
@@ -74,6 +125,13 @@ fn junctions_of(flow: Flow) -> List<Junction> {
 }
 
 fn Junction.solved_for(self, block: Size) -> Equation {
+  claim @arriving.has(block) or @leaving.has(block)
+  claim every counts: List<Int> {
+    if total(@arriving, counts) == total(@leaving, counts) and block < counts.size {
+      result.holds_for(counts)
+    }
+  }
+
   if @arriving.has(block) {
     isolate(block, @arriving, @leaving)
   } else {
@@ -114,4 +172,37 @@ fn solving_order(flow: Flow, junctions: [Junction], counted: [Size]) -> List<(Si
   }
 
   order
+}
+
+// The claims above are written in these terms, which are never compiled.
+
+// Whether these counts balance, and give these readings.
+pub spec fn Solver.explains(self, counts: [Int], readings: [Int]) -> Bool {
+  is_balanced(@flow, counts)
+    and readings.size == @counted.size
+    and every counter, block in @counted {
+      block < counts.size and counts[block] == readings[counter]
+    }
+}
+
+spec fn Equation.follows_from(self, flow: Flow) -> Bool {
+  every counts: List<Int> {
+    if is_balanced(flow, counts) { @holds_for(counts) }
+  }
+}
+
+spec fn Equation.holds_for(self, counts: [Int]) -> Bool {
+  @block < counts.size and counts[@block] == total(@plus, counts) - total(@minus, counts)
+}
+
+spec fn agrees(known: [Int?], counts: [Int]) -> Bool {
+  known.size == counts.size and every block in 0..known.size {
+    if known[block] is some(count) { count == counts[block] }
+  }
+}
+
+spec fn lists_blocks(junctions: [Junction], flow: Flow, limit: Int) -> Bool {
+  every at, junction in junctions {
+    junction.arriving == arriving(flow, at, limit) and junction.leaving == leaving(flow, at, limit)
+  }
 }

@@ -1,0 +1,123 @@
+// The terms that the claims about counts are written in, and the proof that round trips balance.
+// None of this is compiled.
+
+import ./flow { Flow }
+
+// Whether each block of a trip ends at the junction where the next begins, and the last leads back
+// to the first. Several completed runs, one after another, are one round trip.
+pub spec fn is_round_trip(flow: Flow, trip: [Int]) -> Bool {
+  (every block in trip {
+    0 <= block < flow.edges.size and flow.edges[block] is not none
+  })
+    and is_path(flow, trip)
+    and (trip.size == 0 or target_of(flow, trip[trip.size - 1]) == source_of(flow, trip[0]))
+}
+
+// What a counter on each block would show after a trip.
+pub spec fn tallies(flow: Flow, trip: [Int]) -> [Int] {
+  range_list(0, flow.edges.size).map(block => trip.count_of(block))
+}
+
+// Whether as much leaves each junction as arrives, and a block with no edge has a count of 0.
+pub spec fn is_balanced(flow: Flow, counts: [Int]) -> Bool {
+  counts.size == flow.edges.size
+    and (every block, edge in flow.edges {
+      if edge is none { counts[block] == 0 }
+    })
+    and every junction in 0..flow.junction_count {
+      total(arriving(flow, junction, flow.edges.size), counts)
+        == total(leaving(flow, junction, flow.edges.size), counts)
+    }
+}
+
+pub spec fn total(blocks: [Int], counts: [Int]) -> Int {
+  blocks.sum(block => counts.get(block) else 0)
+}
+
+// The blocks below `limit` whose edges come to a junction from another.
+pub spec fn arriving(flow: Flow, junction: Int, limit: Int) -> [Int] {
+  range_list(0, limit)
+    .filter(block => target_of(flow, block) == junction and source_of(flow, block) != junction)
+}
+
+// The blocks below `limit` whose edges go from a junction to another.
+pub spec fn leaving(flow: Flow, junction: Int, limit: Int) -> [Int] {
+  range_list(0, limit)
+    .filter(block => source_of(flow, block) == junction and target_of(flow, block) != junction)
+}
+
+// These two are -1, which is no junction, for a block that has no edge.
+spec fn source_of(flow: Flow, block: Int) -> Int {
+  if 0 <= block < flow.edges.size and flow.edges[block] is some(edge) { edge.source } else { -1 }
+}
+
+spec fn target_of(flow: Flow, block: Int) -> Int {
+  if 0 <= block < flow.edges.size and flow.edges[block] is some(edge) { edge.target } else { -1 }
+}
+
+spec fn is_path(flow: Flow, path: [Int]) -> Bool {
+  every at in 1..path.size { target_of(flow, path[at - 1]) == source_of(flow, path[at]) }
+}
+
+pub proof fn round_trips_balance(flow: Flow, trip: [Int]) {
+  require is_round_trip(flow, trip)
+  claim is_balanced(flow, tallies(flow, trip))
+
+  size = flow.edges.size
+  counts = tallies(flow, trip)
+  prove every junction in 0..flow.junction_count {
+    total(arriving(flow, junction, size), counts) == total(leaving(flow, junction, size), counts)
+  } by {
+    if trip.size > 0 { only_ends_are_unbalanced(flow, trip, junction) }
+    total_is_visits(flow, trip, arriving(flow, junction, size))
+    total_is_visits(flow, trip, leaving(flow, junction, size))
+  }
+}
+
+spec fn visits(blocks: [Int], path: [Int]) -> Int { path.sum(block => blocks.count_of(block)) }
+
+proof fn total_is_visits(flow: Flow, trip: [Int], blocks: [Int]) {
+  require every block in blocks { 0 <= block < flow.edges.size }
+  claim total(blocks, tallies(flow, trip)) == visits(blocks, trip)
+
+  if blocks.last() is some(last) {
+    rest = blocks[..blocks.size - 1]
+    total_is_visits(flow, trip, rest)
+    one_more_block(rest, last, trip)
+    prove blocks == rest + [last]
+  }
+}
+
+proof fn one_more_block(blocks: [Int], block: Int, path: [Int]) {
+  claim visits(blocks + [block], path) == visits(blocks, path) + path.count_of(block)
+}
+
+// A path leaves each junction that it arrives at, apart from where it begins and ends.
+proof fn only_ends_are_unbalanced(flow: Flow, path: [Int], junction: Int) {
+  require path.size > 0, is_path(flow, path)
+  claim visits(arriving(flow, junction, flow.edges.size), path)
+      + one_if(source_of(flow, path[0]) == junction)
+    == visits(leaving(flow, junction, flow.edges.size), path)
+      + one_if(target_of(flow, path[path.size - 1]) == junction)
+
+  if path.size > 1 {
+    only_ends_are_unbalanced(flow, path[..path.size - 1], junction)
+  }
+
+  is_listed_once(flow, junction, flow.edges.size, path[path.size - 1])
+}
+
+spec fn one_if(condition: Bool) -> Int {
+  if condition { 1 } else { 0 }
+}
+
+proof fn is_listed_once(flow: Flow, junction: Int, limit: Int, block: Int) {
+  spec is_source = source_of(flow, block) == junction
+  spec is_target = target_of(flow, block) == junction
+  claim arriving(flow, junction, limit).count_of(block)
+    == one_if(0 <= block < limit and is_target and not is_source)
+  claim leaving(flow, junction, limit).count_of(block)
+    == one_if(0 <= block < limit and is_source and not is_target)
+
+  if limit > 0 { is_listed_once(flow, junction, limit - 1, block) }
+}
