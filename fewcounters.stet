@@ -2,8 +2,9 @@
 
 pub module
 
-part src/tree, src/plan, src/report, src/annotated
+part src/tree, src/plan, src/report, src/annotated, src/unreached_proofs
 
+import ./src/balance { is_round_trip, round_trips_balance, tallies }
 import ./src/consistency
 import ./src/estimate
 import ./src/flow { Flow }

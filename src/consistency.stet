@@ -6,6 +6,10 @@ import ./outline { Node }
 
 pub fn check(nodes: [Node], counts: [Int]) fails BadReadings {
   require counts.size == nodes.size
+  claim if succeeds { parents_ran(nodes, counts) }
+  claim if fails problem {
+    problem is :too_many_exits(_) | :too_few_passes(_) | :never_entered(_)
+  }
 
   check_loop_tests(nodes, counts)
   check_parents_ran(nodes, counts)
@@ -39,5 +43,12 @@ fn check_parents_ran(nodes: [Node], counts: [Int]) fails BadReadings {
     if node.parent is some(parent) and counts[parent] == 0 and counts[block] != 0 {
       fail :never_entered(nodes[parent].name)
     }
+  }
+}
+
+// Whether the parent of each block that ran has run too.
+pub spec fn parents_ran(nodes: [Node], counts: [Int]) -> Bool {
+  every block, node in nodes {
+    if node.parent is some(parent) and counts.get(parent) == 0 { counts.get(block) == 0 }
   }
 }

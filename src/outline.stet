@@ -14,6 +14,11 @@ pub data Node {
 }
 
 pub type Outline { pub readonly nodes: List<Node> = [], numbers: Map<Text, Size> = Map() }
+  // A block comes after its parent, and its name finds it.
+  claim every block, node in @nodes {
+    if node.parent is some(parent) { parent < block }
+  }
+  claim every block, node in @nodes { @numbers.get(node.name) == block }
 
 // A block whose children are still being added.
 type Open { block: read Block, number: Size }
@@ -36,6 +41,9 @@ pub fn Outline.has(self, name: Str) -> Bool { @numbers.has(name) }
 
 pub fn Outline.number_of(self, name: Str) -> Size {
   require @has(name)
+  claim every block, node in @nodes {
+    if node.name == name { result == block }
+  }
 
   @numbers[name]
 }
@@ -67,4 +75,13 @@ fn Outline.find_enclosing(self, name: Str, path: [Open]) -> Size? {
   // Numbers rise along a path, so a deep one can be searched by halves.
   found = try path.get(path.partition_point(open => open.number < number))
   if found.number == number { number } else { none }
+}
+
+// Whether `block` is `outer`, or is inside it at any depth.
+pub spec fn Outline.is_within(self, block: Int, outer: Int) -> Bool {
+  decreases max(block, 0)
+
+  if block == outer { return true }
+  parent = @nodes.get(block)?.parent else return false
+  @is_within(parent, outer)
 }

@@ -30,11 +30,51 @@ BadReadings is Shown {
 
 // How often each block started.
 pub type Report { outline: Frozen<Outline>, counts: List<Int> }
+  // No report has a negative count, or a block that ran inside one that didn't.
+  claim @counts.size == @outline.nodes.size and every count in @counts { count >= 0 }
+  claim consistency.parents_ran(@outline.nodes, @counts)
 
 // Works out every block's count. `readings` has one number for each counter, in order, totaled over
 // any number of completed runs. A run that's still going or was cut short makes the counts wrong,
 // in a way that can't always be noticed.
 pub fn Plan.report(self, readings: [Int]) -> Report fails BadReadings {
+  claim if succeeds { identical(result.outline, @outline) }
+
+  // Readings from a round trip give what a counter on each block would have shown.
+  // - That completed runs are round trips, and pass the checks on loops, is only tested.
+  claim every trip: List<Int> {
+    if @would_read(readings, trip) {
+      if succeeds {
+        result.counts == tallies(@solver.flow, trip)
+      } else {
+        fails :too_many_exits(_) or fails :too_few_passes(_) or fails :never_entered(_)
+      }
+    }
+  }
+
+  // Readings that imply a negative count are rejected, with such a count and its block's name.
+  claim every implied: List<Int> {
+    if @solver.explains(implied, readings) and implied.any(count => count < 0) {
+      fails :negative_count(_, _)
+    }
+  }
+
+  claim if fails :negative_count(name, count) {
+    count < 0 and every implied: List<Int> {
+      if @solver.explains(implied, readings) {
+        any block, node in @outline.nodes {
+          node.name == name and block < implied.size and implied[block] == count
+        }
+      }
+    }
+  }
+
+  prove every trip: List<Int> {
+    if @would_read(readings, trip) { @solver.explains(tallies(@solver.flow, trip), readings) }
+  } by {
+    round_trips_balance(@solver.flow, trip)
+  }
+
   if readings.size != @solver.counted.size { fail :wrong_size(@solver.counted.size, readings.size) }
 
   counts = @solver.solve(readings) catch bad {
@@ -53,14 +93,21 @@ pub fn Report.has(self, name: Str) -> Bool { @outline.has(name) }
 // How many times this block started.
 pub fn Report.count(self, name: Str) -> Int {
   require @has(name)
+  claim every block, node in @outline.nodes {
+    if node.name == name { result == @counts[block] }
+  }
 
   @counts[@outline.number_of(name)]
 }
 
 // The outermost blocks that never started, in the order that they're written.
 pub fn Report.never_reached(self) -> List<Text> {
+  claim result == @unreached_parts(@counts.size).map(block => @name_of(block))
+
   var names = List<Text>()
   for block, node in @outline.nodes {
+    invariant names == @unreached_parts(block).map(listed => @name_of(listed))
+
     if @is_outermost_unreached(block) { names.push(node.name) }
   }
 
@@ -68,7 +115,31 @@ pub fn Report.never_reached(self) -> List<Text> {
 }
 
 fn Report.is_outermost_unreached(self, block: Size) -> Bool {
+  claim result == @is_unreached_part(block) by { parent_decides(self, block) }
+
   if @counts[block] != 0 { return false }
   parent = @outline.nodes[block].parent else return true
   @counts[parent] != 0
 }
+
+// The claims above are written in these terms, which are never compiled.
+
+// Whether the counters would show these readings after this round trip.
+spec fn Plan.would_read(self, readings: [Int], trip: [Int]) -> Bool {
+  is_round_trip(@solver.flow, trip)
+    and readings == @solver.counted.map(block => trip.count_of(block))
+}
+
+// Whether a block never ran, though every block around it did.
+spec fn Report.is_unreached_part(self, block: Int) -> Bool {
+  @counts.get(block) == 0 and every outer in 0..@counts.size {
+    if outer != block and @outline.is_within(block, outer) { @counts[outer] > 0 }
+  }
+}
+
+// The unreached parts whose numbers are below `limit`.
+spec fn Report.unreached_parts(self, limit: Int) -> [Int] {
+  range_list(0, limit).filter(block => @is_unreached_part(block))
+}
+
+spec fn Report.name_of(self, block: Int) -> Text { @outline.nodes.get(block)?.name else "" }

@@ -14,6 +14,7 @@ pub type Solver {
   // Each one only uses counted blocks, and those of earlier equations.
   pub readonly equations: List<Equation>,
 }
+  claim every block in @counted { block < @flow.edges.size }
   // Each equation holds for any counts that balance.
   claim every equation in @equations { equation.follows_from(@flow) }
 
