@@ -83,13 +83,7 @@ proof fn total_is_visits(flow: Flow, trip: [Int], blocks: [Int]) {
   if blocks.last() is some(last) {
     rest = blocks[..blocks.size - 1]
     total_is_visits(flow, trip, rest)
-    one_more_block(rest, last, trip)
-    prove blocks == rest + [last]
   }
-}
-
-proof fn one_more_block(blocks: [Int], block: Int, path: [Int]) {
-  claim visits(blocks + [block], path) == visits(blocks, path) + path.count_of(block)
 }
 
 // A path leaves each junction that it arrives at, apart from where it begins and ends.

@@ -94,11 +94,7 @@ fn known_total(blocks: [Size], known: [Int?]) -> i128 {
   }
 
   var sum: i128 = 0
-  for at, block in blocks {
-    invariant every counts: List<Int> {
-      if agrees(known, counts) { sum == total(blocks[..at], counts) }
-    }
-
+  for block in blocks {
     sum += known[block] else panic("an equation only uses known counts")
   }
 

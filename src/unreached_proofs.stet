@@ -11,15 +11,7 @@ pub proof fn unreached_parts_are_exact(report: Report, block: Int) {
   }
 
   parent_decides(report, block)
-  prove every outer in 0..report.counts.size {
-    if report.counts[outer] == 0 and report.outline.is_within(block, outer) {
-      report.counts[block] == 0
-    }
-  } by {
-    nothing_ran_inside(report, block, outer)
-  }
 
-  prove report.outline.is_within(block, block)
   if report.outline.nodes[block].parent is some(parent) {
     unreached_parts_are_exact(report, parent)
   }
@@ -33,7 +25,6 @@ proof fn parent_decides(report: Report, block: Int) {
       and if report.outline.nodes[block].parent is some(parent) { report.counts[parent] > 0 })
 
   if report.outline.nodes[block].parent is some(parent) {
-    prove report.outline.is_within(block, parent)
     prove every outer in 0..report.counts.size {
       if report.counts[outer] == 0 and report.outline.is_within(parent, outer) {
         report.counts[parent] == 0
