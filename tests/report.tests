@@ -25,6 +25,21 @@ test "readings become a count for every block" {
   expect report.has("scan") and not report.has("scam")
 }
 
+test "a report can correct the guesses for the next plan" {
+  tree = sequence("main", [
+    choice("auth", [arm(1.0, step("allow")), arm(1.0, exit("deny", "main"))]),
+    choice("size", [arm(1.0, step("small")), arm(1.0, step("large"))]),
+    choice("cache", [arm(9.0, step("hit")), arm(1.0, step("miss"))]),
+  ])
+
+  guessed = Plan.new(tree)
+  expect guessed.counters() == ["deny", "small", "large", "miss"]
+
+  last_report = guessed.report([5, 50, 50, 98])
+  corrected = Plan.from_expected(tree, name => F64(last_report.count(name)))
+  expect corrected.counters() == ["deny", "small", "large", "hit"]
+}
+
 test "a negative count is rejected, and its block is named" {
   plan = counting(search(), ["search", "skip", "found"])
   expect plan.report([10, 50, 12]) fails :negative_count("give up", -2)
