@@ -43,7 +43,10 @@ fn grow(
   pick: fn(Int, edit Rng) -> Int,
 ) -> Block {
   if size == 1 {
-    if enclosing.is_empty() or pick(2, edit rng) == 0 { return step(name) }
+    if enclosing.is_empty() or pick(2, edit rng) == 0 {
+      return if pick(2, edit rng) == 0 { step(name) } else { sequence(name, []) }
+    }
+
     return exit(name, enclosing[pick(enclosing.size, edit rng)])
   }
 
@@ -76,5 +79,5 @@ pub fn names_in(tree: Block) -> List<Text> {
   names
 }
 
-// There's a lone step, and five kinds of parent around either a step or an exit.
-expect all_trees(2).size == 1 + 5 * 2
+// A step or an empty sequence can stand alone. Five kinds of parent can hold one, or an exit.
+expect all_trees(2).size == 2 + 5 * 3
