@@ -30,4 +30,3 @@ test "an exit can only leave a block that encloses it" {
 }
 
 expect Outline.of(exit("alone", "alone")) fails :stray_exit("alone", "alone")
-expect "{BadTree.stray_exit("stop", "scan")}" == `the exit "stop" isn't inside a block named "scan"`

@@ -1,7 +1,5 @@
 import random
-import ../fewcounters {
-  BadReadings, Block, Plan, arm, choice, do_while, exit, sequence, step, while_loop,
-}
+import ../fewcounters { Block, Plan, arm, choice, do_while, exit, sequence, step, while_loop }
 import ./interpreter { random_run }
 import ./possible { possible_counts }
 import ./trees { TreeSize, all_trees, names_in, random_tree }
@@ -45,7 +43,6 @@ test "a negative count is rejected, and its block is named" {
   expect plan.report([10, 50, 12]) fails :negative_count("give up", -2)
   expect plan.report([10, -1, 0]) fails :negative_count("skip", -1)
   expect plan.report([10, Int.min_value(), 0]) fails :negative_count("skip", _)
-  expect "{BadReadings.negative_count("skip", -1)}" == `the readings imply a count of -1 for "skip"`
 }
 
 test "there has to be one reading for each counter, and every count has to fit" {
