@@ -2,89 +2,89 @@
 // each choice and each loop's test as a fresh roll of the dice.
 
 import ../fewcounters { Frequency }
+import ./exits { Exits }
 import ./outline { Node, Outline }
 
 pub fn expected_counts(outline: Outline) -> List<F64> {
-  var odds = Odds.new(outline.nodes.size)
-  for block, node in reverse outline.nodes { odds.add(block, node) }
-
+  rates = rates_of(outline)
   var counts = List.filled(outline.nodes.size, 1.0)
   for block, node in outline.nodes {
     parent = node.parent else continue
-    counts[block] = finite_product(counts[parent], odds.rates[block])
+
+    // A few hundred nested loops would reach infinity, and that times a weight of 0 isn't a number.
+    counts[block] = min(counts[parent] * rates[block], F64.max_value())
   }
 
   counts
 }
 
-// What's expected of each block for one start. It's filled in from the leaves up.
-type Odds {
-  rates: List<F64>,    // How often it starts for each start of its parent.
-  escapes: List<F64>,  // The chance that an exit leaves it for a block further out.
-  shortcuts: List<Shortcut?>,
-}
+// The ways that one start of a block can end. Their chances add up to 1, but each is kept, since 1
+// less a near certainty is mostly rounding error.
+data Ending { exits: Exits = Exits.empty(), carries_on: F64 = 1.0 }
 
-// How often a block starts for each start of one of its ancestors.
-data Shortcut { ancestor: Size, rate: F64 }
+// How often each block starts for each start of its parent.
+fn rates_of(outline: Outline) -> List<F64> {
+  var rates = List.filled(outline.nodes.size, 1.0), endings = List<Ending>()
 
-fn Odds.new(size: Size) -> Odds {
-  Odds {
-    rates: List.filled(size, 1.0),
-    escapes: List.filled(size, 0.0),
-    shortcuts: List.filled(size, none),
-  }
-}
+  // Going backward leaves each block's children on top of the stack, with the first one uppermost.
+  for block, node in reverse outline.nodes {
+    var inner = endings.split_off(endings.size - node.children.size)
+    inner.reverse()
+    inner_rates = child_rates(node, inner)
 
-// Adds a block whose children have all been added.
-fn Odds.add(edit self, block: Size, node: Node) {
-  rates = child_rates(node, node.children.map(child => @escapes[child]))
-  var escape = if node.kind is :exit(_) { 1.0 } else { 0.0 }
-  for at, child in node.children {
-    @rates[child] = rates[at]
-    @shortcuts[child] = Shortcut { ancestor: block, rate: rates[at] }
-    escape += rates[at] * @escapes[child]
-  }
-
-  for exit in node.exits { escape -= @rate_from_top(exit) }
-  @escapes[block] = escape.clamp(0.0, 1.0)  // Rounding can take it just outside.
-}
-
-// How often a block starts for each start of its outermost ancestor so far. It halves the path as
-// it climbs, so that many deep exits don't take quadratic time.
-fn Odds.rate_from_top(edit self, block: Size) -> F64 {
-  var rate = 1.0, at = block
-  while @shortcuts[at] is some(near) {
-    var hop = near
-    if @shortcuts[near.ancestor] is some(far) {
-      hop = Shortcut { ancestor: far.ancestor, rate: finite_product(near.rate, far.rate) }
+    var ending = Ending { carries_on: chance_of_finishing(node, inner, inner_rates) }
+    if node.kind is :exit(target) { ending.exits = Exits.to(outline.number_of(target)) }
+    for at, child in node.children {
+      rates[child] = inner_rates[at]
+      inner[at].exits.scale(inner_rates[at])
+      ending.exits.join(replace(edit inner[at].exits, Exits.empty()))
     }
 
-    @shortcuts[at] = hop
-    rate = finite_product(rate, hop.rate)
-    at = hop.ancestor
+    ending.carries_on += ending.exits.arrive_at(block)
+
+    // This keeps a certainty at exactly 1, so that the blocks of a plain sequence tie.
+    if ending.exits.chance() <= 0.5 { ending.carries_on = 1.0 - ending.exits.chance() }
+    endings.push(ending)
   }
 
-  rate
+  rates
 }
 
-// How often each child starts for one start of its parent, given each one's chance of an escape.
-fn child_rates(node: Node, escapes: [F64]) -> List<F64> {
+// How often each child starts for one start of its parent, given how each one ends.
+fn child_rates(node: Node, inner: [Ending]) -> List<F64> {
   match node.kind {
     :step | :exit(_) => []
-    :sequence => chances_of_reaching(escapes)
+    :sequence => chances_of_reaching(inner)
     :choice(weights) => shares(weights)
-    :while_loop(passes) => [passes / (1.0 + passes * escapes[0])]
-    :do_while(repeats) => [(1.0 + repeats) / (1.0 + repeats * escapes[0])]
-    // A loop that's never expected to end is very hot, but still has a finite rate.
-    :forever => [1.0 / max(escapes[0], F64.epsilon())]
+    :while_loop(passes) => [passes / arrivals_per_stop(passes, inner[0])]
+    :do_while(repeats) => [(1.0 + repeats) / arrivals_per_stop(repeats, inner[0])]
+    :forever => {
+      // A loop that's never expected to end is very hot, but still has a finite rate.
+      leaves = inner[0].exits.chance()
+      [min(1.0 / if leaves == 0.0 { F64.epsilon() } else { leaves }, F64.max_value())]
+    }
   }
 }
 
-fn chances_of_reaching(escapes: [F64]) -> List<F64> {
+// The chance that a block gets to its end without taking an exit.
+fn chance_of_finishing(node: Node, inner: [Ending], rates: [F64]) -> F64 {
+  match node.kind {
+    :step | :sequence => (rates.last() else 1.0) * (inner.last()?.carries_on else 1.0)
+    :choice(_) => List.filled_by(inner.size, at => rates[at] * inner[at].carries_on).sum()
+    :while_loop(passes) => 1.0 / arrivals_per_stop(passes, inner[0])
+    :do_while(repeats) => inner[0].carries_on / arrivals_per_stop(repeats, inner[0])
+    :forever | :exit(_) => 0.0
+  }
+}
+
+// How often a loop comes to its first test, for each time that a test ends it.
+fn arrivals_per_stop(passes: Frequency, body: Ending) -> F64 { 1.0 + passes * body.exits.chance() }
+
+fn chances_of_reaching(parts: [Ending]) -> List<F64> {
   var chances = List<F64>(), chance = 1.0
-  for escape in escapes {
+  for part in parts {
     chances.push(chance)
-    chance *= 1.0 - escape
+    chance *= part.carries_on
   }
 
   chances
@@ -100,6 +100,3 @@ fn shares(weights: [Frequency]) -> List<F64> {
   total = scaled.sum()
   scaled.map(weight => weight / total)
 }
-
-// A few hundred nested loops would reach infinity, and that times a weight of 0 isn't a number.
-fn finite_product(a: F64, b: F64) -> F64 { min(a * b, F64.max_value()) }

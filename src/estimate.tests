@@ -1,6 +1,7 @@
 import random
 import ../fewcounters { Block, arm, choice, do_while, exit, forever, sequence, step, while_loop }
-import ../tests/trees { TreeSize, random_tree }
+import ../tests/expectation { expected_starts }
+import ../tests/trees { Spread, TreeSize, all_trees, random_tree }
 import ./flow { Flow }
 
 fn estimates(tree: Block) -> List<F64> { expected_counts(Outline.of(tree)) }
@@ -64,4 +65,53 @@ test "as much is expected to leave each junction as to arrive" (seed: u32, size:
   }
 
   expect surpluses.all(surplus => surplus.abs() < 1.0e-6)
+}
+
+fn check_against_model(tree: Block) {
+  model = expected_starts(tree) else return
+  outline = Outline.of(tree)
+  for block, count in expected_counts(outline) {
+    expected = model[outline.nodes[block].name]
+    expect (count - expected).abs() <= 1.0e-9 * expected
+  }
+}
+
+test "in every small tree, the estimates match a model's" {
+  for tree in all_trees(5) { check_against_model(tree) }
+}
+
+test "they match in larger trees, however lopsided the guesses are" (
+  seed: u32,
+  size: TreeSize,
+  spread: Spread,
+) {
+  var rng = random.new(seed)
+  for _ in 0..20 { check_against_model(random_tree(size, edit rng, spread)) }
+}
+
+fn rarely(name: Str, take rare: Block, take usual: Block) -> Block {
+  choice(name, [arm(1.0, rare), arm(1.0e6, usual)])
+}
+
+test "a loop's only way out is certain to be taken, however rare it is in one pass" {
+  var body = exit("return", "main")
+  for level in 0..3 {
+    body = rarely("test {level}", body, exit("continue {level}", "body"))
+  }
+
+  tree = sequence("main", [forever("loop", sequence("body", [body])), step("late")])
+
+  outline = Outline.of(tree)
+  counts = expected_counts(outline)
+  expect (counts[outline.number_of("return")] - 1.0).abs() < 1.0e-9
+  expect counts[outline.number_of("late")] == 0.0
+}
+
+test "estimates are finite and not negative for the most extreme guesses" {
+  inner = each(0.0, 5.0e-324, 1.0e-200, 1.0, F64.max_value())
+  outer = each(0.0, 5.0e-324, 1.0e200, F64.max_value())
+  poll = choice("test", [arm(inner, exit("leave", "main")), arm(outer, step("stay"))])
+  body = choice("skip", [arm(0.0, exit("never", "main")), arm(1.0, forever("spin", poll))])
+  tree = sequence("main", [do_while("outer", while_loop("inner", body, inner), outer), step("end")])
+  expect estimates(tree).all(count => count.is_finite() and count >= 0.0)
 }

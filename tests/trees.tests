@@ -5,8 +5,11 @@ import ../fewcounters { Block, arm, choice, do_while, exit, forever, sequence, s
 
 pub type TreeSize = Int where 1 <= it <= 30
 
-pub fn random_tree(size: Int, edit rng: Rng) -> Block {
-  grow("b", size, [], edit rng, (options, edit dice) => dice.below(options))
+// By how many powers of ten a guess may be scaled up or down.
+pub type Spread = Int where 0 <= it <= 9
+
+pub fn random_tree(size: Int, edit rng: Rng, spread: Spread = 0) -> Block {
+  grow("b", size, spread, [], edit rng, (options, edit dice) => dice.below(options))
 }
 
 // Every shape of tree that has at most this many blocks, with every target for each exit.
@@ -17,7 +20,7 @@ pub fn all_trees(max_size: Int) -> List<Block> {
     var wheels = List<Wheel>()
     loop {
       var used = 0
-      trees.push(grow("b", size, [], edit rng, (options, edit _) => {
+      trees.push(grow("b", size, 0, [], edit rng, (options, edit _) => {
         if used == wheels.size { wheels.push(Wheel { options }) }
         used += 1
         wheels[used - 1].pick
@@ -38,6 +41,7 @@ data Wheel { options: Int, pick: Int = 0 }
 fn grow(
   name: Str,
   size: Int,
+  spread: Spread,
   enclosing: [Text],
   edit rng: Rng,
   pick: fn(Int, edit Rng) -> Int,
@@ -55,19 +59,23 @@ fn grow(
   path.push(name)
   while left > 0 {
     child_size = if shape == :any_loop { left } else { 1 + pick(left, edit rng) }
-    children.push(grow("{name}.{children.size}", child_size, path, edit rng, pick))
+    children.push(grow("{name}.{children.size}", child_size, spread, path, edit rng, pick))
     left -= child_size
   }
 
   match shape {
     :sequence => sequence(name, children)
-    :choice => choice(name, children.map(child => arm(F64(rng.below(10)), child)))
+    :choice => choice(name, children.map(child => arm(guess(spread, edit rng), child)))
     :any_loop => match pick(3, edit rng) {
-      0 => while_loop(name, children[0], F64(rng.below(10)) / 2.0)
-      1 => do_while(name, children[0], F64(rng.below(10)) / 2.0)
+      0 => while_loop(name, children[0], guess(spread, edit rng) / 2.0)
+      1 => do_while(name, children[0], guess(spread, edit rng) / 2.0)
       else => forever(name, children[0])
     }
   }
+}
+
+fn guess(spread: Spread, edit rng: Rng) -> F64 {
+  F64(rng.below(10)) * 10.0.powi(rng.below(2 * spread + 1) - spread)
 }
 
 type Shape = sequence | choice | any_loop

@@ -1,0 +1,69 @@
+// Works out how often each block is expected to start, from the chance of each way that it can end.
+// It's slow, but it never subtracts, so even a tiny chance keeps its precision.
+
+import ../fewcounters { Block }
+
+// How often each block starts in one run, or none if some loop is never expected to end.
+pub fn expected_starts(tree: Block) -> Map<Text, F64>? { outlook_of(tree)?.starts }
+
+// What's expected of one start of a block.
+data Outlook {
+  starts: Map<Text, F64> = Map(),
+  leaves: Map<Text, F64> = Map(),  // The chance of ending with an exit for each block further out.
+  carries_on: F64 = 0.0,           // The chance of ending in any other way.
+}
+
+fn outlook_of(block: Block) -> Outlook? {
+  var outlook = Outlook { starts: Map.of_pairs([(block.name, 1.0)]) }
+  match block.kind {
+    :step => outlook.carries_on = 1.0
+    :exit(target) => outlook.leaves[target] = 1.0
+    :sequence => {
+      outlook.carries_on = 1.0
+      for child in block.children {
+        part = try outlook_of(child)
+        outlook.include(part, outlook.carries_on)
+        outlook.carries_on *= part.carries_on
+      }
+    }
+    :choice(weights) => for at, child in block.children {
+      total = weights.sum(weight => F64(weight))
+      chance = if total == 0.0 { 1.0 / F64(weights.size) } else { weights[at] / total }
+      taken = try outlook_of(child)
+      outlook.include(taken, chance)
+      outlook.carries_on += chance * taken.carries_on
+    }
+    :while_loop(passes) => {
+      stops = 1.0 / (1.0 + passes)
+      try outlook.repeat(try outlook_of(block.children[0]), 1.0, passes * stops, stops)
+    }
+    :do_while(repeats) => {
+      body = try outlook_of(block.children[0])
+      stops = 1.0 / (1.0 + repeats)
+      outlook.include(body, 1.0)
+      try outlook.repeat(body, body.carries_on, repeats * stops, stops)
+    }
+    :forever => try outlook.repeat(try outlook_of(block.children[0]), 1.0, 1.0, 0.0)
+  }
+
+  outlook.carries_on += outlook.leaves.swap_remove(block.name) else 0.0
+  outlook
+}
+
+// Adds a part that starts this many times.
+fn Outlook.include(edit self, part: Outlook, times: F64) {
+  for name, starts in part.starts { @starts.get_or_insert(name, 0.0) += times * starts }
+  for name, chance in part.leaves { @leaves.get_or_insert(name, 0.0) += times * chance }
+}
+
+// Adds the passes that follow a loop's test. The first three numbers are chances: of coming to the
+// test at all, and of each way that it can go.
+fn Outlook.repeat(edit self, body: Outlook, arrives: F64, goes_on: F64, stops: F64) -> ()? {
+  is_last_test = stops + goes_on * body.leaves.values().sum()
+  if is_last_test == 0.0 { return none }
+
+  tests = arrives / is_last_test
+  @include(body, tests * goes_on)
+  @carries_on = tests * stops
+  ()
+}
