@@ -2,10 +2,11 @@ import random { Rng }
 import sim
 import tasks
 import ../fewcounters {
-  Block, Frequency, Plan, arm, choice, do_while, exit, forever, sequence, step, while_loop,
+  Block, Plan, arm, choice, do_while, exit, forever, sequence, step, while_loop,
 }
 import ./deduction { RunSpace }
-import ./trees { TreeSize, all_trees, names_in, random_tree }
+import ./expectation { expected_starts }
+import ./trees { Spread, TreeSize, all_trees, names_in, random_tree }
 
 fn either(name: Str, take first: Block, take second: Block) -> Block {
   choice(name, [arm(1.0, first), arm(1.0, second)])
@@ -53,11 +54,8 @@ test "a block that no completed run includes has no counter" {
   expect counters_needed(forever("spin", step("wait"))) == 0
 }
 
-fn check_placement(tree: Block, edit rng: Rng) {
-  var costs = Map<Text, Frequency>()
-  for name in names_in(tree) { costs[name] = F64(rng.below(8)) }
-  counters = Plan.from_expected(tree, name => costs[name]).counters()
-
+// Costs that are within `rounding` of each other, as a fraction, count as equal.
+fn check_counters(tree: Block, counters: [Text], costs: Map<Text, F64>, rounding: F64) {
   space = RunSpace.of(tree)
   expect space.are_enough(counters)
   expect space.are_independent(counters)
@@ -65,12 +63,18 @@ fn check_placement(tree: Block, edit rng: Rng) {
   // Among the bases of a vector space, one that no single swap makes cheaper is the cheapest of
   // all.
   for at, counter in counters {
-    for colder in costs.keys().filter(name => costs[name] < costs[counter]) {
+    for colder in costs.keys().filter(name => costs[name] < (1.0 - rounding) * costs[counter]) {
       var swapped = copy counters
       swapped[at] = colder
       expect not space.are_independent(swapped)
     }
   }
+}
+
+fn check_placement(tree: Block, edit rng: Rng) {
+  var costs = Map<Text, F64>()
+  for name in names_in(tree) { costs[name] = F64(rng.below(8)) }
+  check_counters(tree, Plan.from_expected(tree, name => costs[name]).counters(), costs, 0.0)
 }
 
 test "in every small tree, the counters are enough, none is spare, and no others are colder" {
@@ -81,4 +85,35 @@ test "in every small tree, the counters are enough, none is spare, and no others
 test "the same holds in larger trees" (seed: u32, size: TreeSize) {
   var rng = random.new(seed)
   check_placement(random_tree(size, edit rng), edit rng)
+}
+
+fn check_guessed_placement(tree: Block) {
+  // If a loop is never expected to end, any counters will do, but there still mustn't be a spare.
+  costs = expected_starts(tree) else Map.of(names_in(tree), name => (name, 1.0))
+  check_counters(tree, Plan.new(tree).counters(), costs, 1.0e-9)
+}
+
+test "in every small tree, no others are colder by the guesses in the tree" {
+  for tree in all_trees(5) { check_guessed_placement(tree) }
+}
+
+test "nor in larger trees, however lopsided the guesses are" (
+  seed: u32,
+  size: TreeSize,
+  spread: Spread,
+) {
+  var rng = random.new(seed)
+  check_guessed_placement(random_tree(size, edit rng, spread))
+}
+
+test "of blocks that tie exactly, the earlier gets the counter" {
+  tree = sequence("main", [step("first"), either("pick", step("a"), step("b")), step("last")])
+  expect Plan.from_expected(tree, _ => 1.0).counters() == ["main", "a"]
+  expect Plan.new(sequence("main", [step("first"), step("last")])).counters() == ["main"]
+}
+
+test "rounding may break a tie between estimates, but the counter goes on one of the two" {
+  poll = choice("poll", [arm(99.0, exit("again", "poll")), arm(1.0, exit("stop", "loop"))])
+  counters = Plan.new(forever("loop", sequence("body", [step("work"), poll]))).counters()
+  expect counters == ["loop", "again"] or counters == ["again", "stop"]
 }
