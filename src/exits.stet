@@ -36,6 +36,7 @@ pub fn Exits.scale(edit self, rate: F64) {
   top.scale = min(top.scale * rate, F64.max_value())
 }
 
+// allow(may-not-terminate): it goes down the smaller side, which is at most half the heap.
 pub fn Exits.join(edit self, take other: Exits) {
   if @innermost_target() < other.innermost_target() { swap(edit self, edit other) }
   if other.top is none { return }

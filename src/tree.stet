@@ -22,6 +22,12 @@ pub type Block {
   pub readonly kind: Kind,
   pub readonly children: List<Block> = [],
 }
+  claim match @kind {
+    :step | :exit(_) => @children.size == 0
+    :sequence => true
+    :choice(weights) => @children.size == weights.size
+    :while_loop(_) | :do_while(_) | :forever => @children.size == 1
+  }
 
 // Work that has no branches, and always carries on to whatever is next.
 pub fn step(name: Str) -> Block { Block { name, kind: :step } }
