@@ -47,11 +47,11 @@ pub spec fn leaving(flow: Flow, junction: Int, limit: Int) -> [Int] {
 }
 
 // These two are -1, which is no junction, for a block that has no edge.
-spec fn source_of(flow: Flow, block: Int) -> Int {
+pub spec fn source_of(flow: Flow, block: Int) -> Int {
   if 0 <= block < flow.edges.size and flow.edges[block] is some(edge) { edge.source } else { -1 }
 }
 
-spec fn target_of(flow: Flow, block: Int) -> Int {
+pub spec fn target_of(flow: Flow, block: Int) -> Int {
   if 0 <= block < flow.edges.size and flow.edges[block] is some(edge) { edge.target } else { -1 }
 }
 
@@ -101,11 +101,11 @@ proof fn only_ends_are_unbalanced(flow: Flow, path: [Int], junction: Int) {
   is_listed_once(flow, junction, flow.edges.size, path[path.size - 1])
 }
 
-spec fn one_if(condition: Bool) -> Int {
+pub spec fn one_if(condition: Bool) -> Int {
   if condition { 1 } else { 0 }
 }
 
-proof fn is_listed_once(flow: Flow, junction: Int, limit: Int, block: Int) {
+pub proof fn is_listed_once(flow: Flow, junction: Int, limit: Int, block: Int) {
   spec is_source = source_of(flow, block) == junction
   spec is_target = target_of(flow, block) == junction
   claim arriving(flow, junction, limit).count_of(block)
