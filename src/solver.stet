@@ -2,8 +2,13 @@
 // often as they arrive at it, so when only one of its edges is unknown, the others give that edge's
 // count.
 
-import ./balance { arriving, is_balanced, leaving, total }
+part solver_proofs
+
+import ./balance {
+  arriving, is_balanced, is_listed_once, leaving, one_if, source_of, target_of, total,
+}
 import ./flow { Flow }
+import ./placement { is_leaf, leaves_no_cycle }
 
 // The count of `block` is the total of those in `plus`, less the total of those in `minus`.
 pub data Equation { block: Size, plus: List<Size>, minus: List<Size> }
@@ -17,20 +22,51 @@ pub type Solver {
   claim every block in @counted { block < @flow.edges.size }
   // Each equation holds for any counts that balance.
   claim every equation in @equations { equation.follows_from(@flow) }
+  // Each one gives a new count from known ones, and together they give all that aren't always 0.
+  claim every at, equation in @equations {
+    source_of(@flow, equation.block) >= 0
+      and not is_known(@counted, @equations, at, equation.block)
+      and every block in equation.plus + equation.minus {
+        block < @flow.edges.size and is_known(@counted, @equations, at, block)
+      }
+  }
+  claim every block, edge in @flow.edges {
+    edge is none or is_known(@counted, @equations, @equations.size, block)
+  }
 
 // The readings give a block a count that's negative, or too large for an Int.
 pub data OutOfRange { block: Size, count: i128 }
 
-// The edges that aren't counted mustn't form a cycle, whichever way they point.
 pub fn Solver.new(take flow: Flow, take counted: List<Size>) -> Solver {
-  claim result.flow == old flow and result.counted == old counted
+  proved require leaves_no_cycle(flow, counted)
+  claim identical(result.flow, old flow) and result.counted == old counted
 
   junctions = junctions_of(flow)
+  order = solving_order(flow, junctions, counted)
   var equations = List<Equation>()
-  for (junction, block) in solving_order(flow, junctions, counted) {
+  for done, (junction, block) in order {
     invariant every equation in equations { equation.follows_from(flow) }
+    invariant equations.size == done
+      and every at, equation in equations { equation.block == order[at].1 }
+    invariant every at, equation in equations {
+      every other in equation.plus + equation.minus {
+        other < flow.edges.size and is_solved(counted, order, at, other)
+      }
+    }
 
-    equations.push(junctions[junction].solved_for(block))
+    proof is_listed_once(flow, junction, flow.edges.size, block)
+    equation = junctions[junction].solved_for(block)
+    prove every other in equation.plus + equation.minus {
+      other < flow.edges.size and is_solved(counted, order, done, other)
+    } by {
+      is_listed_once(flow, junction, flow.edges.size, other)
+      prove (equation.plus + equation.minus).count_of(other) > 0
+      prove meeting(flow, junction).count_of(other) > 0
+      prove meeting(flow, junction).has(other)
+      prove other != block
+    }
+
+    equations.push(equation)
   }
 
   Solver { flow, counted, equations }
@@ -39,6 +75,9 @@ pub fn Solver.new(take flow: Flow, take counted: List<Size>) -> Solver {
 // Returns every block's count, given those of the counted blocks.
 pub fn Solver.solve(self, readings: [Int]) -> List<Int> fails OutOfRange {
   require readings.size == @counted.size
+
+  // The counters are enough: there's always an answer, or a count that's out of range.
+  claim never panics
   claim if succeeds {
     result.size == @flow.edges.size and every count in result { count >= 0 }
   }
@@ -66,13 +105,21 @@ pub fn Solver.solve(self, readings: [Int]) -> List<Int> fails OutOfRange {
       if @explains(counts, readings) { agrees(known, counts) }
     }
 
+    invariant every other, edge in @flow.edges {
+      if edge is none or @counted[..counter].has(other) { known[other] is not none }
+    }
+
     known[block] = checked_count(block, readings[counter])
   }
 
-  for equation in @equations {
+  for at, equation in @equations {
     invariant known.size == @flow.edges.size and every count in known { (count else 0) >= 0 }
     invariant every counts: List<Int> {
       if @explains(counts, readings) { agrees(known, counts) }
+    }
+
+    invariant every other, edge in @flow.edges {
+      if edge is none or is_known(@counted, @equations, at, other) { known[other] is not none }
     }
 
     count = known_total(equation.plus, known) - known_total(equation.minus, known)
@@ -89,6 +136,12 @@ fn checked_count(block: Size, count: i128) -> Int fails OutOfRange {
 
 // A total may be too large for an Int even when the difference of two isn't.
 fn known_total(blocks: [Size], known: [Int?]) -> i128 {
+  proved require every block in blocks {
+    block < known.size and known[block] is some(count) and count >= 0
+  }
+
+  claim never panics
+  claim result >= 0
   claim every counts: List<Int> {
     if agrees(known, counts) { result == total(blocks, counts) }
   }
@@ -107,6 +160,7 @@ data Junction { arriving: List<Size> = [], leaving: List<Size> = [] }
 
 fn junctions_of(flow: Flow) -> List<Junction> {
   claim result.size == flow.junction_count and lists_blocks(result, flow, flow.edges.size)
+  claim has_its_junctions(flow)
 
   var junctions = List.filled(flow.junction_count, Junction {})
   for block in 0..flow.edges.size {
@@ -123,6 +177,12 @@ fn junctions_of(flow: Flow) -> List<Junction> {
 
 fn Junction.solved_for(self, block: Size) -> Equation {
   claim @arriving.has(block) or @leaving.has(block)
+  claim result.block == block
+  claim every other: Size {
+    (result.plus + result.minus).count_of(other) + one_if(other == block)
+      == @arriving.count_of(other) + @leaving.count_of(other)
+  }
+
   claim every counts: List<Int> {
     if total(@arriving, counts) == total(@leaving, counts) and block < counts.size {
       result.holds_for(counts)
@@ -146,28 +206,111 @@ fn isolate(block: Size, take side: List<Size>, take other_side: List<Size>) -> E
 // edges form a forest, so this strips its leaves until nothing is left. Taking the oldest leaf
 // first keeps the chains of equations short.
 fn solving_order(flow: Flow, junctions: [Junction], counted: [Size]) -> List<(Size, Size)> {
+  proved require leaves_no_cycle(flow, counted) and has_its_junctions(flow)
+  proved require junctions.size == flow.junction_count
+    and lists_blocks(junctions, flow, flow.edges.size)
+  claim every block in counted { block < flow.edges.size }
+  claim strips_leaves(flow, counted, result)
+  claim every block, edge in flow.edges {
+    edge is none or is_solved(counted, result, result.size, block)
+  }
+
   var is_unknown = List.filled(flow.edges.size, true)
-  for block in counted { is_unknown[block] = false }
+  for at, block in counted {
+    invariant is_unknown.size == flow.edges.size
+      and every other, flag in is_unknown { flag == not counted[..at].has(other) }
+
+    is_unknown[block] = false
+  }
 
   blocks_at = junctions.map(junction => junction.arriving + junction.leaving)
+  prove every junction, blocks in blocks_at { blocks == meeting(flow, junction) }
+
   var unknowns_at = blocks_at.map(blocks => blocks.count(block => is_unknown[block]))
+  prove every junction, unknowns in unknowns_at {
+    unknowns == unknown_count(meeting(flow, junction), is_unknown)
+  }
+
   var leaves = Deque<Size>(), order = List<(Size, Size)>()
   for junction, unknowns in unknowns_at {
+    invariant every leaf in leaves.items() { leaf < unknowns_at.size and unknowns_at[leaf] <= 1 }
+    invariant every other in 0..junction {
+      if unknowns_at[other] == 1 { leaves.items().has(other) }
+    }
+
     if unknowns == 1 { leaves.push_back(junction) }
   }
 
   while leaves.pop_front() is some(leaf) {
+    invariant is_unknown.size == flow.edges.size and unknowns_at.size == flow.junction_count
+    invariant every block, flag in is_unknown {
+      flag == not is_solved(counted, order, order.size, block)
+    }
+
+    invariant every junction, unknowns in unknowns_at {
+      unknowns == unknown_count(meeting(flow, junction), is_unknown)
+    }
+
+    invariant every waiting in leaves.items() {
+      waiting < unknowns_at.size and unknowns_at[waiting] <= 1
+    }
+
+    invariant every junction, unknowns in unknowns_at {
+      if unknowns == 1 { leaves.items().has(junction) }
+    }
+
+    invariant strips_leaves(flow, counted, order)
+
     // A tree's last edge has a leaf at each end, so it may have been taken already.
     block = blocks_at[leaf].first_where(candidate => is_unknown[candidate]) else continue
     edge = flow.edges[block] else panic("a junction's blocks have edges")
+    prove every other in meeting(flow, leaf) {
+      other == block or is_solved(counted, order, order.size, other)
+    } by {
+      count_unknowns(meeting(flow, leaf), is_unknown, block)
+    }
+
+    prove every junction in 0..flow.junction_count {
+      unknown_count(meeting(flow, junction), is_unknown.with_item_at(block, false))
+        == unknown_count(meeting(flow, junction), is_unknown)
+          - one_if(junction == edge.source or junction == edge.target)
+    } by {
+      is_listed_once(flow, junction, flow.edges.size, block)
+      one_less_unknown(meeting(flow, junction), is_unknown, block)
+    }
+
+    prove edge.source != edge.target
+    spec unknowns_before = unknowns_at
     order.push((leaf, block))
     is_unknown[block] = false
-    for end in [edge.source, edge.target] {
+    prove every junction, unknowns in unknowns_at {
+      unknown_count(meeting(flow, junction), is_unknown)
+        == unknowns - one_if(junction == edge.source or junction == edge.target)
+    }
+
+    for done, end in [edge.source, edge.target] {
+      invariant unknowns_at.size == flow.junction_count
+      invariant every junction, unknowns in unknowns_at {
+        unknowns
+          == unknowns_before[junction] - one_if(
+            (done > 0 and junction == edge.source) or (done > 1 and junction == edge.target)
+          )
+      }
+
+      invariant every waiting in leaves.items() {
+        waiting < unknowns_at.size and unknowns_at[waiting] <= 1
+      }
+
+      invariant every junction, unknowns in unknowns_at {
+        if unknowns == 1 and junction != leaf { leaves.items().has(junction) }
+      }
+
       unknowns_at[end] -= 1
       if unknowns_at[end] == 1 { leaves.push_back(end) }
     }
   }
 
+  proof nothing_is_left(flow, counted, is_unknown)
   order
 }
 
@@ -202,4 +345,9 @@ spec fn lists_blocks(junctions: [Junction], flow: Flow, limit: Int) -> Bool {
   every at, junction in junctions {
     junction.arriving == arriving(flow, at, limit) and junction.leaving == leaving(flow, at, limit)
   }
+}
+
+// Whether a block is counted, or is given by one of the first `limit` equations.
+pub spec fn is_known(counted: [Int], equations: [Equation], limit: Int, block: Int) -> Bool {
+  counted.has(block) or any at, equation in equations { at < limit and equation.block == block }
 }
