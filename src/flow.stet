@@ -1,7 +1,7 @@
 // Turns a tree into a graph that has one edge for each block. A completed run is a round trip in
 // that graph, which takes a block's edge each time that the block starts.
 
-import graph { Graph }
+import ./connections { Groups, leading_to, reached_from }
 import ./outline { Node, Outline, root }
 
 pub data Edge { source: Size, target: Size }
@@ -19,13 +19,13 @@ pub fn Flow.of(outline: Outline) -> Flow {
 
   // What no completed run can use is left out. If it stayed, a counter would be spent on measuring
   // a path that's always zero.
-  program = graph_of(point_count, starts + moves)
-  is_reachable = program.reached([before(root)])  // allow(slow-guard): it checks one item.
-  can_complete = program.reversed().reached([after(root)])
+  links = starts + moves
+  is_reachable = reached_from(before(root), point_count, links)
+  can_complete = leading_to(after(root), point_count, links)
   is_live = List.filled_by(point_count, point => is_reachable[point] and can_complete[point])
 
   live_moves = moves.filter(((source, target)) => is_live[source] and is_live[target])
-  junctions = graph_of(point_count, live_moves).connected_components()
+  junctions = Groups.of(point_count, live_moves)
   edges = starts.map(((source, target)) => {
     edge = Edge { source: junctions.labels[source], target: junctions.labels[target] }
     if is_live[source] { some(edge) } else { none }
@@ -73,7 +73,3 @@ fn moves_within(block: Int, node: Node) -> List<(Int, Int)> {
 
 // The moves from the top of a loop into its body, and back again.
 fn lap(top: Int, body: Int) -> List<(Int, Int)> { [(top, before(body)), (after(body), top)] }
-
-fn graph_of(point_count: Size, moves: [(Int, Int)]) -> Graph {
-  Graph.from_edges(point_count, moves) else panic("a graph holds at most 2^30 points and moves")
-}
