@@ -55,7 +55,7 @@ pub spec fn target_of(flow: Flow, block: Int) -> Int {
   if 0 <= block < flow.edges.size and flow.edges[block] is some(edge) { edge.target } else { -1 }
 }
 
-spec fn is_path(flow: Flow, path: [Int]) -> Bool {
+pub spec fn is_path(flow: Flow, path: [Int]) -> Bool {
   every at in 1..path.size { target_of(flow, path[at - 1]) == source_of(flow, path[at]) }
 }
 

@@ -2,6 +2,8 @@
 // that graph, which takes a block's edge each time that the block starts.
 
 import ./connections { Groups, leading_to, reached_from }
+import ./control { is_move, is_move_within, links_are_complete }
+import ./flow_proofs { has_every_run, is_flow_of, runs_are_round_trips }
 import ./outline { Node, Outline, root }
 
 pub data Edge { source: Size, target: Size }
@@ -12,6 +14,8 @@ pub data Edge { source: Size, target: Size }
 pub data Flow { edges: List<Edge?>, junction_count: Size }
 
 pub fn Flow.of(outline: Outline) -> Flow {
+  claim result.edges.size == outline.nodes.size and has_every_run(result, outline)
+
   block_count = outline.nodes.size
   point_count = points_per_block * block_count
   starts = List.filled_by(block_count, block => (before(block), inside(block)))
@@ -20,6 +24,7 @@ pub fn Flow.of(outline: Outline) -> Flow {
   // What no completed run can use is left out. If it stayed, a counter would be spent on measuring
   // a path that's always zero.
   links = starts + moves
+  proof links_are_complete(outline, starts, moves)
   is_reachable = reached_from(before(root), point_count, links)
   can_complete = leading_to(after(root), point_count, links)
   is_live = List.filled_by(point_count, point => is_reachable[point] and can_complete[point])
@@ -31,7 +36,10 @@ pub fn Flow.of(outline: Outline) -> Flow {
     if is_live[source] { some(edge) } else { none }
   })
 
-  Flow { edges, junction_count: junctions.count }
+  flow = Flow { edges, junction_count: junctions.count }
+  prove is_flow_of(flow, outline, links, junctions.labels)
+  proof runs_are_round_trips(flow, outline, links, junctions.labels)
+  flow
 }
 
 // Control is at one of these points just before a block starts, just after it starts, and when it
@@ -44,9 +52,15 @@ fn after(block: Int) -> Int { points_per_block * block + 2 }
 
 // Every way that control can go from one point to the next, apart from starting a block.
 fn moves_between_starts(outline: Outline) -> List<(Int, Int)> {
+  claim every move: (Int, Int) {
+    result.has(move) == is_move(outline, outline.nodes.size, move)
+  }
+
   // The end of one run leads to the start of the next.
   var moves: List<(Int, Int)> = [(after(root), before(root))]
   for block, node in outline.nodes {
+    invariant every move: (Int, Int) { moves.has(move) == is_move(outline, block, move) }
+
     moves.append(moves_within(block, node))
     for exit in node.exits { moves.push((inside(exit), after(block))) }
   }
@@ -55,6 +69,8 @@ fn moves_between_starts(outline: Outline) -> List<(Int, Int)> {
 }
 
 fn moves_within(block: Int, node: Node) -> List<(Int, Int)> {
+  claim every move: (Int, Int) { result.has(move) == is_move_within(block, node, move) }
+
   top = inside(block)
   end = after(block)
   match node.kind {
