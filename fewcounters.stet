@@ -4,10 +4,12 @@ pub module
 
 part src/tree, src/plan, src/report, src/annotated, src/unreached_proofs
 
-import ./src/balance { is_round_trip, round_trips_balance, tallies }
 import ./src/consistency
 import ./src/estimate
 import ./src/flow { Flow }
-import ./src/outline { Outline }
+import ./src/flow_proofs { has_every_run }
+import ./src/outline { Outline, root }
 import ./src/placement
+import ./src/run_counts { are_possible, counts_of, history_is_possible }
+import ./src/runs { History }
 import ./src/solver { Solver }

@@ -69,20 +69,20 @@ pub proof fn round_trips_balance(flow: Flow, trip: [Int]) {
     total(arriving(flow, junction, size), counts) == total(leaving(flow, junction, size), counts)
   } by {
     if trip.size > 0 { only_ends_are_unbalanced(flow, trip, junction) }
-    total_is_visits(flow, trip, arriving(flow, junction, size))
-    total_is_visits(flow, trip, leaving(flow, junction, size))
+    total_is_visits(arriving(flow, junction, size), counts, trip)
+    total_is_visits(leaving(flow, junction, size), counts, trip)
   }
 }
 
-spec fn visits(blocks: [Int], path: [Int]) -> Int { path.sum(block => blocks.count_of(block)) }
+pub spec fn visits(blocks: [Int], path: [Int]) -> Int { path.sum(block => blocks.count_of(block)) }
 
-proof fn total_is_visits(flow: Flow, trip: [Int], blocks: [Int]) {
-  require every block in blocks { 0 <= block < flow.edges.size }
-  claim total(blocks, tallies(flow, trip)) == visits(blocks, trip)
+pub proof fn total_is_visits(blocks: [Int], counts: [Int], trip: [Int]) {
+  require every block in blocks { counts.get(block) == trip.count_of(block) }
+  claim total(blocks, counts) == visits(blocks, trip)
 
   if blocks.last() is some(last) {
     rest = blocks[..blocks.size - 1]
-    total_is_visits(flow, trip, rest)
+    total_is_visits(rest, counts, trip)
   }
 }
 

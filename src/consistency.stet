@@ -2,11 +2,13 @@
 // loop, since its test and its repeats aren't blocks and so have no counts of their own.
 
 import ../fewcounters { BadReadings }
+import ./balance { total }
 import ./outline { Node }
 
 pub fn check(nodes: [Node], counts: [Int]) fails BadReadings {
   require counts.size == nodes.size
   claim if succeeds { parents_ran(nodes, counts) }
+  claim if parents_ran(nodes, counts) and passes_loop_tests(nodes, counts) { succeeds }
   claim if fails problem {
     problem is :too_many_exits(_) | :too_few_passes(_) | :never_entered(_)
   }
@@ -17,12 +19,33 @@ pub fn check(nodes: [Node], counts: [Int]) fails BadReadings {
 
 // Rejects a loop whose test would have gone one way a negative number of times.
 fn check_loop_tests(nodes: [Node], counts: [Int]) fails BadReadings {
+  claim every tally: Escapes {
+    if explains_loops(nodes, counts, tally.escapes) { succeeds }
+  }
+
   // How often an exit left each block for one further out.
   var escapes = List.filled(nodes.size, i128(0))
   for block, node in reverse nodes {
+    invariant escapes.size == nodes.size
+    invariant every tally: Escapes {
+      if explains_loops(nodes, counts, tally.escapes) {
+        every later in block..nodes.size { escapes[later] == tally.escapes[later] }
+      }
+    }
+
     count = counts[block]
     var escaped: i128 = if node.kind is :exit(_) { count } else { 0 }
-    for child in node.children { escaped += escapes[child] }
+    for done, child in node.children {
+      invariant every tally: Escapes {
+        if explains_loops(nodes, counts, tally.escapes) {
+          escaped
+            == (if node.kind is :exit(_) { count } else { 0 })
+              + total(node.children[..done], tally.escapes)
+        }
+      }
+
+      escaped += escapes[child]
+    }
 
     if node.kind is :while_loop(_) | :do_while(_) and escaped > count {
       fail :too_many_exits(node.name)
@@ -32,7 +55,13 @@ fn check_loop_tests(nodes: [Node], counts: [Int]) fails BadReadings {
       fail :too_few_passes(node.name)
     }
 
-    for exit in node.exits { escaped -= counts[exit] }
+    spec cut_short = escaped
+    for done, exit in node.exits {
+      invariant escaped == cut_short - total(node.exits[..done], counts)
+
+      escaped -= counts[exit]
+    }
+
     escapes[block] = escaped
   }
 }
@@ -46,9 +75,36 @@ fn check_parents_ran(nodes: [Node], counts: [Int]) fails BadReadings {
   }
 }
 
+// The claims above are written in these terms, which are never compiled.
+
 // Whether the parent of each block that ran has run too.
 pub spec fn parents_ran(nodes: [Node], counts: [Int]) -> Bool {
   every block, node in nodes {
     if node.parent is some(parent) and counts.get(parent) == 0 { counts.get(block) == 0 }
   }
+}
+
+// For each block, how often an exit left it for one further out.
+pub spec data Escapes { escapes: List<Int> }
+
+// Whether no loop's test would have gone one way a negative number of times.
+pub spec fn passes_loop_tests(nodes: [Node], counts: [Int]) -> Bool {
+  any tally: Escapes { explains_loops(nodes, counts, tally.escapes) }
+}
+
+pub spec fn explains_loops(nodes: [Node], counts: [Int], escapes: [Int]) -> Bool {
+  counts.size == nodes.size
+    and escapes.size == nodes.size
+    and every block, node in nodes { explains_block(block, node, counts, escapes) }
+}
+
+pub spec fn explains_block(block: Int, node: Node, counts: [Int], escapes: [Int]) -> Bool {
+  count = counts.get(block) else return false
+  cut_short = (if node.kind is :exit(_) { count } else { 0 }) + total(node.children, escapes)
+  node.children.all(child => block < child < escapes.size)
+    and escapes.get(block) == cut_short - total(node.exits, counts)
+    and cut_short <= count
+    and if node.kind is :do_while(_) {
+      node.children.size == 1 and total(node.children, counts) >= count
+    }
 }

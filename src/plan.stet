@@ -16,9 +16,12 @@ pub type Source =
   | impossible        // No completed run includes the block, so its count is 0.
 
 pub type Plan { outline: Frozen<Outline>, solver: Solver, sources: List<Source> }
+  claim @solver.flow.edges.size == @outline.nodes.size and has_every_run(@solver.flow, @outline)
 
 // Places the counters where the tree's weights and passes say that they'll be hit least often.
 pub fn Plan.new(tree: Block) -> Plan fails BadTree {
+  claim if succeeds { result.is_for(tree) }
+
   outline = Outline.of(tree)
   expected_counts = estimate.expected_counts(outline)
   Plan.place(outline, expected_counts)
@@ -27,6 +30,8 @@ pub fn Plan.new(tree: Block) -> Plan fails BadTree {
 // Places the counters by how often you expect the block with each name to start, as an earlier
 // report might tell you. The frequencies in the tree are ignored.
 pub fn Plan.from_expected(tree: Block, expected_count: fn(Str) -> Frequency) -> Plan fails BadTree {
+  claim if succeeds { result.is_for(tree) }
+
   outline = Outline.of(tree)
   expected_counts: List<F64> = outline.nodes.map(node => expected_count(node.name))
   Plan.place(outline, expected_counts)
@@ -69,4 +74,16 @@ pub fn Plan.source(self, name: Str) -> read Source {
   require @has(name)
 
   @sources[@outline.number_of(name)]
+}
+
+// The claims above are written in these terms, which are never compiled.
+
+// Whether this is the tree that the plan was made from.
+spec fn Plan.is_for(self, tree: Block) -> Bool { identical(@outline.blocks[root], tree) }
+
+// Whether these are completed runs of the plan's tree, and few enough that each count fits in an
+// Int.
+spec fn Plan.covers(self, history: History) -> Bool {
+  history.is_of(@outline.blocks[root])
+    and every node in @outline.nodes { history.count(node.name) <= Int.max_value() }
 }

@@ -40,16 +40,10 @@ pub type Report { outline: Frozen<Outline>, counts: List<Int> }
 pub fn Plan.report(self, readings: [Int]) -> Report fails BadReadings {
   claim if succeeds { identical(result.outline, @outline) }
 
-  // Readings from a round trip give what a counter on each block would have shown.
-  // - That completed runs are round trips, and pass the checks on loops, is only tested.
-  claim every trip: List<Int> {
-    if @would_read(readings, trip) {
-      if succeeds {
-        result.counts == tallies(@solver.flow, trip)
-      } else {
-        fails :too_many_exits(_) or fails :too_few_passes(_) or fails :never_entered(_)
-      }
-    }
+  // The readings of completed runs are accepted, and give what a counter on each block would have
+  // shown.
+  claim every history: History {
+    if @covers(history) and @would_read(readings, history) { succeeds and result.shows(history) }
   }
 
   // Readings that imply a negative count are rejected, with such a count and its block's name.
@@ -69,10 +63,13 @@ pub fn Plan.report(self, readings: [Int]) -> Report fails BadReadings {
     }
   }
 
-  prove every trip: List<Int> {
-    if @would_read(readings, trip) { @solver.explains(tallies(@solver.flow, trip), readings) }
+  prove every history: History {
+    if @covers(history) and @would_read(readings, history) {
+      @solver.explains(counts_of(@outline, history), readings)
+        and are_possible(@outline, counts_of(@outline, history))
+    }
   } by {
-    round_trips_balance(@solver.flow, trip)
+    history_is_possible(@solver.flow, @outline, history)
   }
 
   if readings.size != @solver.counted.size { fail :wrong_size(@solver.counted.size, readings.size) }
@@ -124,10 +121,16 @@ fn Report.is_outermost_unreached(self, block: Size) -> Bool {
 
 // The claims above are written in these terms, which are never compiled.
 
-// Whether the counters would show these readings after this round trip.
-spec fn Plan.would_read(self, readings: [Int], trip: [Int]) -> Bool {
-  is_round_trip(@solver.flow, trip)
-    and readings == @solver.counted.map(block => trip.count_of(block))
+// Whether the counters would show these readings after these runs.
+spec fn Plan.would_read(self, readings: [Int], history: History) -> Bool {
+  readings.size == @solver.counted.size and every counter, block in @solver.counted {
+    @outline.nodes.get(block) is some(node) and readings[counter] == history.count(node.name)
+  }
+}
+
+// Whether each block's count is the number of times that these runs started it.
+spec fn Report.shows(self, history: History) -> Bool {
+  every block, node in @outline.nodes { @counts.get(block) == history.count(node.name) }
 }
 
 // Whether a block never ran, though every block around it did.
