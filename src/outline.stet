@@ -75,6 +75,8 @@ pub fn Outline.number_of(self, name: Str) -> Size {
 }
 
 pub fn Outline.names_of(self, blocks: [Size]) -> List<Text> {
+  claim result == @names(blocks)
+
   blocks.map(block => @nodes[block].name)
 }
 
@@ -137,6 +139,10 @@ fn Draft.find_enclosing(self, name: Str, path: [Open]) -> Size? {
 }
 
 // The claims above are written in these terms, which are never compiled.
+
+pub spec fn Outline.names(self, blocks: [Int]) -> [Text] {
+  blocks.map(block => @nodes.get(block)?.name else "")
+}
 
 // Whether `block` is `outer`, or is inside it at any depth.
 pub spec fn Outline.is_within(self, block: Int, outer: Int) -> Bool {

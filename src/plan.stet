@@ -17,6 +17,9 @@ pub type Source =
 
 pub type Plan { outline: Frozen<Outline>, solver: Solver, sources: List<Source> }
   claim @solver.flow.edges.size == @outline.nodes.size and has_every_run(@solver.flow, @outline)
+  // The sources say just what the solver does.
+  claim @sources.size == @outline.nodes.size and is_rising(@solver.counted)
+  claim every block, source in @sources { describes(@outline, @solver, block, source) }
 
 // Places the counters where the tree's weights and passes say that they'll be hit least often.
 pub fn Plan.new(tree: Block) -> Plan fails BadTree {
@@ -43,8 +46,29 @@ fn Plan.place(take outline: Outline, expected_counts: [F64]) -> Plan {
   solver = Solver.new(flow, counted)
 
   var sources = List.filled(outline.nodes.size, Source.impossible)
-  for counter, block in solver.counted { sources[block] = :counter(counter) }
-  for equation in solver.equations {
+  for counter, block in solver.counted {
+    invariant sources.size == outline.nodes.size
+    invariant every other, source in sources {
+      if solver.counted[..counter].has(other) {
+        describes(outline, solver, other, source)
+      } else {
+        source is :impossible
+      }
+    }
+
+    sources[block] = :counter(counter)
+  }
+
+  for at, equation in solver.equations {
+    invariant sources.size == outline.nodes.size
+    invariant every other, source in sources {
+      if is_known(solver.counted, solver.equations, at, other) {
+        describes(outline, solver, other, source)
+      } else {
+        source is :impossible
+      }
+    }
+
     plus = outline.names_of(equation.plus)
     minus = outline.names_of(equation.minus)
     sources[equation.block] = :derived(Formula { plus, minus })
@@ -55,7 +79,11 @@ fn Plan.place(take outline: Outline, expected_counts: [F64]) -> Plan {
 
 // The names of the blocks that have counters, in the order that they're written. Counter 0 is
 // first.
-pub fn Plan.counters(self) -> List<Text> { @outline.names_of(@solver.counted) }
+pub fn Plan.counters(self) -> List<Text> {
+  claim result == @counted_names()
+
+  @outline.names_of(@solver.counted)
+}
 
 // Whether the tree has a block with this name.
 pub fn Plan.has(self, name: Str) -> Bool { @outline.has(name) }
@@ -64,6 +92,7 @@ pub fn Plan.has(self, name: Str) -> Bool { @outline.has(name) }
 pub fn Plan.counter_on(self, name: Str) -> Size? {
   // A misspelled name would spoil the counts if it passed for a block with no counter.
   require @has(name)
+  claim result == @counted_names().find(name)
 
   if @source(name) is :counter(counter) { counter } else { none }
 }
@@ -72,8 +101,56 @@ pub fn Plan.counter_on(self, name: Str) -> Size? {
 pub fn Plan.source(self, name: Str) -> read Source {
   from self
   require @has(name)
+  claim @sources.get(number(@outline, name)) == result
+  claim (if result is :counter(counter) { some(counter) } else { none })
+    == @counted_names().find(name)
 
-  @sources[@outline.number_of(name)]
+  // A formula is true of any completed runs, and only names blocks that are worked out earlier.
+  claim if result is :derived(formula) {
+    every history: History {
+      if @covers(history) {
+        history.count(name)
+          == formula.plus.sum(term => history.count(term))
+            - formula.minus.sum(term => history.count(term))
+      }
+    }
+  }
+
+  claim if result is :derived(formula) {
+    every term in formula.plus + formula.minus { @has(term) and @turn_of(term) < @turn_of(name) }
+  }
+
+  // No completed run includes a block that's called impossible.
+  claim if result is :impossible {
+    every history: History {
+      if history.is_of(@outline.blocks[root]) { history.count(name) == 0 }
+    }
+  }
+
+  block = @outline.number_of(name)
+  prove every history: History {
+    if history.is_of(@outline.blocks[root]) {
+      is_balanced(@solver.flow, counts_of(@outline, history))
+    }
+  } by {
+    history_is_possible(@solver.flow, @outline, history)
+  }
+
+  prove every history: History {
+    every equation in @solver.equations {
+      if @covers(history) {
+        history.count(@outline.nodes[equation.block].name)
+          == @outline.names(equation.plus).sum(term => history.count(term))
+            - @outline.names(equation.minus).sum(term => history.count(term))
+      }
+    }
+  } by {
+    totals_by_name(@outline, history, equation.plus)
+    totals_by_name(@outline, history, equation.minus)
+    prove equation.holds_for(counts_of(@outline, history))
+  }
+
+  @sources[block]
 }
 
 // The claims above are written in these terms, which are never compiled.
@@ -86,4 +163,29 @@ spec fn Plan.is_for(self, tree: Block) -> Bool { identical(@outline.blocks[root]
 spec fn Plan.covers(self, history: History) -> Bool {
   history.is_of(@outline.blocks[root])
     and every node in @outline.nodes { history.count(node.name) <= Int.max_value() }
+}
+
+// The names of the blocks that have counters, in the order of their readings.
+spec fn Plan.counted_names(self) -> [Text] { @outline.names(@solver.counted) }
+
+// When a block's count is worked out. This is 0 if it's known from the start.
+spec fn Plan.turn_of(self, name: Text) -> Int {
+  claim result >= 0
+
+  at = @solver.equations.find_where(equation => equation.block == number(@outline, name))
+    else return 0
+  at + 1
+}
+
+spec fn describes(outline: Outline, solver: Solver, block: Int, source: Source) -> Bool {
+  match source {
+    :counter(counter) => solver.counted.get(counter) is some(counted) and counted == block
+    :derived(formula) => any equation in solver.equations {
+      equation.block == block
+        and formula.plus == outline.names(equation.plus)
+        and formula.minus == outline.names(equation.minus)
+    }
+    :impossible => source_of(solver.flow, block) < 0
+      and not any counted in solver.counted { counted == block }
+  }
 }

@@ -123,9 +123,7 @@ fn Report.is_outermost_unreached(self, block: Size) -> Bool {
 
 // Whether the counters would show these readings after these runs.
 spec fn Plan.would_read(self, readings: [Int], history: History) -> Bool {
-  readings.size == @solver.counted.size and every counter, block in @solver.counted {
-    @outline.nodes.get(block) is some(node) and readings[counter] == history.count(node.name)
-  }
+  readings == @counted_names().map(name => history.count(name))
 }
 
 // Whether each block's count is the number of times that these runs started it.

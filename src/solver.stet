@@ -331,7 +331,7 @@ spec fn Equation.follows_from(self, flow: Flow) -> Bool {
   }
 }
 
-spec fn Equation.holds_for(self, counts: [Int]) -> Bool {
+pub spec fn Equation.holds_for(self, counts: [Int]) -> Bool {
   @block < counts.size and counts[@block] == total(@plus, counts) - total(@minus, counts)
 }
 
