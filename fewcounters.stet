@@ -4,12 +4,12 @@ pub module
 
 part src/tree, src/plan, src/report, src/annotated, src/unreached_proofs
 
-import ./src/balance { is_balanced, source_of }
+import ./src/balance { is_balanced, source_of, total }
 import ./src/consistency
 import ./src/estimate
 import ./src/flow { Flow }
 import ./src/flow_proofs { has_every_run }
-import ./src/outline { Outline, is_rising, root }
+import ./src/outline { Outline, root }
 import ./src/placement
 import ./src/run_counts { are_possible, counts_of, history_is_possible, totals_by_name }
 import ./src/run_walks { number }

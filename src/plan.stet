@@ -18,7 +18,7 @@ pub type Source =
 pub type Plan { outline: Frozen<Outline>, solver: Solver, sources: List<Source> }
   claim @solver.flow.edges.size == @outline.nodes.size and has_every_run(@solver.flow, @outline)
   // The sources say just what the solver does.
-  claim @sources.size == @outline.nodes.size and is_rising(@solver.counted)
+  claim @sources.size == @outline.nodes.size
   claim every block, source in @sources { describes(@outline, @solver, block, source) }
 
 // Places the counters where the tree's weights and passes say that they'll be hit least often.

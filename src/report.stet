@@ -46,21 +46,29 @@ pub fn Plan.report(self, readings: [Int]) -> Report fails BadReadings {
     if @covers(history) and @would_read(readings, history) { succeeds and result.shows(history) }
   }
 
+  // Whatever the readings came from, the counts are the ones that they and the formulas imply.
+  claim if succeeds { @implies(readings, result.counts) }
+  claim (fails :wrong_size(_, _)) == (readings.size != @counted_names().size)
+
   // Readings that imply a negative count are rejected, with such a count and its block's name.
   claim every implied: List<Int> {
-    if @solver.explains(implied, readings) and implied.any(count => count < 0) {
+    if @implies(readings, implied) and implied.any(count => count < 0) {
       fails :negative_count(_, _)
     }
   }
 
   claim if fails :negative_count(name, count) {
     count < 0 and every implied: List<Int> {
-      if @solver.explains(implied, readings) {
-        any block, node in @outline.nodes {
-          node.name == name and block < implied.size and implied[block] == count
-        }
+      if @implies(readings, implied) {
+        implied.get(number(@outline, name)) is some(implied_count) and implied_count == count
       }
     }
+  }
+
+  prove every implied: List<Int> {
+    @implies(readings, implied) == @solver.explains(implied, readings)
+  } by {
+    sources_are_equations(self, readings, implied)
   }
 
   prove every history: History {
@@ -124,6 +132,57 @@ fn Report.is_outermost_unreached(self, block: Size) -> Bool {
 // Whether the counters would show these readings after these runs.
 spec fn Plan.would_read(self, readings: [Int], history: History) -> Bool {
   readings == @counted_names().map(name => history.count(name))
+}
+
+// Whether these counts are what each block's source gives, with these readings.
+spec fn Plan.implies(self, readings: [Int], counts: [Int]) -> Bool {
+  opaque
+
+  readings.size == @counted_names().size
+    and counts.size == @sources.size
+    and every block, source in @sources {
+      counts[block] == match source {
+        :counter(counter) => readings.get(counter) else 0
+        :derived(formula) => @total_of(formula.plus, counts) - @total_of(formula.minus, counts)
+        :impossible => 0
+      }
+    }
+}
+
+spec fn Plan.total_of(self, names: [Text], counts: [Int]) -> Int {
+  names.sum(name => counts.get(number(@outline, name)) else 0)
+}
+
+proof fn sources_are_equations(plan: Plan, readings: [Int], counts: [Int]) {
+  claim plan.implies(readings, counts) == plan.solver.explains(counts, readings)
+
+  prove every equation in plan.solver.equations {
+    plan.sources[equation.block] is :derived(formula)
+      and formula.plus == plan.outline.names(equation.plus)
+      and formula.minus == plan.outline.names(equation.minus)
+      and plan.total_of(formula.plus, counts) == total(equation.plus, counts)
+      and plan.total_of(formula.minus, counts) == total(equation.minus, counts)
+  } by {
+    names_find_counts(plan, equation.plus, counts)
+    names_find_counts(plan, equation.minus, counts)
+  }
+
+  prove every counter, block in plan.solver.counted {
+    plan.sources[block] is :counter(listed) and listed == counter
+  }
+
+  prove every block, edge in plan.solver.flow.edges {
+    (edge is none) == (plan.sources[block] is :impossible)
+  }
+
+  unfold plan.implies(readings, counts)
+}
+
+proof fn names_find_counts(plan: Plan, blocks: [Int], counts: [Int]) {
+  require every block in blocks { 0 <= block < plan.outline.nodes.size }
+  claim plan.total_of(plan.outline.names(blocks), counts) == total(blocks, counts)
+
+  if blocks.size > 0 { names_find_counts(plan, blocks[..blocks.size - 1], counts) }
 }
 
 // Whether each block's count is the number of times that these runs started it.

@@ -8,6 +8,7 @@ import ./balance {
   arriving, is_balanced, is_listed_once, leaving, one_if, source_of, target_of, total,
 }
 import ./flow { Flow }
+import ./outline { is_rising }
 import ./placement { is_leaf, leaves_no_cycle }
 
 // The count of `block` is the total of those in `plus`, less the total of those in `minus`.
@@ -19,7 +20,7 @@ pub type Solver {
   // Each one only uses counted blocks, and those of earlier equations.
   pub readonly equations: List<Equation>,
 }
-  claim every block in @counted { block < @flow.edges.size }
+  claim is_rising(@counted) and every block in @counted { source_of(@flow, block) >= 0 }
   // Each equation holds for any counts that balance.
   claim every equation in @equations { equation.follows_from(@flow) }
   // Each one gives a new count from known ones, and together they give all that aren't always 0.
@@ -38,6 +39,7 @@ pub type Solver {
 pub data OutOfRange { block: Size, count: i128 }
 
 pub fn Solver.new(take flow: Flow, take counted: List<Size>) -> Solver {
+  proved require is_rising(counted) and every block in counted { source_of(flow, block) >= 0 }
   proved require leaves_no_cycle(flow, counted)
   claim identical(result.flow, old flow) and result.counted == old counted
 
@@ -79,11 +81,11 @@ pub fn Solver.solve(self, readings: [Int]) -> List<Int> fails OutOfRange {
   // The counters are enough: there's always an answer, or a count that's out of range.
   claim never panics
   claim if succeeds {
-    result.size == @flow.edges.size and every count in result { count >= 0 }
+    @explains(result, readings) and every count in result { count >= 0 }
   }
 
-  // If some counts balance and match the readings, they're the answer, unless one of them is
-  // negative.
+  // If some counts meet the equations and match the readings, they're the answer, unless one of
+  // them is negative.
   claim if succeeds {
     every counts: List<Int> {
       if @explains(counts, readings) { result == counts }
@@ -109,6 +111,12 @@ pub fn Solver.solve(self, readings: [Int]) -> List<Int> fails OutOfRange {
       if edge is none or @counted[..counter].has(other) { known[other] is not none }
     }
 
+    invariant every other, edge in @flow.edges {
+      if edge is none { known[other] == 0 }
+    }
+
+    invariant every done in 0..counter { known[@counted[done]] == readings[done] }
+
     known[block] = checked_count(block, readings[counter])
   }
 
@@ -122,8 +130,20 @@ pub fn Solver.solve(self, readings: [Int]) -> List<Int> fails OutOfRange {
       if edge is none or is_known(@counted, @equations, at, other) { known[other] is not none }
     }
 
+    invariant every other, edge in @flow.edges {
+      if edge is none { known[other] == 0 }
+    }
+
+    invariant every counter, block in @counted { known[block] == readings[counter] }
+    invariant every done in 0..at { @equations[done].is_met_by(known) }
+
+    spec known_before = known
     count = known_total(equation.plus, known) - known_total(equation.minus, known)
     known[equation.block] = checked_count(equation.block, count)
+    prove every done in 0..=at { @equations[done].is_met_by(known) } by {
+      totals_agree(@equations[done].plus, or_zero(known_before), or_zero(known))
+      totals_agree(@equations[done].minus, or_zero(known_before), or_zero(known))
+    }
   }
 
   known.map(count => count else panic("every block is counted or has an equation"))
@@ -141,7 +161,7 @@ fn known_total(blocks: [Size], known: [Int?]) -> i128 {
   }
 
   claim never panics
-  claim result >= 0
+  claim result >= 0 and result == total(blocks, or_zero(known))
   claim every counts: List<Int> {
     if agrees(known, counts) { result == total(blocks, counts) }
   }
@@ -316,9 +336,13 @@ fn solving_order(flow: Flow, junctions: [Junction], counted: [Size]) -> List<(Si
 
 // The claims above are written in these terms, which are never compiled.
 
-// Whether these counts balance, and give these readings.
+// Whether these counts meet every equation, and give these readings.
 pub spec fn Solver.explains(self, counts: [Int], readings: [Int]) -> Bool {
-  is_balanced(@flow, counts)
+  counts.size == @flow.edges.size
+    and (every block, edge in @flow.edges {
+      if edge is none { counts[block] == 0 }
+    })
+    and (every equation in @equations { equation.holds_for(counts) })
     and readings.size == @counted.size
     and every counter, block in @counted {
       block < counts.size and counts[block] == readings[counter]
@@ -334,6 +358,10 @@ spec fn Equation.follows_from(self, flow: Flow) -> Bool {
 pub spec fn Equation.holds_for(self, counts: [Int]) -> Bool {
   @block < counts.size and counts[@block] == total(@plus, counts) - total(@minus, counts)
 }
+
+spec fn Equation.is_met_by(self, known: [Int?]) -> Bool { @holds_for(or_zero(known)) }
+
+spec fn or_zero(known: [Int?]) -> [Int] { known.map(count => count else 0) }
 
 spec fn agrees(known: [Int?], counts: [Int]) -> Bool {
   known.size == counts.size and every block in 0..known.size {

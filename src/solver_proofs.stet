@@ -89,3 +89,8 @@ spec fn has_its_junctions(flow: Flow) -> Bool {
       or max(source_of(flow, block), target_of(flow, block)) < flow.junction_count
   }
 }
+
+proof fn totals_agree(blocks: [Int], counts: [Int], others: [Int]) {
+  require every block in blocks { counts.get(block) == others.get(block) }
+  claim total(blocks, counts) == total(blocks, others)
+}
