@@ -12,15 +12,33 @@ pub data Annotated<Note: Owned> {
 
 // The tree with its counters in place. An interpreter or a code generator can walk this without
 // looking up any names.
-pub fn Plan.tree(self) -> Annotated<Source> { annotate(@outline, @sources) }
+pub fn Plan.tree(self) -> Annotated<Source> {
+  claim annotates(result, @outline.blocks[root], @outline, @sources)
+
+  annotate(@outline, @sources)
+}
 
 // The tree with each block's count.
-pub fn Report.tree(self) -> Annotated<Int> { annotate(@outline, @counts) }
+pub fn Report.tree(self) -> Annotated<Int> {
+  claim annotates(result, @outline.blocks[root], @outline, @counts)
+
+  annotate(@outline, @counts)
+}
 
 fn annotate<Note: Owned + Copy>(outline: Outline, notes: [Note]) -> Annotated<Note> {
+  claim annotates(result, outline.blocks[root], outline, notes)
+
   // Going backward leaves each block's children on top of the stack, with the first one uppermost.
   var built = List<Annotated<Note>>()
+  spec var waiting: [Int] = []
   for block, node in reverse outline.nodes {
+    invariant are_waiting(outline, block, waiting) and built.size == waiting.size
+    invariant every at, annotated in built {
+      annotates(annotated, outline.blocks[waiting[waiting.size - 1 - at]], outline, notes)
+    }
+
+    proof children_come_first(outline, block, waiting)
+    spec waiting = [block] + waiting[node.children.size..]
     var children = built.split_off(built.size - node.children.size)
     children.reverse()
     built.push(Annotated { name: node.name, kind: node.kind, note: notes[block], children })
@@ -69,4 +87,64 @@ fn indented_names(outline: Outline) -> List<Text> {
   }
 
   lines
+}
+
+// The claims above are written in these terms, which are never compiled.
+
+// Whether this is the user's block and all that's in it, with the note for each one's name.
+spec fn annotates<Note: Owned + Copy>(
+  annotated: Annotated<Note>,
+  block: Block,
+  outline: Outline,
+  notes: [Note],
+) -> Bool {
+  annotated.name == block.name
+    and identical(annotated.kind, block.kind)
+    and notes.get(number(outline, block.name)) is some(note)
+    and identical(annotated.note, note)
+    and annotated.children.size == block.children.size
+    and every at, child in block.children {
+      annotates(annotated.children[at], child, outline, notes)
+    }
+}
+
+// Whether these are the blocks from `first` on whose parents come before it, in order.
+spec fn are_waiting(outline: Outline, first: Int, blocks: [Int]) -> Bool {
+  is_rising(blocks)
+    and (every block in blocks {
+      first <= block < outline.nodes.size and parent_of(outline.nodes, block) < first
+    })
+    and every block in max(first, 0)..outline.nodes.size {
+      if parent_of(outline.nodes, block) < first { blocks.has(block) }
+    }
+}
+
+proof fn children_come_first(outline: Outline, block: Int, waiting: [Int]) {
+  require 0 <= block < outline.nodes.size, are_waiting(outline, block + 1, waiting)
+
+  spec children = outline.nodes[block].children
+  claim children.size <= waiting.size and every at, child in children { waiting[at] == child }
+  claim are_waiting(outline, block, [block] + waiting[children.size..])
+
+  prove every at, child in children { at < waiting.size and waiting[at] == child } by {
+    child_is_in_place(outline, block, waiting, at)
+  }
+}
+
+proof fn child_is_in_place(outline: Outline, block: Int, waiting: [Int], at: Int) {
+  require 0 <= block < outline.nodes.size, are_waiting(outline, block + 1, waiting)
+
+  spec children = outline.nodes[block].children
+
+  require 0 <= at < children.size
+  decreases at
+
+  claim at < waiting.size and waiting[at] == children[at]
+
+  if at > 0 { child_is_in_place(outline, block, waiting, at - 1) }
+  prove waiting.has(children[at])
+  prove at < waiting.size and waiting[at] <= children[at]
+  prove encloses(outline.nodes, block, children[at])
+  prove parent_of(outline.nodes, waiting[at]) == block
+  prove any child in children { child == waiting[at] }
 }
