@@ -1,0 +1,205 @@
+// The proof that every walk from the start of a tree back to its start is what some completed runs
+// do. None of this is compiled.
+
+import ./control {
+  after, are_links_of, before, inside, is_move, is_move_within, link_is_sound, move_after,
+  trip_along, walks,
+}
+import ./outline { Outline, encloses, root }
+import ./routes { Route, is_route }
+import ./run_walks {
+  can_be_inner, end_of, is_run_in, number, point_after, run_fits, trip_of, trip_within,
+}
+import ./runs { History, Run, is_run_of }
+
+// Whether some completed runs start just these blocks.
+pub spec fn can_happen(outline: Outline, trip: [Int]) -> Bool {
+  opaque
+
+  any history: History {
+    history.is_of(outline.blocks[root]) and trip_of(outline, history.runs) == trip
+  }
+}
+
+pub proof fn walk_can_happen(outline: Outline, links: [(Int, Int)], trip: [Int]) {
+  require are_links_of(outline, links), walks(links, before(root), trip, before(root))
+  claim can_happen(outline, trip)
+
+  prove every route: Route {
+    if is_route(links, route.steps, before(root), before(root)) {
+      can_happen(outline, trip_along(route.steps))
+    }
+  } by {
+    history = read_history(outline, links, route.steps)
+    prove history.is_of(outline.blocks[root])
+      and trip_of(outline, history.runs) == trip_along(route.steps)
+    unfold can_happen(outline, trip_along(route.steps))
+  }
+
+  unfold walks(links, before(root), trip, before(root))
+}
+
+// Reads a route as a parser would.
+spec fn read_history(outline: Outline, links: [(Int, Int)], steps: [(Int, Int)]) -> History {
+  require are_links_of(outline, links), is_route(links, steps, before(root), before(root))
+  decreases steps.size
+  claim result.is_of(outline.blocks[root]) and trip_of(outline, result.runs) == trip_along(steps)
+
+  if steps.size == 0 { return History { runs: [] } }
+  proof link_is_sound(outline, links, steps[0])
+  first = read_run(outline, links, just_started(outline, root), inside(root), steps[1..])
+  prove first.run.leaving is none and is_run_of(first.run, outline.blocks[root]) by {
+    unfold is_run_in(outline, first.run)
+  }
+
+  proof link_is_sound(outline, links, first.rest[0])
+  prove first.rest[0].1 == before(root)
+  History { runs: [first.run] + read_history(outline, links, first.rest[1..]).runs }
+}
+
+// A run, and the steps that are left after it.
+spec data Reading { run: Run, rest: List<(Int, Int)> }
+
+spec fn just_started(outline: Outline, block: Int) -> Run {
+  Run { name: outline.nodes.get(block)?.name else "", inner: [], leaving: none }
+}
+
+// Whether this is a run so far, which has brought control to this point.
+spec fn is_midway(outline: Outline, run: Run, point: Int) -> Bool {
+  block = number(outline, run.name)
+  node = outline.nodes.get(block) else return false
+  run.leaving is none
+    and (every at, inner in run.inner {
+      inner.leaving is none and can_be_inner(outline, block, at, inner)
+    })
+    and (node.kind is not :choice(_) or run.inner.size <= 1)
+    and (point == point_after(outline, run, run.inner.size)
+      or (point == inside(block) and node.kind is :while_loop(_) | :do_while(_) | :forever))
+}
+
+// Whether the run is over, and any exit that it took is for a block around it.
+spec fn is_over(outline: Outline, run: Run) -> Bool {
+  is_run_in(outline, run)
+    and if run.leaving is some(target) {
+      encloses(outline.nodes, number(outline, target), number(outline, run.name))
+    }
+}
+
+// Finishes a run that's midway.
+spec fn read_run(
+  outline: Outline,
+  links: [(Int, Int)],
+  run: Run,
+  point: Int,
+  steps: [(Int, Int)],
+) -> Reading {
+  require are_links_of(outline, links),
+    is_midway(outline, run, point),
+    is_route(links, steps, point, before(root))
+  decreases steps.size
+  claim result.run.name == run.name and is_over(outline, result.run)
+  claim result.rest.size < steps.size
+    and is_route(links, result.rest, end_of(outline, result.run), before(root))
+  claim trip_within(outline, result.run) + trip_along(result.rest)
+    == trip_within(outline, run) + trip_along(steps)
+
+  block = number(outline, run.name)
+  next = steps[0].1
+  rest = steps[1..]
+  proof next_move(outline, links, run, point, next)
+  prove trip_along(steps) == trip_along(rest)
+  if outline.nodes[block].kind is :exit(target) {
+    return Reading { run: Run { ..run, leaving: target }, rest }
+  }
+
+  if next == after(block) { return Reading { run, rest } }
+  if next == inside(block) { return read_run(outline, links, run, next, rest) }
+
+  child = next / 3
+  proof link_is_sound(outline, links, rest[0])
+  prove trip_along(rest) == [child] + trip_along(rest[1..])
+  inner = read_run(outline, links, just_started(outline, child), inside(child), rest[1..])
+  longer = with_inner(run, inner.run)
+  proof inner_run_is_added(outline, run, inner.run)
+  prove trip_within(outline, longer) + trip_along(inner.rest)
+    == trip_within(outline, run) + trip_along(steps)
+  if inner.run.leaving is not none { return Reading { run: longer, rest: inner.rest } }
+  read_run(outline, links, longer, after(child), inner.rest)
+}
+
+spec fn with_inner(run: Run, inner: Run) -> Run {
+  leaving = if inner.leaving == run.name { none } else { inner.leaving }
+  Run { name: run.name, inner: run.inner + [inner], leaving }
+}
+
+// Whether a run that's midway can start this child next.
+spec fn can_start(outline: Outline, run: Run, child: Int) -> Bool {
+  node = outline.nodes.get(number(outline, run.name)) else return false
+  (any place, listed in node.children {
+    listed == child and (node.kind is not :sequence or place == run.inner.size)
+  }) and (node.kind is not :choice(_) or run.inner.size == 0)
+}
+
+proof fn next_move(outline: Outline, links: [(Int, Int)], run: Run, point: Int, next: Int) {
+  require are_links_of(outline, links), is_midway(outline, run, point), links.has((point, next))
+
+  spec block = number(outline, run.name)
+  claim point % 3 != 0
+  claim if outline.nodes[block].kind is :exit(target) {
+    next == after(number(outline, target)) and is_over(outline, Run { ..run, leaving: target })
+  } else if next == after(block) {
+    is_over(outline, run)
+  } else if next == inside(block) {
+    is_midway(outline, run, next)
+  } else {
+    next % 3 == 0
+      and can_start(outline, run, next / 3)
+      and is_midway(outline, run, point_after(outline, run, run.inner.size))
+  }
+
+  link_is_sound(outline, links, (point, next))
+  node = outline.nodes[block]
+  owner_moves(outline, block, point, next)
+  run_fits(outline, run)
+  if node.kind is :exit(target) { run_fits(outline, Run { ..run, leaving: target }) }
+  if node.kind is :step | :sequence {
+    prove run.inner.size <= node.children.size
+    prove point == move_after(block, node.children, run.inner.size).0
+    prove (point, next) == move_after(block, node.children, run.inner.size)
+  }
+}
+
+// Only a block itself decides where control goes from inside it, or from the end of a child.
+proof fn owner_moves(outline: Outline, block: Int, from: Int, to: Int) {
+  require 0 <= block < outline.nodes.size, is_move(outline, outline.nodes.size, (from, to))
+
+  spec node = outline.nodes[block]
+
+  require from == inside(block) or any child in node.children { from == after(child) }
+
+  claim if node.kind is :exit(target) {
+    to == after(number(outline, target))
+  } else {
+    is_move_within(block, node, (from, to))
+  }
+
+  prove every other, other_node in outline.nodes {
+    if is_move_within(other, other_node, (from, to)) { other == block }
+  }
+}
+
+proof fn inner_run_is_added(outline: Outline, run: Run, inner: Run) {
+  require is_midway(outline, run, point_after(outline, run, run.inner.size))
+  require is_over(outline, inner), can_start(outline, run, number(outline, inner.name))
+
+  spec longer = with_inner(run, inner)
+  claim trip_within(outline, longer) == trip_within(outline, run) + trip_within(outline, inner)
+  claim if inner.leaving is none {
+    is_midway(outline, longer, end_of(outline, inner))
+  } else {
+    is_over(outline, longer) and end_of(outline, longer) == end_of(outline, inner)
+  }
+
+  prove can_be_inner(outline, number(outline, run.name), run.inner.size, inner)
+  run_fits(outline, longer)
+}
