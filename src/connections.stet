@@ -68,7 +68,7 @@ pub data Groups { labels: List<Size>, count: Size }
 
 pub fn Groups.of(node_count: Size, links: [(Int, Int)]) -> Groups {
   proved require every link in links { 0 <= link.0 < node_count and 0 <= link.1 < node_count }
-  claim result.labels.size == node_count
+  claim result.labels.size == node_count and every label in result.labels { label < node_count }
   claim every link in links { result.labels[link.0] == result.labels[link.1] }
   claim joins_no_more(links, result.labels)
 

@@ -59,3 +59,18 @@ pub spec fn times_started(run: Run, name: Text) -> Int {
 
   Int(run.name == name) + run.inner.sum(inner => times_started(inner, name))
 }
+
+// Whether no sum, difference or other rule could give this block's count from those of the others.
+// That's so if two histories agree on all of theirs, and differ on its own.
+pub spec fn cannot_be_deduced(tree: Block, name: Text, others: [Text]) -> Bool {
+  opaque
+
+  any first: History {
+    any second: History {
+      first.is_of(tree)
+        and second.is_of(tree)
+        and first.count(name) != second.count(name)
+        and every other in others { other == name or first.count(other) == second.count(other) }
+    }
+  }
+}

@@ -1,0 +1,375 @@
+// The proof that a block's count can change while those of some others stay the same, if its ends
+// are joined by a detour around them. None of this is compiled.
+
+import ./balance { one_if, source_of }
+import ./connections { are_together, joins_no_more }
+import ./control {
+  after, are_links_of, before, has_start, inside, link_is_sound, link_walks, route_walks,
+  trip_along, walks, walks_join,
+}
+import ./flow { Flow }
+import ./flow_proofs { is_flow_of, is_live }
+import ./outline { Outline, root }
+import ./placement { crosses }
+import ./routes { Route, is_route, leads_on, leads_to, link_leads, route_leads }
+import ./run_walks { trip_counts, trip_of }
+import ./runs { History, cannot_be_deduced }
+import ./walk_runs { can_happen, walk_can_happen }
+
+// Whether the only rules that tie one block's count to those of others are the graph's own.
+pub spec fn has_no_other_rules(flow: Flow, outline: Outline) -> Bool {
+  opaque
+
+  every watched: List<Size> {
+    every block in watched {
+      if source_of(flow, block) >= 0
+          and watched.all(other => other < outline.nodes.size)
+          and has_detour(flow, watched, block) {
+        cannot_be_deduced(outline.blocks[root], outline.nodes[block].name, outline.names(watched))
+      }
+    }
+  }
+}
+
+// Whether this block's ends are joined by edges that aren't watched.
+pub spec fn has_detour(flow: Flow, watched: [Int], block: Int) -> Bool {
+  opaque
+
+  every side: List<Bool> {
+    if crosses(flow, side, block) {
+      any other in 0..flow.edges.size { crosses(flow, side, other) and not watched.has(other) }
+    }
+  }
+}
+
+// Whether points only share a junction if live moves join them.
+pub spec fn has_least_junctions(
+  links: [(Int, Int)],
+  live_moves: [(Int, Int)],
+  labels: [Int],
+) -> Bool {
+  joins_no_more(live_moves, labels)
+    and labels.size <= 1 << 48
+    and (every label in labels { 0 <= label < labels.size })
+    and every move in live_moves {
+      links.has(move) and move.0 % 3 != 0 and is_live(links, move.0) and is_live(links, move.1)
+    }
+}
+
+pub proof fn detours_free_counts(
+  flow: Flow,
+  outline: Outline,
+  links: [(Int, Int)],
+  live_moves: [(Int, Int)],
+  labels: [Int],
+) {
+  require is_flow_of(flow, outline, links, labels), has_least_junctions(links, live_moves, labels)
+  claim has_no_other_rules(flow, outline)
+
+  prove every watched: List<Size> {
+    every block in watched {
+      if source_of(flow, block) >= 0
+          and watched.all(other => other < outline.nodes.size)
+          and has_detour(flow, watched, block) {
+        cannot_be_deduced(outline.blocks[root], outline.nodes[block].name, outline.names(watched))
+      }
+    }
+  } by {
+    start_is_live(outline, links, block)
+    lies_between_walks(outline, links, before(block), inside(block))
+    prove every around: Trips {
+      if goes_around(links, around, before(block), inside(block)) {
+        cannot_be_deduced(outline.blocks[root], outline.nodes[block].name, outline.names(watched))
+      }
+    } by {
+      detour_is_level(flow, outline, links, live_moves, labels, watched, around.first, block)
+      level_start_is_free(outline, links, watched, around, block)
+    }
+  }
+
+  unfold has_no_other_rules(flow, outline)
+}
+
+spec data Trips { first: List<Int>, second: List<Int> }
+
+// Whether the first walks from the start of the tree to `from`, and the second from `to` back
+// there.
+spec fn goes_around(links: [(Int, Int)], trips: Trips, from: Int, to: Int) -> Bool {
+  walks(links, before(root), trips.first, from) and walks(links, to, trips.second, before(root))
+}
+
+// Whether some walk to this point starts each watched block as often as `base` does, together with
+// some completed runs. That spreads both ways along each live link that starts no watched block.
+spec fn is_level(links: [(Int, Int)], watched: [Int], base: [Int], point: Int) -> Bool {
+  opaque
+
+  any trips: Trips { shows_level(links, watched, base, point, trips) }
+}
+
+spec fn shows_level(
+  links: [(Int, Int)],
+  watched: [Int],
+  base: [Int],
+  point: Int,
+  trips: Trips,
+) -> Bool {
+  walks(links, before(root), trips.first, point)
+    and walks(links, before(root), trips.second, before(root))
+    and every block in watched {
+      trips.first.count_of(block) == trips.second.count_of(block) + base.count_of(block)
+    }
+}
+
+proof fn level_is_shown(
+  links: [(Int, Int)],
+  watched: [Int],
+  base: [Int],
+  point: Int,
+  trips: Trips,
+) {
+  require shows_level(links, watched, base, point, trips)
+  claim is_level(links, watched, base, point)
+
+  unfold is_level(links, watched, base, point)
+}
+
+proof fn level_spreads(
+  outline: Outline,
+  links: [(Int, Int)],
+  watched: [Int],
+  base: [Int],
+  from: Int,
+  to: Int,
+) {
+  require are_links_of(outline, links),
+    links.has((from, to)),
+    is_live(links, from),
+    is_live(links, to)
+  require from % 3 != 0 or not watched.has(from / 3)
+  claim is_level(links, watched, base, from) == is_level(links, watched, base, to)
+
+  home = before(root)
+  step: [Int] = if from % 3 == 0 { [from / 3] } else { [] }
+  link_walks(links, from, to)
+  prove every trips: Trips {
+    if shows_level(links, watched, base, from, trips) { is_level(links, watched, base, to) }
+  } by {
+    walks_join(links, home, trips.first, from, step, to)
+    level_is_shown(links, watched, base, to, Trips { ..trips, first: trips.first + step })
+  }
+
+  // A walk can't go backward, but it can finish its run and start another. The completed runs then
+  // gain one that takes the link, to make up for that.
+  lies_between_walks(outline, links, from, to)
+  prove every trips: Trips {
+    every around: Trips {
+      if shows_level(links, watched, base, to, trips) and goes_around(links, around, from, to) {
+        is_level(links, watched, base, from)
+      }
+    }
+  } by {
+    walks_join(links, home, trips.first, to, around.second, home)
+    walks_join(links, home, trips.first + around.second, home, around.first, from)
+    run_is_added(links, trips.second, around, from, step, to)
+    level_is_shown(links, watched, base, from, Trips {
+      first: trips.first + around.second + around.first,
+      second: trips.second + around.first + step + around.second,
+    })
+  }
+
+  unfold is_level(links, watched, base, from)
+  unfold is_level(links, watched, base, to)
+}
+
+proof fn run_is_added(
+  links: [(Int, Int)],
+  trip: [Int],
+  around: Trips,
+  from: Int,
+  step: [Int],
+  to: Int,
+) {
+  require walks(links, before(root), trip, before(root)),
+    goes_around(links, around, from, to),
+    walks(links, from, step, to)
+  claim walks(links, before(root), trip + around.first + step + around.second, before(root))
+
+  home = before(root)
+  walks_join(links, home, trip, home, around.first, from)
+  walks_join(links, home, trip + around.first, from, step, to)
+  walks_join(links, home, trip + around.first + step, to, around.second, home)
+}
+
+proof fn detour_is_level(
+  flow: Flow,
+  outline: Outline,
+  links: [(Int, Int)],
+  live_moves: [(Int, Int)],
+  labels: [Int],
+  watched: [Int],
+  base: [Int],
+  block: Int,
+) {
+  require is_flow_of(flow, outline, links, labels), has_least_junctions(links, live_moves, labels)
+  require source_of(flow, block) >= 0,
+    has_detour(flow, watched, block),
+    walks(links, before(root), base, before(block))
+  claim is_level(links, watched, base, inside(block))
+
+  route_walks(links, Route { steps: [] }, before(root), before(root))
+  level_is_shown(links, watched, base, before(block), Trips { first: base, second: [] })
+
+  points = range_list(0, labels.size).map(point => is_level(links, watched, base, point))
+  prove every move in live_moves { are_together(points, move.0, move.1) } by {
+    link_is_sound(outline, links, move)
+    level_spreads(outline, links, watched, base, move.0, move.1)
+  }
+
+  side = junctions_among(points, labels)
+  junctions_keep_sides(live_moves, labels, points)
+  prove every other in 0..flow.edges.size {
+    if source_of(flow, other) >= 0 and not watched.has(other) { not crosses(flow, side, other) }
+  } by {
+    start_is_live(outline, links, other)
+    has_start(outline, links, other)
+    level_spreads(outline, links, watched, base, before(other), inside(other))
+  }
+
+  prove not crosses(flow, side, block) by { unfold has_detour(flow, watched, block) }
+}
+
+// A flag for each junction, which is set if any of its points is flagged.
+spec fn junctions_among(points: [Bool], labels: [Int]) -> [Bool] {
+  range_list(0, labels.size)
+    .map(junction => any point, label in labels { label == junction and points.get(point) == true })
+}
+
+proof fn junctions_keep_sides(moves: [(Int, Int)], labels: [Int], points: [Bool]) {
+  require joins_no_more(moves, labels), points.size == labels.size, labels.size <= 1 << 48
+  require every label in labels { 0 <= label < labels.size }
+  require every move in moves { are_together(points, move.0, move.1) }
+  claim every point, label in labels { junctions_among(points, labels)[label] == points[point] }
+
+  unfold joins_no_more(moves, labels)
+}
+
+// The walk to the inside of the block then makes one history. The other goes by its start.
+proof fn level_start_is_free(
+  outline: Outline,
+  links: [(Int, Int)],
+  watched: [Int],
+  around: Trips,
+  block: Int,
+) {
+  require are_links_of(outline, links),
+    watched.has(block),
+    every other in watched { 0 <= other < outline.nodes.size }
+  require goes_around(links, around, before(block), inside(block)),
+    is_level(links, watched, around.first, inside(block))
+  claim cannot_be_deduced(outline.blocks[root], outline.nodes[block].name, outline.names(watched))
+
+  has_start(outline, links, block)
+  link_walks(links, before(block), inside(block))
+  prove every trips: Trips {
+    if shows_level(links, watched, around.first, inside(block), trips) {
+      cannot_be_deduced(outline.blocks[root], outline.nodes[block].name, outline.names(watched))
+    }
+  } by {
+    fewer = trips.first + around.second
+    more = trips.second + around.first + [block] + around.second
+    walks_join(links, before(root), trips.first, inside(block), around.second, before(root))
+    run_is_added(links, trips.second, around, before(block), [block], inside(block))
+    walk_can_happen(outline, links, fewer)
+    walk_can_happen(outline, links, more)
+    trips_differ(outline, watched, fewer, more, block)
+  }
+
+  unfold is_level(links, watched, around.first, inside(block))
+}
+
+proof fn trips_differ(outline: Outline, watched: [Int], fewer: [Int], more: [Int], block: Int) {
+  require can_happen(outline, fewer), can_happen(outline, more), watched.has(block)
+  require every other in watched {
+    0 <= other < outline.nodes.size
+      and more.count_of(other) == fewer.count_of(other) + one_if(other == block)
+  }
+
+  spec tree = outline.blocks[root]
+  claim cannot_be_deduced(tree, outline.nodes[block].name, outline.names(watched))
+
+  prove every first: History {
+    every second: History {
+      if first.is_of(tree)
+          and trip_of(outline, first.runs) == fewer
+          and second.is_of(tree)
+          and trip_of(outline, second.runs) == more {
+        cannot_be_deduced(tree, outline.nodes[block].name, outline.names(watched))
+      }
+    }
+  } by {
+    prove every other in watched {
+      second.count(outline.nodes[other].name)
+        == first.count(outline.nodes[other].name) + one_if(other == block)
+    } by {
+      trip_counts(outline, first.runs, other)
+      trip_counts(outline, second.runs, other)
+    }
+
+    unfold cannot_be_deduced(tree, outline.nodes[block].name, outline.names(watched))
+  }
+
+  unfold can_happen(outline, fewer)
+  unfold can_happen(outline, more)
+}
+
+proof fn lies_between_walks(outline: Outline, links: [(Int, Int)], from: Int, to: Int) {
+  require are_links_of(outline, links), is_live(links, from), is_live(links, to)
+  claim any around: Trips { goes_around(links, around, from, to) }
+
+  prove links.has((after(root), before(root))) by { unfold are_links_of(outline, links) }
+
+  link_leads(links, after(root), before(root))
+  leads_on(links, to, after(root), before(root))
+  prove every early: Route {
+    every late: Route {
+      if is_route(links, early.steps, before(root), from)
+          and is_route(links, late.steps, to, before(root)) {
+        any around: Trips { goes_around(links, around, from, to) }
+      }
+    }
+  } by {
+    route_walks(links, early, before(root), from)
+    route_walks(links, late, to, before(root))
+    prove goes_around(
+      links,
+      Trips { first: trip_along(early.steps), second: trip_along(late.steps) },
+      from,
+      to,
+    )
+  }
+
+  unfold leads_to(links, before(root), from)
+  unfold leads_to(links, to, before(root))
+}
+
+// The only way on from before a block is to start it.
+proof fn start_is_live(outline: Outline, links: [(Int, Int)], block: Int) {
+  require are_links_of(outline, links),
+    0 <= block < outline.nodes.size,
+    is_live(links, before(block))
+  claim is_live(links, inside(block))
+
+  has_start(outline, links, block)
+  link_leads(links, before(block), inside(block))
+  leads_on(links, before(root), before(block), inside(block))
+  prove every route: Route {
+    if is_route(links, route.steps, before(block), after(root)) {
+      leads_to(links, inside(block), after(root))
+    }
+  } by {
+    link_is_sound(outline, links, route.steps[0])
+    route_leads(links, Route { steps: route.steps[1..] }, inside(block), after(root))
+  }
+
+  unfold leads_to(links, before(block), after(root))
+}
