@@ -10,36 +10,102 @@ import ./control {
 import ./flow { Flow }
 import ./flow_proofs { is_flow_of, is_live }
 import ./outline { Outline, root }
-import ./placement { crosses }
+import ./placement { crosses, has_hotter_detour, is_colder }
 import ./routes { Route, is_route, leads_on, leads_to, link_leads, route_leads }
 import ./run_walks { trip_counts, trip_of }
-import ./runs { History, cannot_be_deduced }
+import ./runs { History, cannot_be_deduced, fewer_tell_no_more }
 import ./walk_runs { can_happen, walk_can_happen }
+
+// Whether this counter's reading can't be deduced from the other counters, even with the counts of
+// all the blocks that are expected to be colder.
+pub spec fn is_irreplaceable(
+  outline: Outline,
+  counted: [Int],
+  expected_counts: [F64],
+  block: Int,
+) -> Bool {
+  outline.nodes.get(block) is some(node)
+    and cannot_be_deduced(
+      outline.blocks[root],
+      node.name,
+      outline.names(counted_or_colder(counted, expected_counts, block)),
+    )
+}
+
+spec fn counted_or_colder(counted: [Int], expected_counts: [F64], block: Int) -> [Int] {
+  range_list(0, expected_counts.size)
+    .filter(other => counted.has(other) or is_colder(expected_counts, other, block))
+}
+
+pub proof fn counter_is_needed(
+  flow: Flow,
+  outline: Outline,
+  counted: [Int],
+  expected_counts: [F64],
+  block: Int,
+) {
+  require has_no_other_rules(flow, outline),
+    has_hotter_detour(flow, counted, expected_counts, block)
+  require flow.edges.size == outline.nodes.size, expected_counts.size == outline.nodes.size
+  require counted.has(block), every other in counted { source_of(flow, other) >= 0 }
+  claim is_irreplaceable(outline, counted, expected_counts, block)
+  claim cannot_be_deduced(outline.blocks[root], outline.nodes[block].name, outline.names(counted))
+
+  watched = counted_or_colder(counted, expected_counts, block)
+  prove every other in 0..expected_counts.size {
+    watched.has(other) == (counted.has(other) or is_colder(expected_counts, other, block))
+  } by {
+    prove range_list(0, expected_counts.size)[other] == other
+  }
+
+  prove every other in counted { watched.has(other) }
+  prove every other in watched { 0 <= other < outline.nodes.size }
+  prove has_detour(flow, watched, block) by {
+    unfold has_hotter_detour(flow, counted, expected_counts, block)
+    unfold has_detour(flow, watched, block)
+  }
+
+  prove is_free(outline, Question { watched, block }) by {
+    unfold has_no_other_rules(flow, outline)
+  }
+
+  fewer_tell_no_more(
+    outline.blocks[root],
+    outline.nodes[block].name,
+    outline.names(watched),
+    outline.names(counted),
+  )
+}
 
 // Whether the only rules that tie one block's count to those of others are the graph's own.
 pub spec fn has_no_other_rules(flow: Flow, outline: Outline) -> Bool {
   opaque
 
-  every watched: List<Size> {
-    every block in watched {
-      if source_of(flow, block) >= 0
-          and watched.all(other => other < outline.nodes.size)
-          and has_detour(flow, watched, block) {
-        cannot_be_deduced(outline.blocks[root], outline.nodes[block].name, outline.names(watched))
-      }
-    }
+  every question: Question {
+    if has_detour(flow, question.watched, question.block) { is_free(outline, question) }
   }
 }
 
-// Whether this block's ends are joined by edges that aren't watched.
-pub spec fn has_detour(flow: Flow, watched: [Int], block: Int) -> Bool {
+// Can the counts of the other watched blocks give this one's?
+spec data Question { watched: List<Int>, block: Int }
+
+spec fn is_free(outline: Outline, question: Question) -> Bool {
+  outline.nodes.get(question.block) is some(node)
+    and cannot_be_deduced(outline.blocks[root], node.name, outline.names(question.watched))
+}
+
+// Whether this block is watched, and its ends are joined by edges that aren't.
+spec fn has_detour(flow: Flow, watched: [Int], block: Int) -> Bool {
   opaque
 
-  every side: List<Bool> {
-    if crosses(flow, side, block) {
-      any other in 0..flow.edges.size { crosses(flow, side, other) and not watched.has(other) }
+  source_of(flow, block) >= 0
+    and watched.has(block)
+    and watched.all(other => 0 <= other < flow.edges.size)
+    and every side: List<Bool> {
+      if crosses(flow, side, block) {
+        any other in 0..flow.edges.size { crosses(flow, side, other) and not watched.has(other) }
+      }
     }
-  }
 }
 
 // Whether points only share a junction if live moves join them.
@@ -66,21 +132,20 @@ pub proof fn detours_free_counts(
   require is_flow_of(flow, outline, links, labels), has_least_junctions(links, live_moves, labels)
   claim has_no_other_rules(flow, outline)
 
-  prove every watched: List<Size> {
-    every block in watched {
-      if source_of(flow, block) >= 0
-          and watched.all(other => other < outline.nodes.size)
-          and has_detour(flow, watched, block) {
-        cannot_be_deduced(outline.blocks[root], outline.nodes[block].name, outline.names(watched))
-      }
-    }
+  prove every question: Question {
+    if has_detour(flow, question.watched, question.block) { is_free(outline, question) }
   } by {
+    Question { watched, block } = question
+    prove source_of(flow, block) >= 0
+        and watched.has(block)
+        and watched.all(other => 0 <= other < flow.edges.size) by {
+      unfold has_detour(flow, watched, block)
+    }
+
     start_is_live(outline, links, block)
     lies_between_walks(outline, links, before(block), inside(block))
     prove every around: Trips {
-      if goes_around(links, around, before(block), inside(block)) {
-        cannot_be_deduced(outline.blocks[root], outline.nodes[block].name, outline.names(watched))
-      }
+      if goes_around(links, around, before(block), inside(block)) { is_free(outline, question) }
     } by {
       detour_is_level(flow, outline, links, live_moves, labels, watched, around.first, block)
       level_start_is_free(outline, links, watched, around, block)

@@ -20,10 +20,20 @@ pub type Plan { outline: Frozen<Outline>, solver: Solver, sources: List<Source> 
   // The sources say just what the solver does.
   claim @sources.size == @outline.nodes.size
   claim every block, source in @sources { describes(@outline, @solver, block, source) }
+  // No counter's reading can be deduced from the others.
+  claim every name in @counted_names() {
+    cannot_be_deduced(@outline.blocks[root], name, @counted_names())
+  }
 
 // Places the counters where the tree's weights and passes say that they'll be hit least often.
 pub fn Plan.new(tree: Block) -> Plan fails BadTree {
   claim if succeeds { result.is_for(tree) }
+
+  // The counters are the coldest by the estimates. That those follow from the guesses is only
+  // tested.
+  claim if succeeds and estimate.expected_counts(result.outline) returns estimates {
+    result.is_coldest(estimates)
+  }
 
   outline = Outline.of(tree)
   expected_counts = estimate.expected_counts(outline)
@@ -34,6 +44,9 @@ pub fn Plan.new(tree: Block) -> Plan fails BadTree {
 // report might tell you. The frequencies in the tree are ignored.
 pub fn Plan.from_expected(tree: Block, expected_count: fn(Str) -> Frequency) -> Plan fails BadTree {
   claim if succeeds { result.is_for(tree) }
+  claim if succeeds {
+    result.is_coldest(result.outline.nodes.map(node => expected_count(node.name)))
+  }
 
   outline = Outline.of(tree)
   expected_counts: List<F64> = outline.nodes.map(node => expected_count(node.name))
@@ -41,8 +54,17 @@ pub fn Plan.from_expected(tree: Block, expected_count: fn(Str) -> Frequency) -> 
 }
 
 fn Plan.place(take outline: Outline, expected_counts: [F64]) -> Plan {
+  claim result.is_coldest(expected_counts)
+
   flow = Flow.of(outline)
   counted = placement.coldest_blocks(flow, expected_counts)
+  prove every block in counted {
+    is_irreplaceable(outline, counted, expected_counts, block)
+      and cannot_be_deduced(outline.blocks[root], outline.nodes[block].name, outline.names(counted))
+  } by {
+    counter_is_needed(flow, outline, counted, expected_counts, block)
+  }
+
   solver = Solver.new(flow, counted)
 
   var sources = List.filled(outline.nodes.size, Source.impossible)
@@ -167,6 +189,13 @@ spec fn Plan.covers(self, history: History) -> Bool {
 
 // The names of the blocks that have counters, in the order of their readings.
 spec fn Plan.counted_names(self) -> [Text] { @outline.names(@solver.counted) }
+
+// Whether no colder block could take the place of any counter.
+spec fn Plan.is_coldest(self, expected_counts: [F64]) -> Bool {
+  every block in @solver.counted {
+    is_irreplaceable(@outline, @solver.counted, expected_counts, block)
+  }
+}
 
 // When a block's count is worked out. This is 0 if it's known from the start.
 spec fn Plan.turn_of(self, name: Text) -> Int {
