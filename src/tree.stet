@@ -44,6 +44,9 @@ pub fn arm(weight: Frequency, take block: Block) -> Arm { Arm { weight, block } 
 
 // Runs exactly one of its arms. So an `if` with no `else` needs a `step` as its second arm.
 pub fn choice(name: Str, take arms: List<Arm>) -> Block {
+  claim result.name == name and identical(result.children, (old arms).map(given => given.block))
+  claim result.kind is :choice(kept) and identical(kept, (old arms).map(given => given.weight))
+
   var weights = List<Frequency>(), children = List<Block>()
   for each_arm in take arms {
     weights.push(each_arm.weight)

@@ -54,6 +54,17 @@ test "a block that no completed run includes has no counter" {
   expect counters_needed(forever("spin", step("wait"))) == 0
 }
 
+test "in every small tree, a block is called impossible just when no completed run includes it" {
+  for tree in all_trees(5) {
+    plan = Plan.new(tree)
+    space = RunSpace.of(tree)
+    for name in names_in(tree) {
+      // A lone count is independent unless it's always 0.
+      expect (plan.source(name) is :impossible) == not space.are_independent([name])
+    }
+  }
+}
+
 // Costs that are within `rounding` of each other, as a fraction, count as equal.
 fn check_counters(tree: Block, counters: [Text], costs: Map<Text, F64>, rounding: F64) {
   space = RunSpace.of(tree)

@@ -53,6 +53,22 @@ test "there has to be one reading for each counter, and every count has to fit" 
   expect plan.report([1, Int.max_value() - 1, 1]).count("item") == Int.max_value()
 }
 
+test "of a count that's too large and a negative one, the first that's worked out is named" {
+  most = Int.max_value()
+
+  // These make "item" too large, and "give up" negative.
+  searching = counting(search(), ["search", "skip", "found"])
+  expect searching.report([0, most, 1]) fails :negative_count("give up", -1)
+
+  // Here "item" comes straight from the readings, and "d" has to wait for another derived count.
+  item = choice("item", [arm(1.0, step("a")), arm(1.0, step("b"))])
+  pick = choice("pick", [arm(1.0, step("c")), arm(1.0, step("d"))])
+  tree = sequence("main", [while_loop("scan", item), pick, step("last")])
+  plan = counting(tree, ["main", "a", "b", "c"])
+  expect plan.report([1, 1, 1, 2]) fails :negative_count("d", -1)
+  expect plan.report([1, most, 1, 2]) fails :count_too_large("item")
+}
+
 test "a loop whose test would have a negative count is named" {
   item = choice("item", [arm(9.0, step("skip")), arm(1.0, exit("break", "loop"))])
   tree = each(while_loop("loop", item), do_while("loop", item))
