@@ -2,9 +2,9 @@
 
 pub module
 
-part src/tree, src/plan, src/report, src/annotated, src/unreached_proofs
+part src/tree, src/plan, src/report, src/annotated, src/plan_proofs, src/unreached_proofs
 
-import ./src/balance { is_balanced, source_of, total }
+import ./src/balance { source_of, total }
 import ./src/consistency
 import ./src/estimate
 import ./src/flow { Flow }

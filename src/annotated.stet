@@ -107,44 +107,3 @@ spec fn annotates<Note: Owned + Copy>(
       annotates(annotated.children[at], child, outline, notes)
     }
 }
-
-// Whether these are the blocks from `first` on whose parents come before it, in order.
-spec fn are_waiting(outline: Outline, first: Int, blocks: [Int]) -> Bool {
-  is_rising(blocks)
-    and (every block in blocks {
-      first <= block < outline.nodes.size and parent_of(outline.nodes, block) < first
-    })
-    and every block in max(first, 0)..outline.nodes.size {
-      if parent_of(outline.nodes, block) < first { blocks.has(block) }
-    }
-}
-
-proof fn children_come_first(outline: Outline, block: Int, waiting: [Int]) {
-  require 0 <= block < outline.nodes.size, are_waiting(outline, block + 1, waiting)
-
-  spec children = outline.nodes[block].children
-  claim children.size <= waiting.size and every at, child in children { waiting[at] == child }
-  claim are_waiting(outline, block, [block] + waiting[children.size..])
-
-  prove every at, child in children { at < waiting.size and waiting[at] == child } by {
-    child_is_in_place(outline, block, waiting, at)
-  }
-}
-
-proof fn child_is_in_place(outline: Outline, block: Int, waiting: [Int], at: Int) {
-  require 0 <= block < outline.nodes.size, are_waiting(outline, block + 1, waiting)
-
-  spec children = outline.nodes[block].children
-
-  require 0 <= at < children.size
-  decreases at
-
-  claim at < waiting.size and waiting[at] == children[at]
-
-  if at > 0 { child_is_in_place(outline, block, waiting, at - 1) }
-  prove waiting.has(children[at])
-  prove at < waiting.size and waiting[at] <= children[at]
-  prove encloses(outline.nodes, block, children[at])
-  prove parent_of(outline.nodes, waiting[at]) == block
-  prove any child in children { child == waiting[at] }
-}

@@ -149,30 +149,13 @@ pub fn Plan.source(self, name: Str) -> read Source {
     }
   }
 
-  block = @outline.number_of(name)
   prove every history: History {
-    if history.is_of(@outline.blocks[root]) {
-      is_balanced(@solver.flow, counts_of(@outline, history))
-    }
+    if history.is_of(@outline.blocks[root]) { @is_true_of(history) }
   } by {
-    history_is_possible(@solver.flow, @outline, history)
+    solver_is_true(self, history)
   }
 
-  prove every history: History {
-    every equation in @solver.equations {
-      if @covers(history) {
-        history.count(@outline.nodes[equation.block].name)
-          == @outline.names(equation.plus).sum(term => history.count(term))
-            - @outline.names(equation.minus).sum(term => history.count(term))
-      }
-    }
-  } by {
-    totals_by_name(@outline, history, equation.plus)
-    totals_by_name(@outline, history, equation.minus)
-    prove equation.holds_for(counts_of(@outline, history))
-  }
-
-  @sources[block]
+  @sources[@outline.number_of(name)]
 }
 
 // The claims above are written in these terms, which are never compiled.

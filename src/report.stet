@@ -153,38 +153,6 @@ spec fn Plan.total_of(self, names: [Text], counts: [Int]) -> Int {
   names.sum(name => counts.get(number(@outline, name)) else 0)
 }
 
-proof fn sources_are_equations(plan: Plan, readings: [Int], counts: [Int]) {
-  claim plan.implies(readings, counts) == plan.solver.explains(counts, readings)
-
-  prove every equation in plan.solver.equations {
-    plan.sources[equation.block] is :derived(formula)
-      and formula.plus == plan.outline.names(equation.plus)
-      and formula.minus == plan.outline.names(equation.minus)
-      and plan.total_of(formula.plus, counts) == total(equation.plus, counts)
-      and plan.total_of(formula.minus, counts) == total(equation.minus, counts)
-  } by {
-    names_find_counts(plan, equation.plus, counts)
-    names_find_counts(plan, equation.minus, counts)
-  }
-
-  prove every counter, block in plan.solver.counted {
-    plan.sources[block] is :counter(listed) and listed == counter
-  }
-
-  prove every block, edge in plan.solver.flow.edges {
-    (edge is none) == (plan.sources[block] is :impossible)
-  }
-
-  unfold plan.implies(readings, counts)
-}
-
-proof fn names_find_counts(plan: Plan, blocks: [Int], counts: [Int]) {
-  require every block in blocks { 0 <= block < plan.outline.nodes.size }
-  claim plan.total_of(plan.outline.names(blocks), counts) == total(blocks, counts)
-
-  if blocks.size > 0 { names_find_counts(plan, blocks[..blocks.size - 1], counts) }
-}
-
 // Whether each block's count is the number of times that these runs started it.
 spec fn Report.shows(self, history: History) -> Bool {
   every block, node in @outline.nodes { @counts.get(block) == history.count(node.name) }
