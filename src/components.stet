@@ -73,15 +73,3 @@ pub spec fn far_leaf(links: [(Int, Int)], is_chosen: [Bool], limit: Int, node: I
   if leaf == second { return far_leaf(links, is_chosen, limit - 1, first) }
   leaf
 }
-
-pub proof fn lowest_is_its_own(links: [(Int, Int)], limit: Int, node: Int) {
-  require 0 <= limit <= links.size
-  decreases limit
-  claim component(links, limit, component(links, limit, node)) == component(links, limit, node)
-
-  if limit > 0 {
-    lowest_is_its_own(links, limit - 1, node)
-    lowest_is_its_own(links, limit - 1, links[limit - 1].0)
-    lowest_is_its_own(links, limit - 1, links[limit - 1].1)
-  }
-}

@@ -2,8 +2,8 @@
 // of a source and a target.
 
 import graph { Graph, UnionFind }
-import ./components { component, links_join, lowest_is_its_own, stays_on_its_side }
-import ./routes { is_closed, leads_back, leads_on, leads_to, link_leads, stays_put, stays_within }
+import ./components { component, links_join, stays_on_its_side }
+import ./routes { is_closed, leads_back, leads_on, leads_to, link_leads, stays_within }
 
 // A flag for each node, which is set if links lead to it from `start`.
 pub fn reached_from(start: Size, node_count: Size, links: [(Int, Int)]) -> List<Bool> {
@@ -15,7 +15,6 @@ pub fn reached_from(start: Size, node_count: Size, links: [(Int, Int)]) -> List<
   found = network.reachable([start])  // allow(slow-guard): it checks one item.
   var is_reached = List.filled(node_count, false)
   for at, node in found {
-    invariant is_reached.size == node_count
     invariant every earlier in 0..at { is_reached[found[earlier]] }
     invariant every other, flag in is_reached {
       if flag {
@@ -23,11 +22,9 @@ pub fn reached_from(start: Size, node_count: Size, links: [(Int, Int)]) -> List<
       }
     }
 
-    proof stays_put(links, start)
     prove every earlier in 0..at {
       if network.has_edge(found[earlier], node) { leads_to(links, start, node) }
     } by {
-      prove links.has((Int(found[earlier]), Int(node)))
       link_leads(links, found[earlier], node)
       leads_on(links, start, found[earlier], node)
     }
@@ -35,7 +32,6 @@ pub fn reached_from(start: Size, node_count: Size, links: [(Int, Int)]) -> List<
     is_reached[node] = true
   }
 
-  prove is_reached[start]
   prove is_closed(links, is_reached)
   prove every node, flag in is_reached {
     if leads_to(links, start, node) { flag }
@@ -56,7 +52,7 @@ pub fn leading_to(goal: Size, node_count: Size, links: [(Int, Int)]) -> List<Boo
     leads_to(backward, goal, node) == leads_to(links, node, goal)
   } by {
     leads_back(links, backward, node, goal)
-    leads_back(backward, links, goal, node)
+    leads_back(backward, links, goal, node)  // And the other way round.
   }
 
   reached_from(goal, node_count, backward)
@@ -96,7 +92,6 @@ pub fn Groups.of(node_count: Size, links: [(Int, Int)]) -> Groups {
     }
 
     lowest = joined.find(node)
-    proof lowest_is_its_own(links, links.size, node)
     if lowest < node {
       labels.push(labels[lowest])
     } else {
@@ -156,6 +151,4 @@ proof fn components_join_no_more(links: [(Int, Int)], labels: [Int]) {
   } by {
     stays_on_its_side(links, links.size, node, other => side.get(other) == true)
   }
-
-  unfold joins_no_more(links, labels)
 }

@@ -26,7 +26,6 @@ fn check_loop_tests(nodes: [Node], counts: [Int]) fails BadReadings {
   // How often an exit left each block for one further out.
   var escapes = List.filled(nodes.size, i128(0))
   for block, node in reverse nodes {
-    invariant escapes.size == nodes.size
     invariant every tally: Escapes {
       if explains_loops(nodes, counts, tally.escapes) {
         every later in block..nodes.size { escapes[later] == tally.escapes[later] }

@@ -2,7 +2,7 @@
 // None of this is compiled.
 
 import ./outline { Node, Outline, root }
-import ./routes { Route, is_route, leads_to, routes_join }
+import ./routes { Route, is_route, routes_join }
 
 pub spec fn before(block: Int) -> Int { 3 * block }
 pub spec fn inside(block: Int) -> Int { 3 * block + 1 }
@@ -81,8 +81,6 @@ pub spec fn walks(links: [(Int, Int)], from: Int, trip: [Int], to: Int) -> Bool 
 pub proof fn route_walks(links: [(Int, Int)], route: Route, from: Int, to: Int) {
   require is_route(links, route.steps, from, to)
   claim walks(links, from, trip_along(route.steps), to)
-
-  unfold walks(links, from, trip_along(route.steps), to)
 }
 
 pub proof fn link_walks(links: [(Int, Int)], from: Int, to: Int) {
@@ -111,11 +109,7 @@ pub proof fn walks_join(
     }
   } by {
     routes_join(links, early.steps, late.steps, from, via, to)
-    route_walks(links, Route { steps: early.steps + late.steps }, from, to)
   }
-
-  unfold walks(links, from, first, via)
-  unfold walks(links, via, second, to)
 }
 
 pub proof fn links_are_complete(outline: Outline, starts: [(Int, Int)], moves: List<(Int, Int)>) {
@@ -131,33 +125,6 @@ pub proof fn links_are_complete(outline: Outline, starts: [(Int, Int)], moves: L
   prove every link: (Int, Int) {
     if is_start(outline, link) { starts[link.0 / 3] == link and starts.has(link) }
   }
-
-  unfold are_links_of(outline, starts + moves)
-}
-
-pub proof fn has_start(outline: Outline, links: [(Int, Int)], block: Int) {
-  require are_links_of(outline, links), 0 <= block < outline.nodes.size
-  claim links.has((before(block), inside(block)))
-
-  unfold are_links_of(outline, links)
-}
-
-pub proof fn has_move(outline: Outline, links: [(Int, Int)], block: Int, from: Int, to: Int) {
-  require are_links_of(outline, links), 0 <= block < outline.nodes.size
-  require is_move_of(block, outline.nodes[block], (from, to))
-  claim links.has((from, to)) and from % 3 != 0
-
-  prove 0 <= from < before(outline.nodes.size) and 0 <= to < before(outline.nodes.size)
-
-  unfold are_links_of(outline, links)
-}
-
-pub proof fn walks_lead(links: [(Int, Int)], from: Int, trip: [Int], to: Int) {
-  require walks(links, from, trip, to)
-  claim leads_to(links, from, to)
-
-  unfold walks(links, from, trip, to)
-  unfold leads_to(links, from, to)
 }
 
 // A link joins two of the tree's points, and the only one from before a block is its start.
@@ -169,6 +136,4 @@ pub proof fn link_is_sound(outline: Outline, links: [(Int, Int)], link: (Int, In
   } else {
     is_move(outline, outline.nodes.size, link)
   }
-
-  unfold are_links_of(outline, links)
 }

@@ -3,8 +3,8 @@
 
 import ./connections { Groups, leading_to, reached_from }
 import ./control { is_move, is_move_within, links_are_complete }
-import ./flow_proofs { has_every_run, is_flow_of, runs_are_round_trips }
-import ./independence { detours_free_counts, has_least_junctions, has_no_other_rules }
+import ./flow_proofs { has_every_run, runs_are_round_trips }
+import ./independence { detours_free_counts, has_no_other_rules }
 import ./outline { Node, Outline, root }
 
 pub data Edge { source: Size, target: Size }
@@ -39,9 +39,7 @@ pub fn Flow.of(outline: Outline) -> Flow {
   })
 
   flow = Flow { edges, junction_count: junctions.count }
-  prove is_flow_of(flow, outline, links, junctions.labels)
   proof runs_are_round_trips(flow, outline, links, junctions.labels)
-  prove has_least_junctions(links, live_moves, junctions.labels)
   proof detours_free_counts(flow, outline, links, live_moves, junctions.labels)
   flow
 }

@@ -4,7 +4,7 @@ import ./balance { is_path, is_round_trip, source_of, target_of }
 import ./control { after, are_links_of, before, inside, link_is_sound, trip_along, walks }
 import ./flow { Flow }
 import ./outline { Outline, root }
-import ./routes { Route, is_route, leads_on, leads_to, link_leads, stays_put }
+import ./routes { Route, is_route, leads_on, leads_to, link_leads }
 import ./run_walks { history_walks, trip_of }
 import ./runs { History }
 
@@ -59,8 +59,6 @@ pub proof fn runs_are_round_trips(
       walk_is_round_trip(flow, outline, links, labels, trip_of(outline, history.runs))
     }
   }
-
-  unfold has_every_run(flow, outline)
 }
 
 proof fn walk_is_round_trip(
@@ -74,7 +72,6 @@ proof fn walk_is_round_trip(
   require walks(links, before(root), trip, before(root))
   claim is_round_trip(flow, trip)
 
-  stays_put(links, before(root))
   prove every route: Route {
     if is_route(links, route.steps, before(root), before(root)) {
       is_round_trip(flow, trip_along(route.steps))
@@ -82,8 +79,6 @@ proof fn walk_is_round_trip(
   } by {
     route_is_path(flow, outline, links, labels, route.steps, before(root))
   }
-
-  unfold walks(links, before(root), trip, before(root))
 }
 
 proof fn route_is_path(
@@ -112,7 +107,6 @@ proof fn route_is_path(
     link_leads(links, from, next)
     leads_on(links, before(root), from, next)
     route_is_path(flow, outline, links, labels, steps[1..], next)
-    leads_on(links, from, next, after(root))
     prove trip == (if from % 3 == 0 { [from / 3] } else { [] }) + trip_along(steps[1..])
   }
 }

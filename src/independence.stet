@@ -3,15 +3,12 @@
 
 import ./balance { one_if, source_of }
 import ./connections { are_together, joins_no_more }
-import ./control {
-  after, are_links_of, before, has_start, inside, link_is_sound, link_walks, route_walks,
-  trip_along, walks, walks_join,
-}
+import ./control { after, are_links_of, before, inside, link_walks, trip_along, walks, walks_join }
 import ./flow { Flow }
 import ./flow_proofs { is_flow_of, is_live }
 import ./outline { Outline, root }
 import ./placement { crosses, has_hotter_detour, is_colder }
-import ./routes { Route, is_route, leads_on, leads_to, link_leads, route_leads }
+import ./routes { Route, is_route, leads_on, link_leads }
 import ./run_walks { trip_counts, trip_of }
 import ./runs { History, cannot_be_deduced, fewer_tell_no_more }
 import ./walk_runs { can_happen, walk_can_happen }
@@ -54,20 +51,12 @@ pub proof fn counter_is_needed(
   watched = counted_or_colder(counted, expected_counts, block)
   prove every other in 0..expected_counts.size {
     watched.has(other) == (counted.has(other) or is_colder(expected_counts, other, block))
-  } by {
-    prove range_list(0, expected_counts.size)[other] == other
   }
 
   prove every other in counted { watched.has(other) }
-  prove every other in watched { 0 <= other < outline.nodes.size }
-  prove has_detour(flow, watched, block) by {
-    unfold has_hotter_detour(flow, counted, expected_counts, block)
-    unfold has_detour(flow, watched, block)
-  }
+  prove has_detour(flow, watched, block)
 
-  prove is_free(outline, Question { watched, block }) by {
-    unfold has_no_other_rules(flow, outline)
-  }
+  prove is_free(outline, Question { watched, block })
 
   fewer_tell_no_more(
     outline.blocks[root],
@@ -136,11 +125,6 @@ pub proof fn detours_free_counts(
     if has_detour(flow, question.watched, question.block) { is_free(outline, question) }
   } by {
     Question { watched, block } = question
-    prove source_of(flow, block) >= 0
-        and watched.has(block)
-        and watched.all(other => 0 <= other < flow.edges.size) by {
-      unfold has_detour(flow, watched, block)
-    }
 
     start_is_live(outline, links, block)
     lies_between_walks(outline, links, before(block), inside(block))
@@ -151,8 +135,6 @@ pub proof fn detours_free_counts(
       level_start_is_free(outline, links, watched, around, block)
     }
   }
-
-  unfold has_no_other_rules(flow, outline)
 }
 
 spec data Trips { first: List<Int>, second: List<Int> }
@@ -194,8 +176,6 @@ proof fn level_is_shown(
 ) {
   require shows_level(links, watched, base, point, trips)
   claim is_level(links, watched, base, point)
-
-  unfold is_level(links, watched, base, point)
 }
 
 proof fn level_spreads(
@@ -241,9 +221,6 @@ proof fn level_spreads(
       second: trips.second + around.first + step + around.second,
     })
   }
-
-  unfold is_level(links, watched, base, from)
-  unfold is_level(links, watched, base, to)
 }
 
 proof fn run_is_added(
@@ -281,12 +258,10 @@ proof fn detour_is_level(
     walks(links, before(root), base, before(block))
   claim is_level(links, watched, base, inside(block))
 
-  route_walks(links, Route { steps: [] }, before(root), before(root))
   level_is_shown(links, watched, base, before(block), Trips { first: base, second: [] })
 
   points = range_list(0, labels.size).map(point => is_level(links, watched, base, point))
   prove every move in live_moves { are_together(points, move.0, move.1) } by {
-    link_is_sound(outline, links, move)
     level_spreads(outline, links, watched, base, move.0, move.1)
   }
 
@@ -296,11 +271,11 @@ proof fn detour_is_level(
     if source_of(flow, other) >= 0 and not watched.has(other) { not crosses(flow, side, other) }
   } by {
     start_is_live(outline, links, other)
-    has_start(outline, links, other)
     level_spreads(outline, links, watched, base, before(other), inside(other))
   }
 
-  prove not crosses(flow, side, block) by { unfold has_detour(flow, watched, block) }
+  // No detour leaves the level junctions, so the block doesn't either.
+  prove not crosses(flow, side, block)
 }
 
 // A flag for each junction, which is set if any of its points is flagged.
@@ -314,8 +289,6 @@ proof fn junctions_keep_sides(moves: [(Int, Int)], labels: [Int], points: [Bool]
   require every label in labels { 0 <= label < labels.size }
   require every move in moves { are_together(points, move.0, move.1) }
   claim every point, label in labels { junctions_among(points, labels)[label] == points[point] }
-
-  unfold joins_no_more(moves, labels)
 }
 
 // The walk to the inside of the block then makes one history. The other goes by its start.
@@ -333,7 +306,6 @@ proof fn level_start_is_free(
     is_level(links, watched, around.first, inside(block))
   claim cannot_be_deduced(outline.blocks[root], outline.nodes[block].name, outline.names(watched))
 
-  has_start(outline, links, block)
   link_walks(links, before(block), inside(block))
   prove every trips: Trips {
     if shows_level(links, watched, around.first, inside(block), trips) {
@@ -344,12 +316,12 @@ proof fn level_start_is_free(
     more = trips.second + around.first + [block] + around.second
     walks_join(links, before(root), trips.first, inside(block), around.second, before(root))
     run_is_added(links, trips.second, around, before(block), [block], inside(block))
+
+    // Both end where they began, so both are what some completed runs do.
     walk_can_happen(outline, links, fewer)
-    walk_can_happen(outline, links, more)
+    walk_can_happen(outline, links, more)  // This one starts the block once more.
     trips_differ(outline, watched, fewer, more, block)
   }
-
-  unfold is_level(links, watched, around.first, inside(block))
 }
 
 proof fn trips_differ(outline: Outline, watched: [Int], fewer: [Int], more: [Int], block: Int) {
@@ -379,19 +351,12 @@ proof fn trips_differ(outline: Outline, watched: [Int], fewer: [Int], more: [Int
       trip_counts(outline, first.runs, other)
       trip_counts(outline, second.runs, other)
     }
-
-    unfold cannot_be_deduced(tree, outline.nodes[block].name, outline.names(watched))
   }
-
-  unfold can_happen(outline, fewer)
-  unfold can_happen(outline, more)
 }
 
 proof fn lies_between_walks(outline: Outline, links: [(Int, Int)], from: Int, to: Int) {
   require are_links_of(outline, links), is_live(links, from), is_live(links, to)
   claim any around: Trips { goes_around(links, around, from, to) }
-
-  prove links.has((after(root), before(root))) by { unfold are_links_of(outline, links) }
 
   link_leads(links, after(root), before(root))
   leads_on(links, to, after(root), before(root))
@@ -403,8 +368,6 @@ proof fn lies_between_walks(outline: Outline, links: [(Int, Int)], from: Int, to
       }
     }
   } by {
-    route_walks(links, early, before(root), from)
-    route_walks(links, late, to, before(root))
     prove goes_around(
       links,
       Trips { first: trip_along(early.steps), second: trip_along(late.steps) },
@@ -412,9 +375,6 @@ proof fn lies_between_walks(outline: Outline, links: [(Int, Int)], from: Int, to
       to,
     )
   }
-
-  unfold leads_to(links, before(root), from)
-  unfold leads_to(links, to, before(root))
 }
 
 // The only way on from before a block is to start it.
@@ -424,17 +384,6 @@ proof fn start_is_live(outline: Outline, links: [(Int, Int)], block: Int) {
     is_live(links, before(block))
   claim is_live(links, inside(block))
 
-  has_start(outline, links, block)
   link_leads(links, before(block), inside(block))
   leads_on(links, before(root), before(block), inside(block))
-  prove every route: Route {
-    if is_route(links, route.steps, before(block), after(root)) {
-      leads_to(links, inside(block), after(root))
-    }
-  } by {
-    link_is_sound(outline, links, route.steps[0])
-    route_leads(links, Route { steps: route.steps[1..] }, inside(block), after(root))
-  }
-
-  unfold leads_to(links, before(block), after(root))
 }

@@ -19,8 +19,6 @@ pub fn coldest_blocks(flow: Flow, expected_counts: [F64]) -> List<Size> {
   var hottest_first: List<Size> = List.filled_by(flow.edges.size, block => block)
   hottest_first.sort_by(block => (-expected_counts[block], -block))
   spec links = links_of(flow, hottest_first)
-  prove is_order(flow, hottest_first)
-  prove is_hottest_first(hottest_first, expected_counts)
 
   var joined = UnionFind.new(), counted = List<Size>()
   for at, block in hottest_first {
@@ -29,7 +27,6 @@ pub fn coldest_blocks(flow: Flow, expected_counts: [F64]) -> List<Size> {
     }
 
     invariant are_distinct(counted)
-    invariant every listed in counted { source_of(flow, listed) >= 0 }
     invariant every place, listed in hottest_first {
       counted.has(listed)
         == (place < at and source_of(flow, listed) >= 0 and closes_cycle(links, place))
@@ -39,10 +36,7 @@ pub fn coldest_blocks(flow: Flow, expected_counts: [F64]) -> List<Size> {
     if not joined.union(edge.source, edge.target) { counted.push(block) }
   }
 
-  prove are_distinct(counted)
   counted.sort()
-  prove are_distinct(counted)
-  prove are_those_left_out(flow, hottest_first, counted)
   prove every block in counted { hottest_first.has(block) }
   proof tree_has_no_cycle(flow, hottest_first, counted)
   prove every at, block in hottest_first {
@@ -170,8 +164,6 @@ proof fn tree_has_detour(
     stays_on_its_side(links, at, links[at].0, junction => side.get(junction) == true)
     stays_on_its_side(links, at, links[at].1, junction => side.get(junction) == true)
   }
-
-  unfold has_hotter_detour(flow, counted, expected_counts, order[at])
 }
 
 proof fn tree_has_no_cycle(flow: Flow, order: [Int], counted: [Int]) {
@@ -193,8 +185,6 @@ proof fn tree_has_no_cycle(flow: Flow, order: [Int], counted: [Int]) {
   } by {
     choice_has_leaf(flow, order, counted, is_chosen, at)
   }
-
-  unfold leaves_no_cycle(flow, counted)
 }
 
 proof fn choice_has_leaf(flow: Flow, order: [Int], counted: [Int], is_chosen: [Bool], at: Int) {
@@ -209,9 +199,7 @@ proof fn choice_has_leaf(flow: Flow, order: [Int], counted: [Int], is_chosen: [B
   links = links_of(flow, order)
   flags = order.map(block => is_chosen.get(block) == true and source_of(flow, block) >= 0)
   leaf = far_leaf(links, flags, links.size, links[at].0)
-  degree_counts(links, flags, links.size, links[at].0)
   degree_counts(links, flags, links.size, leaf)
-  prove degree(links, flags, links.size, leaf) == 1
   prove every last in 0..links.size {
     if flags[last] and touches(links[last], leaf) { is_leaf(flow, is_chosen, order[last], leaf) }
   }

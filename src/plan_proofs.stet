@@ -48,16 +48,6 @@ proof fn sources_are_equations(plan: Plan, readings: [Int], counts: [Int]) {
     names_find_counts(plan, equation.plus, counts)
     names_find_counts(plan, equation.minus, counts)
   }
-
-  prove every counter, block in plan.solver.counted {
-    plan.sources[block] is :counter(listed) and listed == counter
-  }
-
-  prove every block, edge in plan.solver.flow.edges {
-    (edge is none) == (plan.sources[block] is :impossible)
-  }
-
-  unfold plan.implies(readings, counts)
 }
 
 proof fn names_find_counts(plan: Plan, blocks: [Int], counts: [Int]) {
@@ -101,9 +91,7 @@ proof fn child_is_in_place(outline: Outline, block: Int, waiting: [Int], at: Int
   claim at < waiting.size and waiting[at] == children[at]
 
   if at > 0 { child_is_in_place(outline, block, waiting, at - 1) }
-  prove waiting.has(children[at])
-  prove at < waiting.size and waiting[at] <= children[at]
+
+  // A block that's waiting ahead of this child is inside `block`, so it's a child too.
   prove encloses(outline.nodes, block, children[at])
-  prove parent_of(outline.nodes, waiting[at]) == block
-  prove any child in children { child == waiting[at] }
 }

@@ -19,8 +19,6 @@ pub spec fn leads_to(links: [(Int, Int)], from: Int, to: Int) -> Bool {
 pub proof fn route_leads(links: [(Int, Int)], route: Route, from: Int, to: Int) {
   require is_route(links, route.steps, from, to)
   claim leads_to(links, from, to)
-
-  unfold leads_to(links, from, to)
 }
 
 pub proof fn routes_join(
@@ -34,16 +32,7 @@ pub proof fn routes_join(
   require is_route(links, first, from, via), is_route(links, second, via, to)
   claim is_route(links, first + second, from, to)
 
-  if first.size > 0 {
-    routes_join(links, first[1..], second, first[0].1, via, to)
-    prove (first + second)[1..] == first[1..] + second
-  }
-}
-
-pub proof fn stays_put(links: [(Int, Int)], node: Int) {
-  claim leads_to(links, node, node)
-
-  route_leads(links, Route { steps: [] }, node, node)
+  if first.size > 0 { routes_join(links, first[1..], second, first[0].1, via, to) }
 }
 
 pub proof fn link_leads(links: [(Int, Int)], from: Int, to: Int) {
@@ -64,11 +53,7 @@ pub proof fn leads_on(links: [(Int, Int)], from: Int, via: Int, to: Int) {
     }
   } by {
     routes_join(links, first.steps, second.steps, from, via, to)
-    route_leads(links, Route { steps: first.steps + second.steps }, from, to)
   }
-
-  unfold leads_to(links, from, via)
-  unfold leads_to(links, via, to)
 }
 
 pub proof fn leads_back(links: [(Int, Int)], backward: [(Int, Int)], from: Int, to: Int) {
@@ -80,8 +65,6 @@ pub proof fn leads_back(links: [(Int, Int)], backward: [(Int, Int)], from: Int, 
   } by {
     route_leads_back(links, backward, route.steps, from, to)
   }
-
-  unfold leads_to(links, from, to)
 }
 
 proof fn route_leads_back(
@@ -94,7 +77,6 @@ proof fn route_leads_back(
   require is_route(links, steps, from, to), every link in links { backward.has((link.1, link.0)) }
   claim leads_to(backward, to, from)
 
-  stays_put(backward, to)
   if steps.first() is some((_, next)) {
     route_leads_back(links, backward, steps[1..], next, to)
     link_leads(backward, next, from)
@@ -112,8 +94,6 @@ pub proof fn stays_within(links: [(Int, Int)], is_in: [Bool], from: Int, to: Int
   } by {
     route_stays_within(links, is_in, route.steps, from, to)
   }
-
-  unfold leads_to(links, from, to)
 }
 
 proof fn route_stays_within(

@@ -8,7 +8,7 @@ import ./consistency { Escapes, explains_block, explains_loops, parents_ran, pas
 import ./flow { Flow }
 import ./flow_proofs { has_every_run }
 import ./outline { Outline, is_rising, root }
-import ./run_walks { is_run_in, number, run_fits, trip_counts, trip_of, trip_within }
+import ./run_walks { is_run_in, number, run_fits, trip_counts, trip_of }
 import ./runs { History, Run }
 
 // What a counter on each block would show.

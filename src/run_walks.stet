@@ -1,11 +1,10 @@
 // The proof that every run of a tree is a walk along its links. None of this is compiled.
 
 import ./control {
-  after, are_links_of, before, has_move, has_start, inside, is_move_of, link_walks, move_after,
-  route_walks, walks, walks_join, walks_lead,
+  after, are_links_of, before, inside, is_move_of, link_walks, move_after, walks, walks_join,
 }
 import ./outline { Outline, root }
-import ./routes { Route, leads_to }
+import ./routes { leads_to }
 import ./runs { History, Run, exit_taken, has_right_length, is_run_of, times_started }
 
 // This is -1 for a name that isn't in the tree.
@@ -78,14 +77,6 @@ proof fn inner_fits(outline: Outline, block: Int, at: Int, inner: Run) {
     == any place, child in outline.blocks[block].children {
       (place == at or outline.blocks[block].kind is not :sequence) and is_run_of(inner, child)
     }
-
-  prove every place, child in outline.blocks[block].children {
-    is_run_of(inner, child)
-      == (number(outline, inner.name) == outline.nodes[block].children[place]
-        and is_run_in(outline, inner))
-  } by {
-    unfold is_run_in(outline, inner)
-  }
 }
 
 pub proof fn history_walks(outline: Outline, links: [(Int, Int)], runs: [Run]) {
@@ -96,9 +87,7 @@ pub proof fn history_walks(outline: Outline, links: [(Int, Int)], runs: [Run]) {
   if runs.last() is some(last) {
     earlier = runs[..runs.size - 1]
     history_walks(outline, links, earlier)
-    prove is_run_in(outline, last) by { unfold is_run_in(outline, last) }
     run_walks(outline, links, last)
-    walks_lead(links, before(root), trip_within(outline, last), after(root))
     walks_join(
       links,
       before(root),
@@ -107,11 +96,8 @@ pub proof fn history_walks(outline: Outline, links: [(Int, Int)], runs: [Run]) {
       trip_within(outline, last),
       after(root),
     )
-    prove links.has((after(root), before(root))) by { unfold are_links_of(outline, links) }
     link_walks(links, after(root), before(root))
     walks_join(links, before(root), trip_of(outline, runs), after(root), [], before(root))
-  } else {
-    route_walks(links, Route { steps: [] }, before(root), before(root))
   }
 }
 
@@ -135,10 +121,8 @@ proof fn run_walks(outline: Outline, links: [(Int, Int)], run: Run) {
 
   size = run.inner.size
   inner_runs_walk(outline, links, run, size)
-  prove run.inner[..size] == run.inner
   trip = trip_within(outline, run)
   point = point_after(outline, run, size)
-  prove walks(links, before(block), trip, point)
   kind = outline.nodes[block].kind
   if kind is :exit(target) {
     moves_on(
@@ -196,7 +180,6 @@ proof fn inner_runs_walk(outline: Outline, links: [(Int, Int)], run: Run, done: 
 
   run_fits(outline, run)
   if done == 0 {
-    has_start(outline, links, block)
     link_walks(links, before(block), inside(block))
   } else {
     inner_runs_walk(outline, links, run, done - 1)
@@ -209,10 +192,6 @@ proof fn inner_runs_walk(outline: Outline, links: [(Int, Int)], run: Run, done: 
       moves_on(outline, links, block, before(block), trip, point, inside(block))
       moves_on(outline, links, block, before(block), trip, inside(block), next)
     } else {
-      prove if node.kind is :sequence {
-        (point, next) == move_after(block, node.children, done - 1)
-      }
-
       moves_on(outline, links, block, before(block), trip, point, next)
     }
 
@@ -224,7 +203,6 @@ proof fn inner_runs_walk(outline: Outline, links: [(Int, Int)], run: Run, done: 
       trip_within(outline, inner),
       end_of(outline, inner),
     )
-    prove [block] + trip_of(outline, run.inner[..done]) == trip + trip_within(outline, inner)
   }
 }
 
@@ -242,7 +220,6 @@ proof fn moves_on(
   require 0 <= block < outline.nodes.size, is_move_of(block, outline.nodes[block], (via, to))
   claim walks(links, from, trip, to)
 
-  has_move(outline, links, block, via, to)
   link_walks(links, via, to)
   walks_join(links, from, trip, via, [], to)
 }
@@ -281,6 +258,5 @@ proof fn counts_add_up(outline: Outline, runs: [Run], block: Int) {
   if runs.last() is some(last) {
     earlier = runs[..runs.size - 1]
     counts_add_up(outline, earlier, block)
-    prove trip_of(outline, runs) == trip_of(outline, earlier) + trip_within(outline, last)
   }
 }

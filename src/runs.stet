@@ -78,7 +78,4 @@ pub spec fn cannot_be_deduced(tree: Block, name: Text, others: [Text]) -> Bool {
 pub proof fn fewer_tell_no_more(tree: Block, name: Text, more: [Text], fewer: [Text]) {
   require cannot_be_deduced(tree, name, more), every other in fewer { more.has(other) }
   claim cannot_be_deduced(tree, name, fewer)
-
-  unfold cannot_be_deduced(tree, name, more)
-  unfold cannot_be_deduced(tree, name, fewer)
 }

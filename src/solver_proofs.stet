@@ -43,8 +43,6 @@ proof fn count_unknowns(blocks: [Int], is_unknown: [Bool], block: Int) {
   claim (unknown_count(blocks, is_unknown) == blocks.count_of(block))
     == every other in blocks { other == block or is_unknown.get(other) != true }
   claim unknown_count(blocks, is_unknown) >= blocks.count_of(block)
-
-  one_less_unknown(blocks, is_unknown, block)
 }
 
 proof fn leaf_has_one_unknown(flow: Flow, is_unknown: [Bool], block: Int, junction: Int) {
@@ -79,8 +77,6 @@ proof fn nothing_is_left(flow: Flow, counted: [Int], is_unknown: List<Bool>) {
   } by {
     leaf_has_one_unknown(flow, is_unknown, block, target_of(flow, block))
   }
-
-  unfold leaves_no_cycle(flow, counted)
 }
 
 spec fn has_its_junctions(flow: Flow) -> Bool {

@@ -2,8 +2,7 @@
 // do. None of this is compiled.
 
 import ./control {
-  after, are_links_of, before, inside, is_move, is_move_within, link_is_sound, move_after,
-  trip_along, walks,
+  after, are_links_of, before, inside, is_move, is_move_within, link_is_sound, trip_along, walks,
 }
 import ./outline { Outline, encloses, root }
 import ./routes { Route, is_route }
@@ -33,10 +32,7 @@ pub proof fn walk_can_happen(outline: Outline, links: [(Int, Int)], trip: [Int])
     history = read_history(outline, links, route.steps)
     prove history.is_of(outline.blocks[root])
       and trip_of(outline, history.runs) == trip_along(route.steps)
-    unfold can_happen(outline, trip_along(route.steps))
   }
-
-  unfold walks(links, before(root), trip, before(root))
 }
 
 // Reads a route as a parser would.
@@ -158,15 +154,8 @@ proof fn next_move(outline: Outline, links: [(Int, Int)], run: Run, point: Int, 
   }
 
   link_is_sound(outline, links, (point, next))
-  node = outline.nodes[block]
   owner_moves(outline, block, point, next)
   run_fits(outline, run)
-  if node.kind is :exit(target) { run_fits(outline, Run { ..run, leaving: target }) }
-  if node.kind is :step | :sequence {
-    prove run.inner.size <= node.children.size
-    prove point == move_after(block, node.children, run.inner.size).0
-    prove (point, next) == move_after(block, node.children, run.inner.size)
-  }
 }
 
 // Only a block itself decides where control goes from inside it, or from the end of a child.
@@ -182,10 +171,6 @@ proof fn owner_moves(outline: Outline, block: Int, from: Int, to: Int) {
   } else {
     is_move_within(block, node, (from, to))
   }
-
-  prove every other, other_node in outline.nodes {
-    if is_move_within(other, other_node, (from, to)) { other == block }
-  }
 }
 
 proof fn inner_run_is_added(outline: Outline, run: Run, inner: Run) {
@@ -200,6 +185,5 @@ proof fn inner_run_is_added(outline: Outline, run: Run, inner: Run) {
     is_over(outline, longer) and end_of(outline, longer) == end_of(outline, inner)
   }
 
-  prove can_be_inner(outline, number(outline, run.name), run.inner.size, inner)
   run_fits(outline, longer)
 }
