@@ -66,21 +66,31 @@ Asking about a name that isn't in the tree panics, so test one from outside with
 
 **Only read the counters between completed runs.** A run that crashed or is still going makes the derived counts wrong, and that can't always be noticed. If a step can throw, describe that as a choice with an exit.
 
-A tree of 400,000 blocks takes well under a second to plan and report on, even when it's 100,000 deep.
+A tree of 400,000 blocks takes under a second to plan and report on, even when it's 100,000 deep.
 
 ## What's proved, and what isn't
-The package turns the tree into a graph with an edge for each block, in which completed runs are round trips. That translation is only tested, and the first two proofs start from the graph.
+The proofs are about your own tree and its runs. src/runs.stet says in a page what a run is, and lets every choice and every loop's test go either way. They take it that your program behaves as its tree says, and that you add 1 to a counter each time that its block starts.
 
-**Proved,** for calls that return:
-- If the readings came from a round trip and are accepted, every count is what a counter on that block would have shown. They're never rejected as negative or too large.
-- If the readings imply a negative count for a block, they're rejected, with the name and count of such a block.
-- No report has a negative count, or a block that ran inside one that didn't.
+**Proved,** for any tree that's accepted, and for calls that return:
+- The readings of any completed runs are accepted, and every block's count is what a counter on that block would have shown, as long as each count fits in an Int.
+- No counter can be deduced from the others. For each one, there are two sets of completed runs that differ on it, and agree on all the rest.
+- No counter could be moved to a colder block. Its reading can't be deduced even from the other counters and the counts of all colder blocks together. For `Plan.new`, colder means by the package's own estimates.
+- `counters`, `counter_on` and `source` agree on which blocks have counters, and on their numbers.
+- Every formula is true of any completed runs whose counts fit in an Int, and following formulas never leads in a circle. No completed run includes a block that's called `:impossible`.
+- Whatever the readings came from, a report's counts are the ones that they and the formulas give. No report has a negative count, or a block that ran inside one that didn't.
+- If the readings and the formulas give a block a negative count, the readings are rejected, with the name and count of such a block. This leaves out readings that also give some count that doesn't fit in an Int.
 - The parts that are listed as never reached hold every block whose count is 0 and no other, and none is inside another.
+- `plan.tree()` and `report.tree()` have just your tree's blocks, in its shape, each with the note that `source` or `count` gives for its name.
 
-**Checked on every report:** each block gets a count, and no formula uses a count that isn't known yet.
+The counters are also proved to be enough: working out the counts from the readings never panics. The other steps aren't proved not to panic, and their indexes and sums are checked as they run. The proofs rely on the claims of Stet's `graph` package.
 
 **Only tested:**
-- Real completed runs are accepted, and every count and formula matches an interpreter that counts each block, on random trees of up to 30 blocks.
-- No counter can be deduced from the others, and no other set that gives every count has a smaller total of expected hits. That's compared with linear algebra on real runs, for every tree of up to five blocks and random larger ones.
-- Readings are accepted just when some completed runs could have given them, for every tree of up to five blocks and counts of up to three.
-- The estimates that are made from your guesses, the refusal of bad trees, the annotated trees and the printed text.
+- That a tree is refused just when it has a fault, and that the first fault is named, on random trees.
+- That the estimates follow from your guesses. They're compared with a separate model, on random trees with very lopsided guesses.
+- That a block is always called `:impossible` if no completed run includes it, for every tree of up to five blocks.
+- That readings which no completed runs could have given are always rejected, for every tree of up to five blocks and counts of up to three.
+- Which block is named when readings are rejected for a loop, or as too large.
+- The printed plans and reports, and the message of each failure.
+- Time and stack, on trees of 400,000 blocks.
+
+The tests also check the proofs' idea of a run from outside. Counts and formulas are compared with an interpreter that counts each block, on random trees of up to 30 blocks. Linear algebra on real runs shows that the counters are enough, that none is spare, and that no other set has a smaller total of expected hits, for every tree of up to five blocks and random larger ones.
