@@ -53,7 +53,7 @@ test "there has to be one reading for each counter, and every count has to fit" 
   expect plan.report([1, Int.max_value() - 1, 1]).count("item") == Int.max_value()
 }
 
-test "of a count that's too large and a negative one, the first that's worked out is named" {
+test "a negative count is named even if another count is too large" {
   most = Int.max_value()
 
   // These make "item" too large, and "give up" negative.
@@ -66,7 +66,16 @@ test "of a count that's too large and a negative one, the first that's worked ou
   tree = sequence("main", [while_loop("scan", item), pick, step("last")])
   plan = counting(tree, ["main", "a", "b", "c"])
   expect plan.report([1, 1, 1, 2]) fails :negative_count("d", -1)
-  expect plan.report([1, most, 1, 2]) fails :count_too_large("item")
+  expect plan.report([1, most, 1, 2]) fails :negative_count("d", -1)
+}
+
+test "a negative count is exact, even if it comes from counts that are too large" {
+  most = Int.max_value()
+  cause = choice("cause", [arm(1.0, step("a")), arm(1.0, step("b")), arm(1.0, step("c"))])
+  failed = sequence("failed", [cause, step("log")])
+  plan = counting(choice("main", [arm(1.0, failed), arm(1.0, step("ok"))]), ["main", "a", "b", "c"])
+  expect plan.report([0, most, most, most]) fails :negative_count("ok", count)
+    and count == -3 * i128(most)
 }
 
 test "a loop whose test would have a negative count is named" {
