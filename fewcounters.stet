@@ -4,7 +4,7 @@ pub module
 
 part src/tree, src/plan, src/report, src/annotated, src/plan_proofs, src/unreached_proofs
 
-import ./src/balance { source_of, total }
+import ./src/balance { Unbounded, source_of, total }
 import ./src/consistency
 import ./src/estimate
 import ./src/flow { Flow }

@@ -3,6 +3,10 @@
 
 import ./flow { Flow }
 
+// A count for each block, which may be of any size. A claim about every `List<Int>` would leave out
+// those that don't fit in an Int.
+pub spec data Unbounded { counts: List<Int> }
+
 // Whether each block of a trip ends at the junction where the next begins, and the last leads back
 // to the first. Several completed runs, one after another, are one round trip.
 pub spec fn is_round_trip(flow: Flow, trip: [Int]) -> Bool {

@@ -51,24 +51,33 @@ pub fn Plan.report(self, readings: [Int]) -> Report fails BadReadings {
   claim (fails :wrong_size(_, _)) == (readings.size != @counted_names().size)
 
   // Readings that imply a negative count are rejected, with such a count and its block's name.
-  claim every implied: List<Int> {
-    if @implies(readings, implied) and implied.any(count => count < 0) {
+  claim every implied: Unbounded {
+    if @implies(readings, implied.counts) and implied.counts.any(count => count < 0) {
       fails :negative_count(_, _)
     }
   }
 
   claim if fails :negative_count(name, count) {
-    count < 0 and every implied: List<Int> {
-      if @implies(readings, implied) {
-        implied.get(number(@outline, name)) is some(implied_count) and implied_count == count
+    count < 0 and every implied: Unbounded {
+      if @implies(readings, implied.counts) {
+        implied.counts.get(number(@outline, name)) is some(implied_count) and implied_count == count
       }
     }
   }
 
-  prove every implied: List<Int> {
-    @implies(readings, implied) == @solver.explains(implied, readings)
+  // A count is only called too large if it is.
+  claim if fails :count_too_large(name) {
+    every implied: Unbounded {
+      if @implies(readings, implied.counts) {
+        implied.counts.get(number(@outline, name)) is some(count) and count > Int.max_value()
+      }
+    }
+  }
+
+  prove every implied: Unbounded {
+    @implies(readings, implied.counts) == @solver.explains(implied.counts, readings)
   } by {
-    sources_are_equations(self, readings, implied)
+    sources_are_equations(self, readings, implied.counts)
   }
 
   prove every history: History {
