@@ -15,7 +15,7 @@
 ## Other rules
 - Readings are also rejected, with the loop named, if exits left it more often than it was entered, if a `do_while` was entered more often than its body ran, or if its body ran though it was never entered.
 - Readings are rejected if there isn't exactly one for each counter, or if a count wouldn't fit in an Int.
-- If several counts are negative or too large, a negative reading is named first, and otherwise the first that's derived. So readings that imply both may be rejected as too large, without naming the negative count.
+- If several counts are negative, a negative reading is named first, and otherwise the first that's derived. A count that's too large is only named if none is negative, and then it's the first that's written.
 - Counters are numbered in the order that their blocks are written. Of blocks whose expected counts are exactly equal, the earlier gets the counter. But the estimates that are made from guesses are rounded, so either of two blocks that should tie may get it.
 - The same tree and guesses always give the same plan. Changing a guess can move the counters, so readings only suit the plan that they were taken under.
 - Weights, passes and repeats have to be finite and not negative. An arm with a weight of 0 may still run, and if all of a choice's weights are 0, they count as equal.

@@ -78,18 +78,18 @@ The proofs are about your own tree and its runs. src/runs.stet says in a page wh
 - `counters`, `counter_on` and `source` agree on which blocks have counters, and on their numbers.
 - Every formula is true of any completed runs whose counts fit in an Int, and following formulas never leads in a circle. No completed run includes a block that's called `:impossible`.
 - Whatever the readings came from, a report's counts are the ones that they and the formulas give. No report has a negative count, or a block that ran inside one that didn't.
-- If the readings and the formulas give a block a negative count, the readings are rejected, with the name and count of such a block. This leaves out readings that also give some count that doesn't fit in an Int.
+- If the readings and the formulas give a block a negative count, the readings are rejected, with the name and count of such a block, however large the other counts are. A count is only called too large if it doesn't fit in an Int.
 - The parts that are listed as never reached hold every block whose count is 0 and no other, and none is inside another.
 - `plan.tree()` and `report.tree()` have just your tree's blocks, in its shape, each with the note that `source` or `count` gives for its name.
 
-The counters are also proved to be enough: working out the counts from the readings never panics. The other steps aren't proved not to panic, and their indexes and sums are checked as they run. The proofs rely on the claims of Stet's `graph` package.
+The counters are also proved to be enough: working out the counts from the readings never panics. The other steps aren't proved not to panic, and their indexes and sums are checked as they run. The proofs rely on the claims of Stet's `graph` and `big` packages.
 
 **Only tested:**
 - That a tree is refused just when it has a fault, and that the first fault is named, on random trees.
 - That the estimates follow from your guesses. They're compared with a separate model, on random trees with very lopsided guesses.
 - That a block is always called `:impossible` if no completed run includes it, for every tree of up to five blocks.
 - That readings which no completed runs could have given are always rejected, for every tree of up to five blocks and counts of up to three.
-- Which block is named when readings are rejected for a loop, or as too large.
+- Which block is named when readings are rejected for a loop, or when several counts are out of range.
 - The printed plans and reports, and the message of each failure.
 - Time and stack, on trees of 400,000 blocks.
 

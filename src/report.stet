@@ -93,8 +93,9 @@ pub fn Plan.report(self, readings: [Int]) -> Report fails BadReadings {
 
   counts = @solver.solve(readings) catch bad {
     name = @outline.nodes[bad.block].name
-    if bad.count < 0 { fail :negative_count(name, bad.count) }
-    fail :count_too_large(name)
+    if not bad.count.negative { fail :count_too_large(name) }
+    count = bad.count.to_i128() else panic("a count adds or subtracts each reading at most once")
+    fail :negative_count(name, count)
   }
 
   consistency.check(@outline.nodes, counts)

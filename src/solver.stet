@@ -4,8 +4,9 @@
 
 part solver_proofs
 
+import big { Integer }
 import ./balance {
-  arriving, is_balanced, is_listed_once, leaving, one_if, source_of, target_of, total,
+  Unbounded, arriving, is_balanced, is_listed_once, leaving, one_if, source_of, target_of, total,
 }
 import ./flow { Flow }
 import ./outline { is_rising }
@@ -36,7 +37,7 @@ pub type Solver {
   }
 
 // The readings give a block a count that's negative, or too large for an Int.
-pub data OutOfRange { block: Size, count: i128 }
+pub data OutOfRange { block: Size, count: Integer }
 
 pub fn Solver.new(take flow: Flow, take counted: List<Size>) -> Solver {
   proved require is_rising(counted) and every block in counted { source_of(flow, block) >= 0 }
@@ -85,26 +86,60 @@ pub fn Solver.solve(self, readings: [Int]) -> List<Int> fails OutOfRange {
   }
 
   // If some counts meet the equations and match the readings, they're the answer, unless one of
-  // them is negative.
+  // them is out of range. One that's too large is only named if none is negative.
   claim if succeeds {
-    every counts: List<Int> {
-      if @explains(counts, readings) { result == counts }
+    every implied: Unbounded {
+      if @explains(implied.counts, readings) { result == implied.counts }
     }
   }
 
   claim if fails OutOfRange { block, count } {
-    every counts: List<Int> {
-      if @explains(counts, readings) {
-        count < 0 and block < counts.size and counts[block] == count
+    every implied: Unbounded {
+      if @explains(implied.counts, readings) {
+        implied.counts.get(block) == count.value()
+          and (count.negative
+            or (count.value() > Int.max_value() and implied.counts.all(other => other >= 0)))
       }
     }
   }
 
-  var known: List<Int?> = @flow.edges.map(edge => if edge is none { some(0) } else { none })
+  exact = @exact_counts(readings)
+  var counts = List<Int>()
+  for block, count in exact {
+    invariant counts == values_of(exact)[..block]
+
+    counts.push(count.to_int() else fail OutOfRange { block, count })
+  }
+
+  counts
+}
+
+// Works the counts out however large they get, so that a large one can't hide a negative one.
+fn Solver.exact_counts(self, readings: [Int]) -> List<Integer> fails OutOfRange {
+  proved require readings.size == @counted.size
+  claim never panics
+  claim if succeeds {
+    @explains(values_of(result), readings) and every count in result { count.value() >= 0 }
+  }
+
+  claim if succeeds {
+    every implied: Unbounded {
+      if @explains(implied.counts, readings) { values_of(result) == implied.counts }
+    }
+  }
+
+  claim if fails OutOfRange { block, count } {
+    count.negative and every implied: Unbounded {
+      if @explains(implied.counts, readings) { implied.counts.get(block) == count.value() }
+    }
+  }
+
+  var known: List<Integer?> =
+    @flow.edges.map(edge => if edge is none { some(Integer.from_int(0)) } else { none })
   for counter, block in @counted {
-    invariant known.size == @flow.edges.size and every count in known { (count else 0) >= 0 }
-    invariant every counts: List<Int> {
-      if @explains(counts, readings) { agrees(known, counts) }
+    invariant known.size == @flow.edges.size and every count in or_zero(known) { count >= 0 }
+    invariant every implied: Unbounded {
+      if @explains(implied.counts, readings) { agrees(known, implied.counts) }
     }
 
     invariant every other, edge in @flow.edges {
@@ -112,18 +147,18 @@ pub fn Solver.solve(self, readings: [Int]) -> List<Int> fails OutOfRange {
     }
 
     invariant every other, edge in @flow.edges {
-      if edge is none { known[other] == 0 }
+      if edge is none { or_zero(known)[other] == 0 }
     }
 
-    invariant every done in 0..counter { known[@counted[done]] == readings[done] }
+    invariant every done in 0..counter { or_zero(known)[@counted[done]] == readings[done] }
 
-    known[block] = checked_count(block, readings[counter])
+    known[block] = not_negative(block, Integer.from_int(readings[counter]))
   }
 
   for at, equation in @equations {
-    invariant known.size == @flow.edges.size and every count in known { (count else 0) >= 0 }
-    invariant every counts: List<Int> {
-      if @explains(counts, readings) { agrees(known, counts) }
+    invariant known.size == @flow.edges.size and every count in or_zero(known) { count >= 0 }
+    invariant every implied: Unbounded {
+      if @explains(implied.counts, readings) { agrees(known, implied.counts) }
     }
 
     invariant every other, edge in @flow.edges {
@@ -131,15 +166,15 @@ pub fn Solver.solve(self, readings: [Int]) -> List<Int> fails OutOfRange {
     }
 
     invariant every other, edge in @flow.edges {
-      if edge is none { known[other] == 0 }
+      if edge is none { or_zero(known)[other] == 0 }
     }
 
-    invariant every counter, block in @counted { known[block] == readings[counter] }
+    invariant every counter, block in @counted { or_zero(known)[block] == readings[counter] }
     invariant every done in 0..at { @equations[done].is_met_by(known) }
 
     spec known_before = known
-    count = known_total(equation.plus, known) - known_total(equation.minus, known)
-    known[equation.block] = checked_count(equation.block, count)
+    count = known_total(equation.plus, known).sub(known_total(equation.minus, known))
+    known[equation.block] = not_negative(equation.block, count)
     prove every done in 0..=at { @equations[done].is_met_by(known) } by {
       totals_agree(@equations[done].plus, or_zero(known_before), or_zero(known))
       totals_agree(@equations[done].minus, or_zero(known_before), or_zero(known))
@@ -149,26 +184,22 @@ pub fn Solver.solve(self, readings: [Int]) -> List<Int> fails OutOfRange {
   known.map(count => count else panic("every block is counted or has an equation"))
 }
 
-fn checked_count(block: Size, count: i128) -> Int fails OutOfRange {
-  if not 0 <= count <= Int.max_value() { fail OutOfRange { block, count } }
-  Int(count)
+fn not_negative(block: Size, take count: Integer) -> Integer fails OutOfRange {
+  if count.negative { fail OutOfRange { block, count } }
+  count
 }
 
-// A total may be too large for an Int even when the difference of two isn't.
-fn known_total(blocks: [Size], known: [Int?]) -> i128 {
-  proved require every block in blocks {
-    block < known.size and known[block] is some(count) and count >= 0
-  }
-
+fn known_total(blocks: [Size], known: [Integer?]) -> Integer {
+  proved require every block in blocks { block < known.size and known[block] is not none }
   claim never panics
-  claim result >= 0 and result == total(blocks, or_zero(known))
-  claim every counts: List<Int> {
-    if agrees(known, counts) { result == total(blocks, counts) }
+  claim result.value() == total(blocks, or_zero(known))
+  claim every implied: Unbounded {
+    if agrees(known, implied.counts) { result.value() == total(blocks, implied.counts) }
   }
 
-  var sum: i128 = 0
+  var sum = Integer.from_int(0)
   for block in blocks {
-    sum += known[block] else panic("an equation only uses known counts")
+    sum = sum.add(known[block] else panic("an equation only uses known counts"))
   }
 
   sum
@@ -359,13 +390,17 @@ pub spec fn Equation.holds_for(self, counts: [Int]) -> Bool {
   @block < counts.size and counts[@block] == total(@plus, counts) - total(@minus, counts)
 }
 
-spec fn Equation.is_met_by(self, known: [Int?]) -> Bool { @holds_for(or_zero(known)) }
+spec fn Equation.is_met_by(self, known: [Integer?]) -> Bool { @holds_for(or_zero(known)) }
 
-spec fn or_zero(known: [Int?]) -> [Int] { known.map(count => count else 0) }
+spec fn values_of(counts: [Integer]) -> [Int] { counts.map(count => count.value()) }
 
-spec fn agrees(known: [Int?], counts: [Int]) -> Bool {
+spec fn or_zero(known: [Integer?]) -> [Int] {
+  known.map(slot => if slot is some(count) { count.value() } else { 0 })
+}
+
+spec fn agrees(known: [Integer?], counts: [Int]) -> Bool {
   known.size == counts.size and every block in 0..known.size {
-    if known[block] is some(count) { count == counts[block] }
+    if known[block] is some(count) { count.value() == counts[block] }
   }
 }
 

@@ -16,12 +16,15 @@ test "three readings give all seven counts" {
 }
 
 test "a negative count is refused, whether it's read or derived" {
-  expect two_choices().solve([3, -1, 0]) fails OutOfRange { block: 3, count: -1 }
-  expect two_choices().solve([3, 7, 12]) fails OutOfRange { block: 6, count: -2 }
+  expect two_choices().solve([3, -1, 0]) fails OutOfRange { block: 3, count }
+    and count.to_int() == -1
+  expect two_choices().solve([3, 7, 12]) fails OutOfRange { block: 6, count }
+    and count.to_int() == -2
 }
 
 test "a count can be as large as an Int, and no larger" {
   most = Int.max_value()
   expect two_choices().solve([most - 1, 1, most]) == [most, most, most - 1, 1, most, most, 0]
-  expect two_choices().solve([most, 1, 1]) fails OutOfRange { count: 0x8000_0000_0000_0000, .. }
+  expect two_choices().solve([most, 1, 1]) fails OutOfRange { count, .. }
+    and count.to_i128() == 0x8000_0000_0000_0000
 }

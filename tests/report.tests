@@ -78,6 +78,32 @@ test "a negative count is exact, even if it comes from counts that are too large
     and count == -3 * i128(most)
 }
 
+// What following the plan's formulas gives for a block.
+fn implied_count(plan: Plan, readings: [Int], name: Str) -> i128 {
+  match plan.source(name) {
+    :counter(counter) => readings[counter]
+    :derived(formula) => formula.plus.sum(term => implied_count(plan, readings, term))
+      - formula.minus.sum(term => implied_count(plan, readings, term))
+    :impossible => 0
+  }
+}
+
+test "huge readings are rejected for a count that's out of range" (seed: u32, size: TreeSize) {
+  var rng = random.new(seed)
+  tree = random_tree(size, edit rng)
+  plan = Plan.new(tree)
+  readings = plan.counters().map(_ => [0, 1, Int.max_value()][rng.below(3)])
+  implied = Map.of(names_in(tree), name => (name, implied_count(plan, readings, name)))
+  if implied.any((_, count) => count < 0) {
+    expect plan.report(readings) fails :negative_count(name, count)
+      and count < 0
+      and count == implied[name]
+  } else if implied.any((_, count) => count > Int.max_value()) {
+    expect plan.report(readings) fails :count_too_large(name)
+      and name == names_in(tree).first_where(block => implied[block] > Int.max_value())
+  }
+}
+
 test "a loop whose test would have a negative count is named" {
   item = choice("item", [arm(9.0, step("skip")), arm(1.0, exit("break", "loop"))])
   tree = each(while_loop("loop", item), do_while("loop", item))
