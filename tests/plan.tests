@@ -37,6 +37,29 @@ test "a loop's counters avoid the arm that's expected to be hot" {
   expect Plan.new(tree).counters() == ["loop", "heads", "tails", cold]
 }
 
+test "they avoid it even in a part that's never expected to run" {
+  pick = choice("pick", [arm(999.0, step("hot")), arm(1.0, step("cold"))])
+  body = sequence("body", [either("toss", step("heads"), step("tails")), pick])
+  tree = each(
+    while_loop("main", body, passes: 0.0),
+    choice("main", [arm(1.0, step("ok")), arm(0.0, while_loop("recover", body))]),
+  )
+
+  expect Plan.new(tree).counters().last_items(3) == ["heads", "tails", "cold"]
+}
+
+// One run in ten skips `usual`, and goes on to toss a coin.
+fn rarely_skipping(take usual: Block) -> Block {
+  mode = choice("mode", [arm(9.0, usual), arm(1.0, step("skip"))])
+  sequence("main", [mode, either("toss", step("heads"), step("tails"))])
+}
+
+test "a loop whose only exit has a weight of 0 is still left by that exit" {
+  poll = choice("poll", [arm(1.0, step("wait")), arm(0.0, exit("return", "main"))])
+  plan = Plan.new(rarely_skipping(forever("serve", poll)))
+  expect plan.counters().size == 4 and plan.counters().last_items(2) == ["heads", "tails"]
+}
+
 test "a loop with no test needs one counter less than a while loop" {
   body = either("poll", step("wait"), exit("stop", "loop"))
   expect counters_needed(while_loop("loop", body)) == 3
