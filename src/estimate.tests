@@ -46,25 +46,34 @@ test "estimates stay finite inside huge loops, even for an exit that's never exp
   expect counts.all(count => count.is_finite()) and counts.last() == 1.0
 }
 
+test "whatever a completed run can include has an estimate above 0" (seed: u32, size: TreeSize) {
+  var rng = random.new(seed)
+  outline = Outline.of(random_tree(size, edit rng))
+  counts = expected_counts(outline)
+  for block, edge in Flow.of(outline).edges { expect edge is none or counts[block] > 0.0 }
+}
+
 test "as much is expected to leave each junction as to arrive" (seed: u32, size: TreeSize) {
   var rng = random.new(seed)
   outline = Outline.of(random_tree(size, edit rng))
   counts = expected_counts(outline)
+  flow = Flow.of(outline)
 
-  // A run that's expected to spin forever arrives without leaving.
-  if outline.nodes.any(node => node.kind == :forever and counts[node.children[0]] > 1.0e9) {
-    return
+  // A run that spins forever arrives without leaving.
+  for block, node in outline.nodes {
+    if node.kind == :forever and flow.edges[block] is none and counts[block] > 0.0 { return }
   }
 
-  flow = Flow.of(outline)
-  var surpluses = List.filled(flow.junction_count, 0.0)
+  var arriving = List.filled(flow.junction_count, 0.0), leaving = copy arriving
   for block, count in counts {
     edge = flow.edges[block] else continue
-    surpluses[edge.source] -= count
-    surpluses[edge.target] += count
+    leaving[edge.source] += count
+    arriving[edge.target] += count
   }
 
-  expect surpluses.all(surplus => surplus.abs() < 1.0e-6)
+  for junction, arrived in arriving {
+    expect (arrived - leaving[junction]).abs() <= 1.0e-12 * arrived
+  }
 }
 
 fn check_against_model(tree: Block) {
