@@ -18,5 +18,6 @@
 - If several counts are negative, a negative reading is named first, and otherwise the first that's derived. A count that's too large is only named if none is negative, and then it's the first that's written.
 - Counters are numbered in the order that their blocks are written. Of blocks whose expected counts are exactly equal, the earlier gets the counter. But the estimates that are made from guesses are rounded, so either of two blocks that should tie may get it.
 - The same tree and guesses always give the same plan. Changing a guess can move the counters, so readings only suit the plan that they were taken under.
-- Weights, passes and repeats have to be finite and not negative. An arm with a weight of 0 may still run, and if all of a choice's weights are 0, they count as equal.
+- Weights, passes and repeats have to be finite and not negative. If all of a choice's weights are 0, they count as equal.
+- A guess of 0 means very rare, and not never, so the guesses inside such a part still place its counters. No arm's weight counts as less than 2^-64 of the largest in its choice, and no `while_loop` as making fewer than 2^-64 passes.
 - A loop's expected passes are what it would make if no exit cut it short, so its exits lower the estimate.

@@ -5,6 +5,11 @@ import ../fewcounters { Frequency }
 import ./exits { Exits }
 import ./outline { Node, Outline }
 
+// What's guessed never to happen still may, and the guesses inside it still say where its counters
+// should go. So no arm or pass is taken to be rarer than this, which is too rare for an Int to
+// count.
+const rarest = 1.0 / 2.0.powi(64)
+
 pub fn expected_counts(outline: Outline) -> List<F64> {
   rates = rates_of(outline)
   var counts = List.filled(outline.nodes.size, 1.0)
@@ -56,10 +61,10 @@ fn child_rates(node: Node, inner: [Ending]) -> List<F64> {
     :step | :exit(_) => []
     :sequence => chances_of_reaching(inner)
     :choice(weights) => shares(weights)
-    :while_loop(passes) => [passes / arrivals_per_stop(passes, inner[0])]
+    :while_loop(passes) => [max(passes, rarest) / arrivals_per_stop(passes, inner[0])]
     :do_while(repeats) => [(1.0 + repeats) / arrivals_per_stop(repeats, inner[0])]
     :forever => {
-      // A loop that's never expected to end is very hot, but still has a finite rate.
+      // A loop that never ends is very hot, but still has a finite rate.
       leaves = inner[0].exits.chance()
       [min(1.0 / if leaves == 0.0 { F64.epsilon() } else { leaves }, F64.max_value())]
     }
@@ -96,7 +101,7 @@ fn shares(weights: [Frequency]) -> List<F64> {
   for weight in weights { largest = max(largest, weight) }
 
   // They're divided by the largest first, since their plain sum could overflow.
-  scaled = weights.map(weight => if largest == 0.0 { 1.0 } else { weight / largest })
+  scaled = weights.map(weight => if largest == 0.0 { 1.0 } else { max(weight / largest, rarest) })
   total = scaled.sum()
   scaled.map(weight => weight / total)
 }

@@ -3,8 +3,11 @@
 
 import ../fewcounters { Block }
 
-// How often each block starts in one run, or none if some loop is never expected to end.
+// How often each block starts in one run, or none if some loop can't end.
 pub fn expected_starts(tree: Block) -> Map<Text, F64>? { outlook_of(tree)?.starts }
+
+// A guess of 0 stands for something this rare.
+const almost_never = 0.5.powi(64)
 
 // What's expected of one start of a block.
 data Outlook {
@@ -26,14 +29,16 @@ fn outlook_of(block: Block) -> Outlook? {
         outlook.carries_on *= part.carries_on
       }
     }
-    :choice(weights) => for at, child in block.children {
-      total = weights.sum(weight => F64(weight))
-      chance = if total == 0.0 { 1.0 / F64(weights.size) } else { weights[at] / total }
+    :choice(guesses) => for at, child in block.children {
+      largest = guesses.max_by(guess => guess) else panic("a choice has an arm")
+      weights = guesses.map(guess => if guess == 0.0 { almost_never * largest } else { guess })
+      chance = if largest == 0.0 { 1.0 / F64(weights.size) } else { weights[at] / weights.sum() }
       taken = try outlook_of(child)
       outlook.include(taken, chance)
       outlook.carries_on += chance * taken.carries_on
     }
-    :while_loop(passes) => {
+    :while_loop(guess) => {
+      passes = if guess == 0.0 { almost_never } else { guess }
       stops = 1.0 / (1.0 + passes)
       try outlook.repeat(try outlook_of(block.children[0]), 1.0, passes * stops, stops)
     }

@@ -122,7 +122,7 @@ test "the same holds in larger trees" (seed: u32, size: TreeSize) {
 }
 
 fn check_guessed_placement(tree: Block) {
-  // If a loop is never expected to end, any counters will do, but there still mustn't be a spare.
+  // If a loop can't end, any counters will do, but there still mustn't be a spare.
   costs = expected_starts(tree) else Map.of(names_in(tree), name => (name, 1.0))
   check_counters(tree, Plan.new(tree).counters(), costs, 1.0e-9)
 }
