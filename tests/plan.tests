@@ -60,6 +60,11 @@ test "a loop whose only exit has a weight of 0 is still left by that exit" {
   expect plan.counters().size == 4 and plan.counters().last_items(2) == ["heads", "tails"]
 }
 
+test "a run that enters a loop with no way out doesn't warm what comes after it" {
+  plan = Plan.new(rarely_skipping(forever("spin", step("wait"))))
+  expect plan.counters() == ["heads", "tails"]
+}
+
 test "a loop with no test needs one counter less than a while loop" {
   body = either("poll", step("wait"), exit("stop", "loop"))
   expect counters_needed(while_loop("loop", body)) == 3
