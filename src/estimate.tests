@@ -77,11 +77,10 @@ test "as much is expected to leave each junction as to arrive" (seed: u32, size:
 }
 
 fn check_against_model(tree: Block) {
-  model = expected_starts(tree) else return
   outline = Outline.of(tree)
-  for block, count in expected_counts(outline) {
-    expected = model[outline.nodes[block].name]
-    expect (count - expected).abs() <= 1.0e-9 * expected
+  counts = expected_counts(outline)
+  for name, expected in expected_starts(tree) {
+    expect (counts[outline.number_of(name)] - expected).abs() <= 1.0e-9 * expected
   }
 }
 

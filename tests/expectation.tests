@@ -3,8 +3,8 @@
 
 import ../fewcounters { Block }
 
-// How often each block starts in one run, or none if some loop can't end.
-pub fn expected_starts(tree: Block) -> Map<Text, F64>? { outlook_of(tree)?.starts }
+// How often each block starts in one run. What's inside a loop that can't end is left out.
+pub fn expected_starts(tree: Block) -> Map<Text, F64> { outlook_of(tree).starts }
 
 // A guess of 0 stands for something this rare.
 const almost_never = 0.5.powi(64)
@@ -14,9 +14,10 @@ data Outlook {
   starts: Map<Text, F64> = Map(),
   leaves: Map<Text, F64> = Map(),  // The chance of ending with an exit for each block further out.
   carries_on: F64 = 0.0,           // The chance of ending in any other way.
+  hangs: F64 = 0.0,                // The chance of never ending.
 }
 
-fn outlook_of(block: Block) -> Outlook? {
+fn outlook_of(block: Block) -> Outlook {
   var outlook = Outlook { starts: Map.of_pairs([(block.name, 1.0)]) }
   match block.kind {
     :step => outlook.carries_on = 1.0
@@ -24,7 +25,7 @@ fn outlook_of(block: Block) -> Outlook? {
     :sequence => {
       outlook.carries_on = 1.0
       for child in block.children {
-        part = try outlook_of(child)
+        part = outlook_of(child)
         outlook.include(part, outlook.carries_on)
         outlook.carries_on *= part.carries_on
       }
@@ -33,22 +34,22 @@ fn outlook_of(block: Block) -> Outlook? {
       largest = guesses.max_by(guess => guess) else panic("a choice has an arm")
       weights = guesses.map(guess => if guess == 0.0 { almost_never * largest } else { guess })
       chance = if largest == 0.0 { 1.0 / F64(weights.size) } else { weights[at] / weights.sum() }
-      taken = try outlook_of(child)
+      taken = outlook_of(child)
       outlook.include(taken, chance)
       outlook.carries_on += chance * taken.carries_on
     }
     :while_loop(guess) => {
       passes = if guess == 0.0 { almost_never } else { guess }
       stops = 1.0 / (1.0 + passes)
-      try outlook.repeat(try outlook_of(block.children[0]), 1.0, passes * stops, stops)
+      outlook.repeat(outlook_of(block.children[0]), 1.0, passes * stops, stops)
     }
     :do_while(repeats) => {
-      body = try outlook_of(block.children[0])
+      body = outlook_of(block.children[0])
       stops = 1.0 / (1.0 + repeats)
       outlook.include(body, 1.0)
-      try outlook.repeat(body, body.carries_on, repeats * stops, stops)
+      outlook.repeat(body, body.carries_on, repeats * stops, stops)
     }
-    :forever => try outlook.repeat(try outlook_of(block.children[0]), 1.0, 1.0, 0.0)
+    :forever => outlook.repeat(outlook_of(block.children[0]), 1.0, 1.0, 0.0)
   }
 
   outlook.carries_on += outlook.leaves.swap_remove(block.name) else 0.0
@@ -59,16 +60,19 @@ fn outlook_of(block: Block) -> Outlook? {
 fn Outlook.include(edit self, part: Outlook, times: F64) {
   for name, starts in part.starts { @starts.get_or_insert(name, 0.0) += times * starts }
   for name, chance in part.leaves { @leaves.get_or_insert(name, 0.0) += times * chance }
+  @hangs += times * part.hangs
 }
 
 // Adds the passes that follow a loop's test. The first three numbers are chances: of coming to the
 // test at all, and of each way that it can go.
-fn Outlook.repeat(edit self, body: Outlook, arrives: F64, goes_on: F64, stops: F64) -> ()? {
-  is_last_test = stops + goes_on * body.leaves.values().sum()
-  if is_last_test == 0.0 { return none }
+fn Outlook.repeat(edit self, body: Outlook, arrives: F64, goes_on: F64, stops: F64) {
+  is_last_test = stops + goes_on * (body.leaves.values().sum() + body.hangs)
+  if is_last_test == 0.0 {
+    @hangs += arrives
+    return
+  }
 
   tests = arrives / is_last_test
   @include(body, tests * goes_on)
   @carries_on = tests * stops
-  ()
 }

@@ -127,9 +127,7 @@ test "the same holds in larger trees" (seed: u32, size: TreeSize) {
 }
 
 fn check_guessed_placement(tree: Block) {
-  // If a loop can't end, any counters will do, but there still mustn't be a spare.
-  costs = expected_starts(tree) else Map.of(names_in(tree), name => (name, 1.0))
-  check_counters(tree, Plan.new(tree).counters(), costs, 1.0e-9)
+  check_counters(tree, Plan.new(tree).counters(), expected_starts(tree), 1.0e-9)
 }
 
 test "in every small tree, no others are colder by the guesses in the tree" {
