@@ -21,3 +21,4 @@
 - Weights, passes and repeats have to be finite and not negative. If all of a choice's weights are 0, they count as equal.
 - A guess of 0 means very rare, and not never, so the guesses inside such a part still place its counters. No arm's weight counts as less than 2^-64 of the largest in its choice, and no `while_loop` as making fewer than 2^-64 passes.
 - A loop's expected passes are what it would make if no exit cut it short, so its exits lower the estimate.
+- A run that's expected to enter a loop with no way out adds to the estimates of the blocks before it, and not to those after it.

@@ -9,7 +9,7 @@ import ./src/consistency
 import ./src/estimate
 import ./src/flow { Flow }
 import ./src/flow_proofs { has_every_run }
-import ./src/independence { counter_is_needed, is_irreplaceable }
+import ./src/independence { counter_is_needed, has_no_other_rules, is_irreplaceable }
 import ./src/outline { Outline, encloses, is_rising, parent_of, root }
 import ./src/placement
 import ./src/run_counts { are_possible, counts_of, history_is_possible, totals_by_name }

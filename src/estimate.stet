@@ -3,15 +3,16 @@
 
 import ../fewcounters { Frequency }
 import ./exits { Exits }
-import ./outline { Node, Outline }
+import ./flow { Flow }
+import ./outline { Node, Outline, root }
 
 // What's guessed never to happen still may, and the guesses inside it still say where its counters
 // should go. So no arm or pass is taken to be rarer than this, which is too rare for an Int to
 // count.
 const rarest = 1.0 / 2.0.powi(64)
 
-pub fn expected_counts(outline: Outline) -> List<F64> {
-  rates = rates_of(outline)
+pub fn expected_counts(outline: Outline, flow: Flow) -> List<F64> {
+  rates = rates_of(outline, flow)
   var counts = List.filled(outline.nodes.size, 1.0)
   for block, node in outline.nodes {
     parent = node.parent else continue
@@ -28,7 +29,7 @@ pub fn expected_counts(outline: Outline) -> List<F64> {
 data Ending { exits: Exits = Exits.empty(), carries_on: F64 = 1.0 }
 
 // How often each block starts for each start of its parent.
-fn rates_of(outline: Outline) -> List<F64> {
+fn rates_of(outline: Outline, flow: Flow) -> List<F64> {
   var rates = List.filled(outline.nodes.size, 1.0), endings = List<Ending>()
 
   // Going backward leaves each block's children on top of the stack, with the first one uppermost.
@@ -39,6 +40,13 @@ fn rates_of(outline: Outline) -> List<F64> {
 
     var ending = Ending { carries_on: chance_of_finishing(node, inner, inner_rates) }
     if node.kind is :exit(target) { ending.exits = Exits.to(outline.number_of(target)) }
+
+    // A loop that never ends keeps a run from all that follows, as a return does. If a completed
+    // run can include it, then it does end, and its chance was only too small for a float.
+    if node.kind is :forever and inner[0].exits.chance() == 0.0 and flow.edges[block] is none {
+      ending.exits = Exits.to(root)
+    }
+
     for at, child in node.children {
       rates[child] = inner_rates[at]
       inner[at].exits.scale(inner_rates[at])

@@ -2,9 +2,9 @@ import random
 import ../fewcounters { Block, arm, choice, do_while, exit, forever, sequence, step, while_loop }
 import ../tests/expectation { expected_starts }
 import ../tests/trees { Spread, TreeSize, all_trees, random_tree }
-import ./flow { Flow }
 
-fn estimates(tree: Block) -> List<F64> { expected_counts(Outline.of(tree)) }
+fn estimates(tree: Block) -> List<F64> { estimates_in(Outline.of(tree)) }
+fn estimates_in(outline: Outline) -> List<F64> { expected_counts(outline, Flow.of(outline)) }
 
 // Leaves `target` one time in four.
 fn sometimes_leave(target: Str) -> Block {
@@ -49,14 +49,14 @@ test "estimates stay finite inside huge loops, even for an exit that's never exp
 test "whatever a completed run can include has an estimate above 0" (seed: u32, size: TreeSize) {
   var rng = random.new(seed)
   outline = Outline.of(random_tree(size, edit rng))
-  counts = expected_counts(outline)
+  counts = estimates_in(outline)
   for block, edge in Flow.of(outline).edges { expect edge is none or counts[block] > 0.0 }
 }
 
 test "as much is expected to leave each junction as to arrive" (seed: u32, size: TreeSize) {
   var rng = random.new(seed)
   outline = Outline.of(random_tree(size, edit rng))
-  counts = expected_counts(outline)
+  counts = estimates_in(outline)
   flow = Flow.of(outline)
 
   // A run that spins forever arrives without leaving.
@@ -78,7 +78,7 @@ test "as much is expected to leave each junction as to arrive" (seed: u32, size:
 
 fn check_against_model(tree: Block) {
   outline = Outline.of(tree)
-  counts = expected_counts(outline)
+  counts = estimates_in(outline)
   for name, expected in expected_starts(tree) {
     expect (counts[outline.number_of(name)] - expected).abs() <= 1.0e-9 * expected
   }
@@ -110,9 +110,15 @@ test "a loop's only way out is certain to be taken, however rare it is in one pa
   tree = sequence("main", [forever("loop", sequence("body", [body])), step("late")])
 
   outline = Outline.of(tree)
-  counts = expected_counts(outline)
+  counts = estimates_in(outline)
   expect (counts[outline.number_of("return")] - 1.0).abs() < 1.0e-9
   expect counts[outline.number_of("late")] == 0.0
+}
+
+test "a loop whose way out is too rare for a float isn't taken to be endless" {
+  var body = exit("break", "loop")
+  for level in 0..100 { body = rarely("test {level}", body, step("work {level}")) }
+  expect estimates(sequence("main", [forever("loop", body), step("last")])).last() == 1.0
 }
 
 test "estimates are finite and not negative for the most extreme guesses" {

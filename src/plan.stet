@@ -31,13 +31,15 @@ pub fn Plan.new(tree: Block) -> Plan fails BadTree {
 
   // The counters are the coldest by the estimates. That those follow from the guesses is only
   // tested.
-  claim if succeeds and estimate.expected_counts(result.outline) returns estimates {
+  claim if succeeds
+      and estimate.expected_counts(result.outline, result.solver.flow) returns estimates {
     result.is_coldest(estimates)
   }
 
   outline = Outline.of(tree)
-  expected_counts = estimate.expected_counts(outline)
-  Plan.place(outline, expected_counts)
+  flow = Flow.of(outline)
+  expected_counts = estimate.expected_counts(outline, flow)
+  Plan.place(outline, flow, expected_counts)
 }
 
 // Places the counters by how often you expect the block with each name to start, as an earlier
@@ -50,13 +52,15 @@ pub fn Plan.from_expected(tree: Block, expected_count: fn(Str) -> Frequency) -> 
 
   outline = Outline.of(tree)
   expected_counts: List<F64> = outline.nodes.map(node => expected_count(node.name))
-  Plan.place(outline, expected_counts)
+  flow = Flow.of(outline)
+  Plan.place(outline, flow, expected_counts)
 }
 
-fn Plan.place(take outline: Outline, expected_counts: [F64]) -> Plan {
+fn Plan.place(take outline: Outline, take flow: Flow, expected_counts: [F64]) -> Plan {
+  proved require flow.edges.size == outline.nodes.size
+  proved require has_every_run(flow, outline) and has_no_other_rules(flow, outline)
   claim result.is_coldest(expected_counts)
 
-  flow = Flow.of(outline)
   counted = placement.coldest_blocks(flow, expected_counts)
   prove every block in counted {
     is_irreplaceable(outline, counted, expected_counts, block)
