@@ -87,8 +87,8 @@ The counters are also proved to be enough: working out the counts from the readi
 **Only tested:**
 - That a tree is refused just when it has a fault, and that the first fault is named, on random trees.
 - That the estimates follow from your guesses. They're compared with a separate model, on random trees with very lopsided guesses.
-- That a block is always called `:impossible` if no completed run includes it, for every tree of up to five blocks.
-- That readings which no completed runs could have given are always rejected, for every tree of up to five blocks and counts of up to three.
+- That a block is always called `:impossible` if no completed run includes it, for every tree of up to five blocks and random larger ones.
+- That readings which no completed runs could have given are always rejected, for every tree of up to five blocks and counts of up to three, and for random trees of up to twelve and counts of up to two.
 - Which block is named when readings are rejected for a loop, or when several counts are out of range.
 - The printed plans and reports, and the message of each failure.
 - Time and stack, on trees of 400,000 blocks.

@@ -82,15 +82,22 @@ test "a block that no completed run includes has no counter" {
   expect counters_needed(forever("spin", step("wait"))) == 0
 }
 
-test "in every small tree, a block is called impossible just when no completed run includes it" {
-  for tree in all_trees(5) {
-    plan = Plan.new(tree)
-    space = RunSpace.of(tree)
-    for name in names_in(tree) {
-      // A lone count is independent unless it's always 0.
-      expect (plan.source(name) is :impossible) == not space.are_independent([name])
-    }
+fn check_impossible_blocks(tree: Block) {
+  plan = Plan.new(tree)
+  space = RunSpace.of(tree)
+  for name in names_in(tree) {
+    // A lone count is independent unless it's always 0.
+    expect (plan.source(name) is :impossible) == not space.are_independent([name])
   }
+}
+
+test "in every small tree, a block is called impossible just when no completed run includes it" {
+  for tree in all_trees(5) { check_impossible_blocks(tree) }
+}
+
+test "the same blocks are called impossible in larger trees" (seed: u32, size: TreeSize) {
+  var rng = random.new(seed)
+  check_impossible_blocks(random_tree(size, edit rng))
 }
 
 // Costs that are within `rounding` of each other, as a fraction, count as equal.

@@ -167,18 +167,25 @@ fn all_readings(size: Int, limit: Int) -> List<List<Int>> {
     .flat_map(shorter => List.filled_by(limit + 1, last => shorter + [last]))
 }
 
-test "in every small tree, readings are accepted just when completed runs could give them" {
-  limit = 3
-  for tree in all_trees(5) {
-    plan = Plan.new(tree)
-    names = names_in(tree)
-    var accepted = Set<List<Int>>()
-    for readings in all_readings(plan.counters().size, limit) {
-      report = plan.report(readings) catch _ { continue }
-      counts = names.map(name => report.count(name))
-      if counts.all(count => count <= limit) { accepted.add(counts) }
-    }
-
-    expect accepted == Set.of(possible_counts(tree, limit))
+// Tries all readings that give no count above `limit`.
+fn check_accepted_readings(tree: Block, limit: Int) {
+  plan = Plan.new(tree)
+  names = names_in(tree)
+  var accepted = Set<List<Int>>()
+  for readings in all_readings(plan.counters().size, limit) {
+    report = plan.report(readings) catch _ { continue }
+    counts = names.map(name => report.count(name))
+    if counts.all(count => count <= limit) { accepted.add(counts) }
   }
+
+  expect accepted == Set.of(possible_counts(tree, limit))
+}
+
+test "in every small tree, readings are accepted just when completed runs could give them" {
+  for tree in all_trees(5) { check_accepted_readings(tree, 3) }
+}
+
+test "the same holds in larger trees" (seed: u32) {
+  var rng = random.new(seed)
+  check_accepted_readings(random_tree(6 + rng.below(7), edit rng), 2)
 }
