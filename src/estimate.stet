@@ -17,7 +17,7 @@ pub fn expected_counts(outline: Outline, flow: Flow) -> List<F64> {
   for block, node in outline.nodes {
     parent = node.parent else continue
 
-    // A few hundred nested loops would reach infinity, and that times a weight of 0 isn't a number.
+    // A few hundred nested loops would reach infinity, and that times a rate of 0 isn't a number.
     counts[block] = min(counts[parent] * rates[block], F64.max_value())
   }
 

@@ -56,6 +56,7 @@ pub proof fn counter_is_needed(
   prove every other in counted { watched.has(other) }
   prove has_detour(flow, watched, block)
 
+  // The detour gives runs that change this count, and none of the other watched ones.
   prove is_free(outline, Question { watched, block })
 
   fewer_tell_no_more(

@@ -153,7 +153,6 @@ proof fn next_move(outline: Outline, links: [(Int, Int)], run: Run, point: Int, 
       and is_midway(outline, run, point_after(outline, run, run.inner.size))
   }
 
-  link_is_sound(outline, links, (point, next))
   owner_moves(outline, block, point, next)
   run_fits(outline, run)
 }
