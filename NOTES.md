@@ -2,7 +2,10 @@
 
 ## Open questions about the spec
 - **How does the user say what's cold?** The spec doesn't say. Here each arm of a choice has a weight, and each loop an expected number of passes. A user may instead give an expected count for every block, such as last week's.
-- **What about a block that only leads into a loop with no way out?** The spec only covers completed runs, and no completed run has such a block. So it gets no counter, and its count is 0, as for code after an exit.
+- **What about a block that only leads into a loop with no way out?** The spec only covers completed runs, and no completed run has such a block. So it gets no counter, and its count is 0, as for code after an exit. It's listed as never reached, so a program that's one endless loop can't be measured at all.
+- **Should the estimates leave out runs that never complete?** Here the guesses are taken as they stand, so an arm that leads into an endless loop takes its share from the others. Leaving those runs out would suit a user whose runs all complete, but would overrule their weights.
+- **Do the guesses have to work beyond the range of a float?** Estimates below about 1e-308 or above 1e308 lose their order, so rule 3 can fail there. It takes about 7,000 choices in a row that each exit one time in ten, or 300 nested loops of ten passes. The counts are still exact, and `Plan.from_expected` avoids it. Wider numbers would mend it, but would make every plan slower.
+- **Does printing have to suit any tree?** Each level is indented, so a chain 20,000 deep prints 400 MB. Names are printed as they are, so one with a line break or " - " in it can mislead. The alternatives are to stop indenting at some depth, and to quote names. `tree()` has neither problem.
 - **Should readings be rejected if they're impossible, but imply no negative count?** They can say that a loop's body ran though the loop was never entered. Here they're rejected, since a part would otherwise be listed as never reached while something in it had run.
 
 ## Rules that must always hold

@@ -47,7 +47,7 @@ Every block has a name of its own, and its count is the number of times that it 
 | `forever(name, body)` | Loops until an exit leaves it. |
 | `exit(name, target)` | Jumps to the end of the enclosing block named `target`: the root for `return`, a loop for `break`, or a loop's body for `continue`. |
 
-Weights, passes and repeats are your guesses. They only decide where the counters go, so a bad one never makes a count wrong.
+Weights, passes and repeats are your guesses. They only decide where the counters go, so a bad one never makes a count wrong. A guess of 0 means very rare, and one that's negative or isn't finite panics.
 
 ## Plans and reports
 | Call | What it gives |
@@ -66,7 +66,7 @@ Asking about a name that isn't in the tree panics, so test one from outside with
 
 **Only read the counters between completed runs.** A run that crashed or is still going makes the derived counts wrong, and that can't always be noticed. If a step can throw, describe that as a choice with an exit.
 
-A tree of 400,000 blocks takes under a second to plan and report on, even when it's 100,000 deep.
+A tree of 400,000 blocks takes about a second to plan and report on, even when it's 100,000 deep. But its printed text grows with its size times its depth, so walk `tree()` instead of printing one that's thousands deep.
 
 ## What's proved, and what isn't
 The proofs are about your own tree and its runs. src/runs.stet says in a page what a run is, and lets every choice and every loop's test go either way. They take it that your program behaves as its tree says, and that you add 1 to a counter each time that its block starts.
@@ -86,11 +86,11 @@ The counters are also proved to be enough: working out the counts from the readi
 
 **Only tested:**
 - That a tree is refused just when it has a fault, and that the first fault is named, on random trees.
-- That the estimates follow from your guesses. They're compared with a separate model, on random trees with very lopsided guesses.
+- That the estimates follow from your guesses. They're compared with a separate model, on random trees with very lopsided guesses. They lose their order beyond the range of a float, as NOTES.md says.
 - That a block is always called `:impossible` if no completed run includes it, for every tree of up to five blocks and random larger ones.
 - That readings which no completed runs could have given are always rejected, for every tree of up to five blocks and counts of up to three, and for random trees of up to twelve and counts of up to two.
 - Which block is named when readings are rejected for a loop, or when several counts are out of range.
 - The printed plans and reports, and the message of each failure.
-- Time and stack, on trees of 400,000 blocks.
+- That planning and reporting finish, and don't run out of stack, on trees of 400,000 blocks.
 
 The tests also check the proofs' idea of a run from outside. Counts and formulas are compared with an interpreter that counts each block, on random trees of up to 30 blocks. Linear algebra on real runs shows that the counters are enough, that none is spare, and that no other set has a smaller total of expected hits, for every tree of up to five blocks and random larger ones.
