@@ -1,22 +1,19 @@
 # Notes
 
 ## Open questions about the spec
-- **How does the user say what's cold?** The spec doesn't say. Here each arm of a choice has a weight, and each loop an expected number of passes. A user may instead give an expected count for every block, such as last week's.
-- **What about a block that only leads into a loop with no way out?** The spec only covers completed runs, and no completed run has such a block. So it gets no counter, and its count is 0, as for code after an exit. It's listed as never reached, so a program that's one endless loop can't be measured at all.
-- **Should the estimates leave out runs that never complete?** Here the guesses are taken as they stand, so an arm that leads into an endless loop takes its share from the others. Leaving those runs out would suit a user whose runs all complete, but would overrule their weights.
-- **Do the guesses have to work beyond the range of a float?** Estimates below about 1e-308 or above 1e308 lose their order, so rule 3 can fail there. It takes about 7,000 choices in a row that each exit one time in ten, or 300 nested loops of ten passes. The counts are still exact, and `Plan.from_expected` avoids it. Wider numbers would mend it, but would make every plan slower.
-- **Does printing have to suit any tree?** Each level is indented, so a chain 20,000 deep prints 400 MB. Names are printed as they are, so one with a line break or " - " in it can mislead. The alternatives are to stop indenting at some depth, and to quote names. `tree()` has neither problem.
-- **Should readings be rejected if they're impossible, but imply no negative count?** They can say that a loop's body ran though the loop was never entered. Here they're rejected, since a part would otherwise be listed as never reached while something in it had run.
+None. The owner has settled those that were asked, and the answers are among the rules below.
 
 ## Rules that must always hold
-1. If all my runs completed, my readings are accepted, and every block's count is what a counter on that block would have shown.
-2. I never pay for a counter whose reading could be worked out from the others.
+1. If all my runs completed, or my plan allows stops and I say truly where the others stopped, my readings are accepted, and every block's count is what a counter on that block would have shown.
+2. I never pay for a counter whose reading could be worked out from the other counters and my stops.
 3. The counters are on the paths that I expect to be coldest: no other set that gives every count is expected to be hit less often.
-4. Readings that imply a negative count are rejected, and I'm told which block it is.
+4. No report has a negative count. Readings and stops that imply one are rejected, and I'm told which block it is.
 5. The parts that are listed as never reached hold every block that didn't run and none that did, and none of them is inside another.
 
 ## Other rules
-- Readings are also rejected, with the loop named, if exits left it more often than it was entered, if a `do_while` was entered more often than its body ran, or if its body ran though it was never entered.
+- The user says what's cold by a weight on each arm and the expected passes of each loop, or by an expected count for every block.
+- An ordinary plan only covers completed runs. So a block that only leads into a loop with no way out gets no counter, has a count of 0, and is listed as never reached.
+- Readings that are impossible are rejected even if they imply no negative count. The loop is named if exits left it more often than it was entered, if a `do_while` was entered more often than its body ran, or if its body ran though it was never entered.
 - Readings are rejected if there isn't exactly one for each counter, or if a count wouldn't fit in an Int.
 - If several counts are negative, a negative reading is named first, and otherwise the first that's derived. A count that's too large is only named if none is negative, and then it's the first that's written.
 - Counters are numbered in the order that their blocks are written. Of blocks whose expected counts are exactly equal, the earlier gets the counter. But the estimates that are made from guesses are rounded, so either of two blocks that should tie may get it.
@@ -25,3 +22,19 @@
 - A guess of 0 means very rare, and not never, so the guesses inside such a part still place its counters. No arm's weight counts as less than 2^-64 of the largest in its choice, and no `while_loop` as making fewer than 2^-64 passes.
 - A loop's expected passes are what it would make if no exit cut it short, so its exits lower the estimate.
 - A run that's expected to enter a loop with no way out adds to the estimates of the blocks before it, and not to those after it.
+- Estimates take the guesses as they stand, so an arm that leads into an endless loop takes its share from the others.
+- Estimates below about 1e-308 or above 1e308 lose their order, so rule 3 can fail there. It takes about 7,000 choices in a row that each exit one time in ten, or 300 nested loops of ten passes. The counts are still exact, and `Plan.from_expected` avoids it.
+- Printing indents every level, however deep, and doesn't quote names. So a chain 20,000 deep prints 400 MB, and a name with a line break or " - " in it can mislead. `tree()` has neither problem.
+
+## Other rules on stopped runs
+- A run is stopped at the innermost block that it has started and not ended: inside a step, at an exit before it jumps, in a choice before any arm starts, or in the test of a `while_loop` or a `do_while`.
+- In a plan that allows stops, a block is impossible only if no run includes it, completed or stopped. No run stops at a sequence or a `forever`, so an endless loop that holds nothing else is still impossible, and so is a sequence that only leads into it.
+- Stops cost no counters, and the guesses inside an endless loop say what's coldest there. If completed runs can include every block that stopped runs can, the counters are the ordinary plan's.
+- The order of the stops doesn't change the counts, and a repeated name adds up.
+- Faults are looked for in this order:
+  1. The first stop in the list that has an unknown name, a negative number, or a block of a kind where no run stops. An ordinary plan rejects the first stop, whatever it is, even one of 0 runs.
+  2. The wrong number of readings.
+  3. A negative count, however large the stops add up to be.
+  4. Stops at one block that add up to more than an Int holds, and then a count that's too large.
+  5. Runs that stopped at a place that no run can reach. A stop of 0 runs there is fine.
+  6. Anything else that no runs could have given, such as more stops at a block than it had starts, or more stops and exits in a loop than it had starts.
