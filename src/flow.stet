@@ -1,5 +1,8 @@
 // Turns a tree into a graph that has one edge for each block. A completed run is a round trip in
 // that graph, which takes a block's edge each time that the block starts.
+//
+// If runs may stop, each block has a second edge, its stop, which leads to the end of the root as a
+// `return` would. A run that's stopped at the block takes that edge, and so it's a round trip too.
 
 import ./connections { Groups, leading_to, reached_from }
 import ./control { is_move, is_move_within, links_are_complete }
@@ -10,26 +13,28 @@ import ./outline { Node, Outline, root }
 pub data Edge { source: Size, target: Size }
 
 // The edges run between junctions. A junction is a group of points in the program that control
-// moves between without starting a block. A block has no edge if it can't be part of a completed
-// run.
-pub data Flow { edges: List<Edge?>, junction_count: Size }
+// moves between without starting a block. The blocks' edges come first, and then any stops, in the
+// same order. An edge is none if no run can take it.
+pub data Flow { edges: List<Edge?>, block_count: Size, junction_count: Size }
 
-pub fn Flow.of(outline: Outline) -> Flow {
+pub fn Flow.of(outline: Outline, allow_stops: Bool = false) -> Flow {
   claim result.edges.size == outline.nodes.size and has_every_run(result, outline)
   claim has_no_other_rules(result, outline)
 
   block_count = outline.nodes.size
-  point_count = points_per_block * block_count
-  starts = List.filled_by(block_count, block => (before(block), inside(block)))
-  moves = moves_between_starts(outline)
+  edge_count = if allow_stops { 2 * block_count } else { block_count }
+  point_count = points_per_block * edge_count
+  starts = List.filled_by(edge_count, edge => (before(edge), inside(edge)))
+  var moves = moves_between_starts(outline)
+  if allow_stops { moves.append(moves_of_stops(outline)) }
 
-  // What no completed run can use is left out. If it stayed, a counter would be spent on measuring
-  // a path that's always zero.
+  // What no run can use is left out. If it stayed, a counter would be spent on measuring a path
+  // that's always zero.
   links = starts + moves
   proof links_are_complete(outline, starts, moves)
   is_reachable = reached_from(before(root), point_count, links)
-  can_complete = leading_to(after(root), point_count, links)
-  is_live = List.filled_by(point_count, point => is_reachable[point] and can_complete[point])
+  can_end = leading_to(after(root), point_count, links)
+  is_live = List.filled_by(point_count, point => is_reachable[point] and can_end[point])
 
   live_moves = moves.filter(((source, target)) => is_live[source] and is_live[target])
   junctions = Groups.of(point_count, live_moves)
@@ -38,14 +43,14 @@ pub fn Flow.of(outline: Outline) -> Flow {
     if is_live[source] { some(edge) } else { none }
   })
 
-  flow = Flow { edges, junction_count: junctions.count }
+  flow = Flow { edges, block_count, junction_count: junctions.count }
   proof runs_are_round_trips(flow, outline, links, junctions.labels)
   proof detours_free_counts(flow, outline, links, live_moves, junctions.labels)
   flow
 }
 
 // Control is at one of these points just before a block starts, just after it starts, and when it
-// ends.
+// ends. A stop has points too, as if it were a block.
 const points_per_block = 3
 
 fn before(block: Int) -> Int { points_per_block * block }
@@ -91,3 +96,25 @@ fn moves_within(block: Int, node: Node) -> List<(Int, Int)> {
 
 // The moves from the top of a loop into its body, and back again.
 fn lap(top: Int, body: Int) -> List<(Int, Int)> { [(top, before(body)), (after(body), top)] }
+
+// The moves into each stop, and from there to the end of the run.
+fn moves_of_stops(outline: Outline) -> List<(Int, Int)> {
+  var moves = List<(Int, Int)>()
+  for block, node in outline.nodes {
+    point = stopping_point(block, node) else continue
+    stop = outline.nodes.size + block
+    moves.push((point, before(stop)))
+    moves.push((inside(stop), after(root)))
+  }
+
+  moves
+}
+
+// Where control is in a run that's stopped at this block. This is none if no run stops at its kind.
+pub fn stopping_point(block: Int, node: Node) -> Int? {
+  match node.kind {
+    :step | :exit(_) | :choice(_) | :while_loop(_) => inside(block)
+    :do_while(_) => after(node.children[0])
+    :sequence | :forever => none
+  }
+}

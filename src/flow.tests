@@ -1,6 +1,6 @@
 import random
 import ../fewcounters { Block, arm, choice, exit, forever, sequence, step }
-import ../tests/interpreter { random_run }
+import ../tests/interpreter { random_run, random_run_or_stop }
 import ../tests/trees { TreeSize, random_tree }
 
 test "a completed run is a round trip" (seed: u32, size: TreeSize) {
@@ -18,10 +18,26 @@ test "a completed run is a round trip" (seed: u32, size: TreeSize) {
   }
 }
 
-fn without_edges(tree: Block) -> List<Text> {
+test "a stopped run is a round trip that ends with its stop" (seed: u32, size: TreeSize) {
+  var rng = random.new(seed)
+  tree = random_tree(size, edit rng)
+  outline = Outline.of(tree)
+  flow = Flow.of(outline, allow_stops: true)
+  for _ in 0..10 {
+    trace = random_run_or_stop(tree, edit rng) else continue
+    var trip: List<Int> = trace.started.map(name => outline.number_of(name))
+    if trace.stopped_at is some(name) { trip.push(flow.block_count + outline.number_of(name)) }
+    for at, taken in trip {
+      expect flow.edges[taken] is some(edge)
+        and flow.edges[trip[(at + 1) % trip.size]]?.source == edge.target
+    }
+  }
+}
+
+fn without_edges(tree: Block, allow_stops: Bool = false) -> List<Text> {
   outline = Outline.of(tree)
   var names = List<Text>()
-  for block, edge in Flow.of(outline).edges {
+  for block, edge in Flow.of(outline, allow_stops).edges[..outline.nodes.size] {
     if edge is none { names.push(outline.nodes[block].name) }
   }
 
@@ -38,4 +54,12 @@ test "a block that only leads into an endless loop has no edge" {
   tree = choice("main", [arm(1.0, step("work")), arm(1.0, hang)])
   expect without_edges(tree) == ["hang", "warn", "spin", "wait"]
   expect without_edges(hang) == ["hang", "warn", "spin", "wait"]
+}
+
+test "if runs may stop, an endless loop has edges, so long as they can stop in it" {
+  serve = sequence("main", [step("boot"), forever("serve", step("wait")), step("late")])
+  expect without_edges(serve, allow_stops: true) == ["late"]
+
+  spin = sequence("main", [step("boot"), forever("spin", sequence("nothing", []))])
+  expect without_edges(spin, allow_stops: true) == ["spin", "nothing"]
 }

@@ -6,36 +6,65 @@ import ../fewcounters { Block }
 
 // The names of the blocks that a run starts, in order, or none if it doesn't complete soon.
 pub fn random_run(tree: Block, edit rng: Rng) -> List<Text>? {
-  var started = List<Text>()
-  _ = run(tree, edit started, edit rng) catch _ { return none }
-  started
+  var trace = Trace {}
+  _ = run(tree, edit trace, edit rng) catch _ { return none }
+  trace.started
 }
 
-data TooLong {}
+// `patience` is how many more places the run will pass at which it could stop.
+pub data Trace { started: List<Text> = [], stopped_at: Text? = none, patience: Int? = none }
+
+// A run that's stopped after a while, unless it completes first. This is none if it spins where it
+// can't stop.
+pub fn random_run_or_stop(tree: Block, edit rng: Rng) -> Trace? {
+  var trace = Trace { patience: rng.below(1 + rng.below(40)) }
+  _ = run(tree, edit trace, edit rng) catch reason {
+    if reason is :too_long { return none }
+  }
+
+  trace
+}
+
+type Unfinished = too_long | stopped
 
 // Returns the name of the block that an exit is still leaving, if there is one.
-fn run(block: Block, edit started: List<Text>, edit rng: Rng) -> Text? fails TooLong {
-  if started.size == 300 { fail TooLong {} }
-  started.push(block.name)
+fn run(block: Block, edit trace: Trace, edit rng: Rng) -> Text? fails Unfinished {
+  if trace.started.size == 300 { fail :too_long }
+  trace.started.push(block.name)
+  if block.kind is :step | :exit(_) | :choice(_) { trace.may_stop_at(block) }
 
   var leaving: Text? = none
   match block.kind {
     :step => {}
     :exit(target) => leaving = target
     :sequence => for child in block.children {
-      if leaving is none { leaving = run(child, edit started, edit rng) }
+      if leaving is none { leaving = run(child, edit trace, edit rng) }
     }
     :choice(_) =>
-      leaving = run(block.children[rng.below(block.children.size)], edit started, edit rng)
-    :while_loop(_) => while leaving is none and rng.chance(0.6) {
-      leaving = run(block.children[0], edit started, edit rng)
+      leaving = run(block.children[rng.below(block.children.size)], edit trace, edit rng)
+    :while_loop(_) => while leaving is none {
+      trace.may_stop_at(block)
+      if not rng.chance(0.6) { break }
+      leaving = run(block.children[0], edit trace, edit rng)
     }
     :do_while(_) => loop {
-      leaving = run(block.children[0], edit started, edit rng)
-      if leaving is not none or rng.chance(0.5) { break }
+      leaving = run(block.children[0], edit trace, edit rng)
+      if leaving is not none { break }
+      trace.may_stop_at(block)
+      if rng.chance(0.5) { break }
     }
-    :forever => while leaving is none { leaving = run(block.children[0], edit started, edit rng) }
+    :forever => while leaving is none { leaving = run(block.children[0], edit trace, edit rng) }
   }
 
   if leaving == block.name { none } else { leaving }
+}
+
+fn Trace.may_stop_at(edit self, block: Block) fails Unfinished {
+  patience = @patience else return
+  if patience == 0 {
+    @stopped_at = block.name
+    fail :stopped
+  }
+
+  @patience = patience - 1
 }
