@@ -55,6 +55,7 @@ Plan is Shown {
       lines[block] += match source {
         :counter(counter) => "  [counter {counter}]"
         :derived(formula) => " = {formula}"
+        :impossible if @solver.flow.allows_stops() => " = 0  [in no run]"
         :impossible => " = 0  [in no completed run]"
       }
     }

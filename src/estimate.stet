@@ -11,6 +11,7 @@ import ./outline { Node, Outline, root }
 // count.
 const rarest = 1.0 / 2.0.powi(64)
 
+// `flow` has to be the graph of completed runs, which tells the loops that end from the endless.
 pub fn expected_counts(outline: Outline, flow: Flow) -> List<F64> {
   rates = rates_of(outline, flow)
   var counts = List.filled(outline.nodes.size, 1.0)

@@ -49,6 +49,18 @@ pub fn Flow.of(outline: Outline, allow_stops: Bool = false) -> Flow {
   flow
 }
 
+pub fn Flow.allows_stops(self) -> Bool { @edges.size > @block_count }
+
+// The edges of the stops that a run can take, in order.
+pub fn Flow.stops(self) -> List<Size> {
+  var stops = List<Size>()
+  for edge in @block_count..@edges.size {
+    if @edges[edge] is not none { stops.push(edge) }
+  }
+
+  stops
+}
+
 // Control is at one of these points just before a block starts, just after it starts, and when it
 // ends. A stop has points too, as if it were a block.
 const points_per_block = 3

@@ -8,15 +8,15 @@ import ./outline { is_rising }
 
 // The edges outside a spanning tree give the counts of those in it, and none of them follows from
 // the others. So this keeps the hottest spanning tree free of counters, by Kruskal's algorithm, and
-// returns the remaining blocks in order.
+// returns the remaining blocks in order. The stops stay out of the tree, since the user gives them.
 pub fn coldest_blocks(flow: Flow, expected_counts: [F64]) -> List<Size> {
-  require expected_counts.size == flow.edges.size
+  require expected_counts.size == flow.block_count
   claim is_rising(result) and every block in result { source_of(flow, block) >= 0 }
   claim leaves_no_cycle(flow, result)
   claim every block in result { has_hotter_detour(flow, result, expected_counts, block) }
 
   // In a tie the later block joins the tree, so that a counter goes at the start of a path.
-  var hottest_first: List<Size> = List.filled_by(flow.edges.size, block => block)
+  var hottest_first: List<Size> = List.filled_by(flow.block_count, block => block)
   hottest_first.sort_by(block => (-expected_counts[block], -block))
   spec links = links_of(flow, hottest_first)
 

@@ -2,20 +2,35 @@
 
 part of fewcounters
 
-// The counts of the blocks that are named in `plus`, less those of the blocks in `minus`.
-pub data Formula { plus: List<Text>, minus: List<Text> }
+// The counts of the blocks that are named in `plus`, less those of the blocks in `minus`. A plan
+// that allows stops may also add or subtract the number of runs that stopped at a block.
+pub data Formula {
+  plus: List<Text>,
+  minus: List<Text>,
+  plus_stopped: List<Text> = [],
+  minus_stopped: List<Text> = [],
+}
 
 Formula is Shown {
-  fn text(self) -> Text { @plus.join(" + ") + @minus.map(name => " - {name}").join("") }
+  fn text(self) -> Text {
+    added = @plus + @plus_stopped.map(name => "stopped({name})")
+    subtracted = @minus + @minus_stopped.map(name => "stopped({name})")
+    added.join(" + ") + subtracted.map(term => " - {term}").join("")
+  }
 }
 
 // Where a block's count comes from.
 pub type Source =
   | counter(Size)     // The counter's position among the readings.
   | derived(Formula)  // Following formulas always ends at counters.
-  | impossible        // No completed run includes the block, so its count is 0.
+  | impossible        // No run that the plan allows includes the block, so its count is 0.
 
-pub type Plan { outline: Frozen<Outline>, solver: Solver, sources: List<Source> }
+pub type Plan {
+  outline: Frozen<Outline>,
+  counted: List<Size>,  // The blocks that have counters.
+  solver: Solver,       // It's given their readings, and then the runs that took each stop.
+  sources: List<Source>,
+}
   claim @solver.flow.edges.size == @outline.nodes.size and has_every_run(@solver.flow, @outline)
   // The sources say just what the solver does.
   claim @sources.size == @outline.nodes.size
@@ -25,8 +40,10 @@ pub type Plan { outline: Frozen<Outline>, solver: Solver, sources: List<Source> 
     cannot_be_deduced(@outline.blocks[root], name, @counted_names())
   }
 
-// Places the counters where the tree's weights and passes say that they'll be hit least often.
-pub fn Plan.new(tree: Block) -> Plan fails BadTree {
+// Places the counters where the tree's weights and passes say that they'll be hit least often. With
+// `allow_stops`, the plan also covers runs that crashed or are still going, so long as its report
+// is told where they stopped.
+pub fn Plan.new(tree: Block, allow_stops: Bool = false) -> Plan fails BadTree {
   claim if succeeds { result.is_for(tree) }
 
   // The counters are the coldest by the estimates. That those follow from the guesses is only
@@ -39,12 +56,20 @@ pub fn Plan.new(tree: Block) -> Plan fails BadTree {
   outline = Outline.of(tree)
   flow = Flow.of(outline)
   expected_counts = estimate.expected_counts(outline, flow)
-  Plan.place(outline, flow, expected_counts)
+  Plan.place(
+    outline,
+    if allow_stops { Flow.of(outline, allow_stops) } else { flow },
+    expected_counts,
+  )
 }
 
 // Places the counters by how often you expect the block with each name to start, as an earlier
 // report might tell you. The frequencies in the tree are ignored.
-pub fn Plan.from_expected(tree: Block, expected_count: fn(Str) -> Frequency) -> Plan fails BadTree {
+pub fn Plan.from_expected(
+  tree: Block,
+  expected_count: fn(Str) -> Frequency,
+  allow_stops: Bool = false,
+) -> Plan fails BadTree {
   claim if succeeds { result.is_for(tree) }
   claim if succeeds {
     result.is_coldest(result.outline.nodes.map(node => expected_count(node.name)))
@@ -52,7 +77,7 @@ pub fn Plan.from_expected(tree: Block, expected_count: fn(Str) -> Frequency) -> 
 
   outline = Outline.of(tree)
   expected_counts: List<F64> = outline.nodes.map(node => expected_count(node.name))
-  flow = Flow.of(outline)
+  flow = Flow.of(outline, allow_stops)
   Plan.place(outline, flow, expected_counts)
 }
 
@@ -69,13 +94,13 @@ fn Plan.place(take outline: Outline, take flow: Flow, expected_counts: [F64]) ->
     counter_is_needed(flow, outline, counted, expected_counts, block)
   }
 
-  solver = Solver.new(flow, counted)
+  solver = Solver.new(flow, counted + flow.stops())
 
   var sources = List.filled(outline.nodes.size, Source.impossible)
-  for counter, block in solver.counted {
+  for counter, block in counted {
     invariant sources.size == outline.nodes.size
     invariant every other, source in sources {
-      if solver.counted[..counter].has(other) {
+      if counted[..counter].has(other) {
         describes(outline, solver, other, source)
       } else {
         source is :impossible
@@ -95,12 +120,26 @@ fn Plan.place(take outline: Outline, take flow: Flow, expected_counts: [F64]) ->
       }
     }
 
-    plus = outline.names_of(equation.plus)
-    minus = outline.names_of(equation.minus)
-    sources[equation.block] = :derived(Formula { plus, minus })
+    (plus, plus_stopped) = terms_of(outline, equation.plus)
+    (minus, minus_stopped) = terms_of(outline, equation.minus)
+    sources[equation.block] = :derived(Formula { plus, minus, plus_stopped, minus_stopped })
   }
 
-  Plan { outline: Frozen.of(outline), solver, sources }
+  Plan { outline: Frozen.of(outline), counted, solver, sources }
+}
+
+// The names of the blocks that these edges start, and of those that they stop at.
+fn terms_of(outline: Outline, edges: [Size]) -> (List<Text>, List<Text>) {
+  var started = List<Text>(), stopped = List<Text>()
+  for edge in edges {
+    if edge < outline.nodes.size {
+      started.push(outline.nodes[edge].name)
+    } else {
+      stopped.push(outline.nodes[edge - outline.nodes.size].name)
+    }
+  }
+
+  (started, stopped)
 }
 
 // The names of the blocks that have counters, in the order that they're written. Counter 0 is
@@ -108,7 +147,7 @@ fn Plan.place(take outline: Outline, take flow: Flow, expected_counts: [F64]) ->
 pub fn Plan.counters(self) -> List<Text> {
   claim result == @counted_names()
 
-  @outline.names_of(@solver.counted)
+  @outline.names_of(@counted)
 }
 
 // Whether the tree has a block with this name.
@@ -175,13 +214,11 @@ spec fn Plan.covers(self, history: History) -> Bool {
 }
 
 // The names of the blocks that have counters, in the order of their readings.
-spec fn Plan.counted_names(self) -> [Text] { @outline.names(@solver.counted) }
+spec fn Plan.counted_names(self) -> [Text] { @outline.names(@counted) }
 
 // Whether no colder block could take the place of any counter.
 spec fn Plan.is_coldest(self, expected_counts: [F64]) -> Bool {
-  every block in @solver.counted {
-    is_irreplaceable(@outline, @solver.counted, expected_counts, block)
-  }
+  every block in @counted { is_irreplaceable(@outline, @counted, expected_counts, block) }
 }
 
 // When a block's count is worked out. This is 0 if it's known from the start.

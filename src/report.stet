@@ -89,15 +89,16 @@ pub fn Plan.report(self, readings: [Int]) -> Report fails BadReadings {
     history_is_possible(@solver.flow, @outline, history)
   }
 
-  if readings.size != @solver.counted.size { fail :wrong_size(@solver.counted.size, readings.size) }
+  if readings.size != @counted.size { fail :wrong_size(@counted.size, readings.size) }
 
-  counts = @solver.solve(readings) catch bad {
+  var counts = @solver.solve(readings + @solver.flow.stops().map(_ => 0)) catch bad {
     name = @outline.nodes[bad.block].name
     if not bad.count.negative { fail :count_too_large(name) }
     count = bad.count.to_i128() else panic("a count adds or subtracts each reading at most once")
     fail :negative_count(name, count)
   }
 
+  counts.truncate(@outline.nodes.size)
   consistency.check(@outline.nodes, counts)
   Report { outline: @outline, counts }
 }

@@ -3,8 +3,11 @@
 
 import ../fewcounters { Block }
 
-// How often each block starts in one run. What's inside a loop that can't end is left out.
-pub fn expected_starts(tree: Block) -> Map<Text, F64> { outlook_of(tree).starts }
+// How often each block starts in one run. What's inside a loop that can't end is left out, unless
+// you say how many passes to count.
+pub fn expected_starts(tree: Block, endless_passes: F64? = none) -> Map<Text, F64> {
+  outlook_of(tree, endless_passes).starts
+}
 
 // A guess of 0 stands for something this rare.
 const almost_never = 0.5.powi(64)
@@ -17,39 +20,42 @@ data Outlook {
   hangs: F64 = 0.0,                // The chance of never ending.
 }
 
-fn outlook_of(block: Block) -> Outlook {
+fn outlook_of(block: Block, endless_passes: F64?) -> Outlook {
+  inner = block.children.map(child => outlook_of(child, endless_passes))
   var outlook = Outlook { starts: Map.of_pairs([(block.name, 1.0)]) }
   match block.kind {
     :step => outlook.carries_on = 1.0
     :exit(target) => outlook.leaves[target] = 1.0
     :sequence => {
       outlook.carries_on = 1.0
-      for child in block.children {
-        part = outlook_of(child)
+      for part in inner {
         outlook.include(part, outlook.carries_on)
         outlook.carries_on *= part.carries_on
       }
     }
-    :choice(guesses) => for at, child in block.children {
+    :choice(guesses) => for at, taken in inner {
       largest = guesses.max_by(guess => guess) else panic("a choice has an arm")
       weights = guesses.map(guess => if guess == 0.0 { almost_never * largest } else { guess })
       chance = if largest == 0.0 { 1.0 / F64(weights.size) } else { weights[at] / weights.sum() }
-      taken = outlook_of(child)
       outlook.include(taken, chance)
       outlook.carries_on += chance * taken.carries_on
     }
     :while_loop(guess) => {
       passes = if guess == 0.0 { almost_never } else { guess }
       stops = 1.0 / (1.0 + passes)
-      outlook.repeat(outlook_of(block.children[0]), 1.0, passes * stops, stops)
+      outlook.repeat(inner[0], 1.0, passes * stops, stops)
     }
     :do_while(repeats) => {
-      body = outlook_of(block.children[0])
+      body = inner[0]
       stops = 1.0 / (1.0 + repeats)
       outlook.include(body, 1.0)
       outlook.repeat(body, body.carries_on, repeats * stops, stops)
     }
-    :forever => outlook.repeat(outlook_of(block.children[0]), 1.0, 1.0, 0.0)
+    :forever => {
+      outlook.repeat(inner[0], 1.0, 1.0, 0.0)
+      is_endless = not outlook.starts.has(block.children[0].name)
+      if is_endless and endless_passes is some(passes) { outlook.include(inner[0], passes) }
+    }
   }
 
   outlook.carries_on += outlook.leaves.swap_remove(block.name) else 0.0

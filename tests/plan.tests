@@ -101,8 +101,7 @@ test "the same blocks are called impossible in larger trees" (seed: u32, size: T
 }
 
 // Costs that are within `rounding` of each other, as a fraction, count as equal.
-fn check_counters(tree: Block, counters: [Text], costs: Map<Text, F64>, rounding: F64) {
-  space = RunSpace.of(tree)
+pub fn check_counters(space: RunSpace, counters: [Text], costs: Map<Text, F64>, rounding: F64) {
   expect space.are_enough(counters)
   expect space.are_independent(counters)
 
@@ -120,7 +119,12 @@ fn check_counters(tree: Block, counters: [Text], costs: Map<Text, F64>, rounding
 fn check_placement(tree: Block, edit rng: Rng) {
   var costs = Map<Text, F64>()
   for name in names_in(tree) { costs[name] = F64(rng.below(8)) }
-  check_counters(tree, Plan.from_expected(tree, name => costs[name]).counters(), costs, 0.0)
+  check_counters(
+    RunSpace.of(tree),
+    Plan.from_expected(tree, name => costs[name]).counters(),
+    costs,
+    0.0,
+  )
 }
 
 test "in every small tree, the counters are enough, none is spare, and no others are colder" {
@@ -134,7 +138,7 @@ test "the same holds in larger trees" (seed: u32, size: TreeSize) {
 }
 
 fn check_guessed_placement(tree: Block) {
-  check_counters(tree, Plan.new(tree).counters(), expected_starts(tree), 1.0e-9)
+  check_counters(RunSpace.of(tree), Plan.new(tree).counters(), expected_starts(tree), 1.0e-9)
 }
 
 test "in every small tree, no others are colder by the guesses in the tree" {
