@@ -2,12 +2,12 @@
 
 pub module
 
-part src/tree, src/plan, src/report, src/annotated, src/plan_proofs, src/unreached_proofs
+part src/tree, src/plan, src/stops, src/report, src/annotated, src/plan_proofs, src/unreached_proofs
 
 import ./src/balance { Unbounded, source_of, total }
 import ./src/consistency
 import ./src/estimate
-import ./src/flow { Flow }
+import ./src/flow { Flow, stopping_point }
 import ./src/flow_proofs { has_every_run }
 import ./src/independence { counter_is_needed, has_no_other_rules, is_irreplaceable }
 import ./src/outline { Outline, encloses, is_rising, parent_of, root }

@@ -72,7 +72,8 @@ Report is Shown {
     for block, name in indented_names(@outline) {
       margin = "{@counts[block]}".pad_start(width)
       mark = if @is_outermost_unreached(block) { "  [never reached]" } else { "" }
-      lines.push("{margin}  {name}{mark}")
+      stopped = if @stops[block] > 0 { "  [{@stops[block]} stopped]" } else { "" }
+      lines.push("{margin}  {name}{mark}{stopped}")
     }
 
     lines.join("\n")

@@ -5,25 +5,26 @@ import ../fewcounters { BadReadings }
 import ./balance { total }
 import ./outline { Node }
 
-pub fn check(nodes: [Node], counts: [Int]) fails BadReadings {
-  require counts.size == nodes.size
+pub fn check(nodes: [Node], counts: [Int], stopped: [Int]) fails BadReadings {
+  require counts.size == nodes.size and stopped.size == nodes.size
   claim if succeeds { parents_ran(nodes, counts) }
   claim if parents_ran(nodes, counts) and passes_loop_tests(nodes, counts) { succeeds }
   claim if fails problem {
     problem is :too_many_exits(_) | :too_few_passes(_) | :never_entered(_)
   }
 
-  check_loop_tests(nodes, counts)
+  check_loop_tests(nodes, counts, stopped)
   check_parents_ran(nodes, counts)
 }
 
 // Rejects a loop whose test would have gone one way a negative number of times.
-fn check_loop_tests(nodes: [Node], counts: [Int]) fails BadReadings {
+fn check_loop_tests(nodes: [Node], counts: [Int], stopped: [Int]) fails BadReadings {
   claim every tally: Escapes {
     if explains_loops(nodes, counts, tally.escapes) { succeeds }
   }
 
-  // How often an exit left each block for one further out.
+  // How often a run didn't get to the end of each block, since it stopped or an exit took it
+  // further out.
   var escapes = List.filled(nodes.size, i128(0))
   for block, node in reverse nodes {
     invariant every tally: Escapes {
@@ -33,7 +34,7 @@ fn check_loop_tests(nodes: [Node], counts: [Int]) fails BadReadings {
     }
 
     count = counts[block]
-    var escaped: i128 = if node.kind is :exit(_) { count } else { 0 }
+    var escaped: i128 = if node.kind is :exit(_) { count } else { stopped[block] }
     for done, child in node.children {
       invariant every tally: Escapes {
         if explains_loops(nodes, counts, tally.escapes) {
@@ -58,7 +59,7 @@ fn check_loop_tests(nodes: [Node], counts: [Int]) fails BadReadings {
     for done, exit in node.exits {
       invariant escaped == cut_short - total(node.exits[..done], counts)
 
-      escaped -= counts[exit]
+      escaped -= counts[exit] - stopped[exit]
     }
 
     escapes[block] = escaped

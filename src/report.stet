@@ -2,14 +2,19 @@
 
 part of fewcounters
 
-// Why no completed runs could have given these readings. Each Text is the name of a block.
+// Why no runs could have given these readings and stops. Each Text is the name of a block.
 pub type BadReadings =
   | wrong_size(Size, Size)  // The number of counters, and the number of readings.
   | negative_count(Text, i128)
-  | count_too_large(Text)  // It doesn't fit in an Int.
-  | too_many_exits(Text)   // The loop's test would have ended it a negative number of times.
-  | too_few_passes(Text)   // The do_while would have repeated a negative number of times.
-  | never_entered(Text)    // The loop's body ran, but the loop didn't.
+  | count_too_large(Text)    // It doesn't fit in an Int.
+  | too_many_exits(Text)     // The loop's test would have ended it a negative number of times.
+  | too_few_passes(Text)     // The do_while would have repeated a negative number of times.
+  | never_entered(Text)      // The loop's body ran, but the loop didn't.
+  | stops_not_allowed(Text)  // The plan was made without `allow_stops`.
+  | unknown_stop(Text)
+  | negative_stop(Text, Int)
+  | cannot_stop(Text)      // It's a sequence, or a loop with no test.
+  | stops_too_large(Text)  // Their sum doesn't fit in an Int.
 
 BadReadings is Shown {
   fn text(self) -> Text {
@@ -24,20 +29,27 @@ BadReadings is Shown {
         "the readings imply that \"{name}\" was entered more often than its body ran"
       :never_entered(name) =>
         "the readings imply that \"{name}\" was never entered, but its body ran"
+      :stops_not_allowed(name) => "there's a stop at \"{name}\", but the plan doesn't allow stops"
+      :unknown_stop(name) => "there's a stop at \"{name}\", but no block has that name"
+      :negative_stop(name, runs) => "{runs} runs can't have stopped at \"{name}\""
+      :cannot_stop(name) =>
+        "no run stops at \"{name}\", since it's a sequence or a loop with no test"
+      :stops_too_large(name) => "the stops at \"{name}\" add up to more than an Int holds"
     }
   }
 }
 
-// How often each block started.
-pub type Report { outline: Frozen<Outline>, counts: List<Int> }
+// How often each block started, and how many runs stopped at it.
+pub type Report { outline: Frozen<Outline>, counts: List<Int>, stops: List<Int> }
   // No report has a negative count, or a block that ran inside one that didn't.
   claim @counts.size == @outline.nodes.size and every count in @counts { count >= 0 }
   claim consistency.parents_ran(@outline.nodes, @counts)
 
 // Works out every block's count. `readings` has one number for each counter, in order, totaled over
-// any number of completed runs. A run that's still going or was cut short makes the counts wrong,
-// in a way that can't always be noticed.
-pub fn Plan.report(self, readings: [Int]) -> Report fails BadReadings {
+// any number of runs. If the plan allows stops, `stops` says where the unfinished runs are, in any
+// order. An unfinished run that's left out makes the counts wrong, in a way that can't always be
+// noticed.
+pub fn Plan.report(self, readings: [Int], stops: [Stop] = []) -> Report fails BadReadings {
   claim if succeeds { identical(result.outline, @outline) }
 
   // The readings of completed runs are accepted, and give what a counter on each block would have
@@ -89,18 +101,27 @@ pub fn Plan.report(self, readings: [Int]) -> Report fails BadReadings {
     history_is_possible(@solver.flow, @outline, history)
   }
 
+  totals = @stop_totals(stops)
   if readings.size != @counted.size { fail :wrong_size(@counted.size, readings.size) }
 
-  var counts = @solver.solve(readings + @solver.flow.stops().map(_ => 0)) catch bad {
-    name = @outline.nodes[bad.block].name
-    if not bad.count.negative { fail :count_too_large(name) }
-    count = bad.count.to_i128() else panic("a count adds or subtracts each reading at most once")
-    fail :negative_count(name, count)
+  block_count = @outline.nodes.size
+  given = readings.map(reading => i128(reading))
+    + @solver.flow.stops().map(edge => totals[edge - block_count])
+  var counts = @solver.solve(given) catch bad {
+    if not bad.count.negative {
+      // Too many stops make the counts around them too large as well, so they're named first.
+      _ = @narrow(totals)
+      fail :count_too_large(@outline.nodes[bad.block].name)
+    }
+
+    count = bad.count.to_i128() else panic("a count has each reading and each stop at most once")
+    fail :negative_count(@outline.nodes[bad.block].name, count)
   }
 
-  counts.truncate(@outline.nodes.size)
-  consistency.check(@outline.nodes, counts)
-  Report { outline: @outline, counts }
+  counts.truncate(block_count)
+  stopped = @narrow(totals)
+  consistency.check(@outline.nodes, counts, stopped)
+  Report { outline: @outline, counts, stops: stopped }
 }
 
 // Whether the tree has a block with this name.
@@ -115,6 +136,16 @@ pub fn Report.count(self, name: Str) -> Int {
 
   @counts[@outline.number_of(name)]
 }
+
+// How many runs stopped at this block. That leaves out those that stopped at a block inside it.
+pub fn Report.stopped(self, name: Str) -> Int {
+  require @has(name)
+
+  @stops[@outline.number_of(name)]
+}
+
+// How many runs got to the end.
+pub fn Report.completed(self) -> Int { @counts[root] - @stops.sum() }
 
 // The outermost blocks that never started, in the order that they're written.
 pub fn Report.never_reached(self) -> List<Text> {

@@ -1,6 +1,6 @@
 // Works out every block's count from the counts of a few. Completed runs leave each junction as
 // often as they arrive at it, so when only one of its edges is unknown, the others give that edge's
-// count.
+// count. A stop is solved as if it were a block with a counter.
 
 part solver_proofs
 
@@ -76,7 +76,7 @@ pub fn Solver.new(take flow: Flow, take counted: List<Size>) -> Solver {
 }
 
 // Returns every block's count, given those of the counted blocks.
-pub fn Solver.solve(self, readings: [Int]) -> List<Int> fails OutOfRange {
+pub fn Solver.solve(self, readings: [i128]) -> List<Int> fails OutOfRange {
   require readings.size == @counted.size
 
   // The counters are enough: there's always an answer, or a count that's out of range.
@@ -115,7 +115,7 @@ pub fn Solver.solve(self, readings: [Int]) -> List<Int> fails OutOfRange {
 }
 
 // Works the counts out however large they get, so that a large one can't hide a negative one.
-fn Solver.exact_counts(self, readings: [Int]) -> List<Integer> fails OutOfRange {
+fn Solver.exact_counts(self, readings: [i128]) -> List<Integer> fails OutOfRange {
   proved require readings.size == @counted.size
   claim never panics
   claim if succeeds {
@@ -152,7 +152,7 @@ fn Solver.exact_counts(self, readings: [Int]) -> List<Integer> fails OutOfRange 
 
     invariant every done in 0..counter { or_zero(known)[@counted[done]] == readings[done] }
 
-    known[block] = not_negative(block, Integer.from_int(readings[counter]))
+    known[block] = not_negative(block, Integer.from_i128(readings[counter]))
   }
 
   for at, equation in @equations {

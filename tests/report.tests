@@ -125,12 +125,12 @@ test "only the outermost parts are listed as never reached" {
   expect plan.report([2, 0, 2]).never_reached() == ["skip", "give up"]
 }
 
-fn outermost_missing(block: Block, started: [Text]) -> List<Text> {
+pub fn outermost_missing(block: Block, started: [Text]) -> List<Text> {
   if not started.has(block.name) { return [block.name] }
   block.children.flat_map(child => outermost_missing(child, started))
 }
 
-fn times_started(names: [Text], started: [Text]) -> Int {
+pub fn times_started(names: [Text], started: [Text]) -> Int {
   names.sum(name => started.count(each_name => each_name == name))
 }
 

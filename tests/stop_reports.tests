@@ -1,0 +1,105 @@
+// Reports on runs of which some stopped.
+
+import random
+import ../fewcounters { Block, Plan, Report, Stop, stop }
+import ./interpreter { random_run_or_stop }
+import ./report { outermost_missing, times_started }
+import ./stop_plans { job, leaving_at_once, request, retry, server, watcher }
+import ./trees { TreeSize, names_in, random_tree }
+
+pub fn report_on(tree: Block, readings: [Int], stops: [Stop]) -> Report {
+  Plan.new(tree, allow_stops: true).report(readings, stops)
+}
+
+// The count of each block, in the order that they're written.
+pub fn counts_in(report: Report, tree: Block) -> List<Int> {
+  names_in(tree).map(name => report.count(name))
+}
+
+test "a report counts the runs that crashed, and marks where" {
+  report =
+    report_on(request(), [10, 880, 107], [stop("allow", 1), stop("miss", 2), stop("allow", 2)])
+  expect report.completed() == 995 and report.never_reached().is_empty()
+  expect report.stopped("allow") == 3 and report.stopped("hit") == 0
+  expect "{report}" == """
+    1000  request
+    1000    auth
+     990      allow  [3 stopped]
+      10      deny
+     987    cache
+     880      hit
+     107      miss  [2 stopped]
+     985    reply
+    """
+}
+
+test "a block where a run stopped was reached, and what follows it wasn't" {
+  report = report_on(request(), [0, 0, 0], [stop("allow", 1)])
+  expect counts_in(report, request()) == [1, 1, 1, 0, 0, 0, 0, 0]
+  expect report.never_reached() == ["deny", "cache", "reply"] and report.completed() == 0
+}
+
+test "a run can stop at an exit, or in a choice before any arm" {
+  report = report_on(request(), [1, 0, 0], [stop("deny", 1), stop("cache", 1)])
+  expect counts_in(report, request()) == [2, 2, 1, 1, 1, 0, 0, 0]
+  expect report.never_reached() == ["hit", "miss", "reply"] and report.completed() == 0
+}
+
+test "a server's loop is counted while it runs" {
+  report = report_on(server(), [90, 10], [stop("wait", 1)])
+  expect counts_in(report, server()) == [1, 1, 1, 101, 101, 100, 90, 10] and report.completed() == 0
+  expect report_on(server(), [90, 10], []) fails :never_entered("serve")
+}
+
+test "the stops give the count of an endless loop" {
+  report = report_on(watcher(), [4, 70], [stop("poll", 2)])
+  expect counts_in(report, watcher()) == [6, 4, 2, 70] and report.completed() == 4
+}
+
+test "a run can stop in a loop's test or in its body" {
+  scanning = report_on(job(), [5, 40], [stop("scan", 1), stop("row", 1)])
+  expect counts_in(scanning, job()) == [5, 5, 40, 3] and scanning.completed() == 3
+  expect scanning.stopped("scan") == 1
+  expect report_on(retry(), [1, 1], [stop("retry", 1)]).completed() == 0
+}
+
+test "a stop of 0 runs is fine where no run can get" {
+  expect report_on(leaving_at_once(), [3], [stop("dead", 0), stop("once", 0)]).completed() == 3
+}
+
+test "with no stops, every run completed" {
+  ordinary = Plan.new(request()).report([10, 880, 110])
+  expect ordinary.completed() == 1000 and ordinary.stopped("allow") == 0
+  expect "{report_on(request(), [10, 880, 110], [])}" == "{ordinary}"
+}
+
+test "with true stops, every count and formula agrees with a counter on each block" (
+  seed: u32,
+  size: TreeSize,
+) {
+  var rng = random.new(seed), started = List<Text>(), stopped = List<Text>(), completed = 0
+  tree = random_tree(size, edit rng)
+  for _ in 0..rng.below(12) {
+    trace = random_run_or_stop(tree, edit rng) else continue
+    started += trace.started
+    if trace.stopped_at is some(name) { stopped.push(name) } else { completed += 1 }
+  }
+
+  plan = Plan.new(tree, allow_stops: true)
+  readings = plan.counters().map(name => times_started([name], started))
+  report = plan.report(readings, stopped.map(name => stop(name, 1)))
+  expect report.never_reached() == outermost_missing(tree, started)
+  expect report.completed() == completed
+  for name in names_in(tree) {
+    expect report.count(name) == times_started([name], started)
+    expect report.stopped(name) == stopped.count(each_name => each_name == name)
+    expect report.count(name) == match plan.source(name) {
+      :counter(counter) => readings[counter]
+      :derived(formula) => times_started(formula.plus, started)
+        + times_started(formula.plus_stopped, stopped)
+        - times_started(formula.minus, started)
+        - times_started(formula.minus_stopped, stopped)
+      :impossible => 0
+    }
+  }
+}
