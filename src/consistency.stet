@@ -1,5 +1,6 @@
 // Finds what's impossible in counts that balance, and of which none is negative. That's always at a
-// loop, since its test and its repeats aren't blocks and so have no counts of their own.
+// loop or a stop, since a loop's test, its repeats and the end of a block have no counts of their
+// own.
 
 import ../fewcounters { BadReadings }
 import ./balance { total }
@@ -10,11 +11,18 @@ pub fn check(nodes: [Node], counts: [Int], stopped: [Int]) fails BadReadings {
   claim if succeeds { parents_ran(nodes, counts) }
   claim if parents_ran(nodes, counts) and passes_loop_tests(nodes, counts) { succeeds }
   claim if fails problem {
-    problem is :too_many_exits(_) | :too_few_passes(_) | :never_entered(_)
+    problem is :too_many_exits(_) | :too_few_passes(_) | :never_entered(_) | :too_many_stops(_)
   }
 
+  check_stops_started(nodes, counts, stopped)
   check_loop_tests(nodes, counts, stopped)
   check_parents_ran(nodes, counts)
+}
+
+fn check_stops_started(nodes: [Node], counts: [Int], stopped: [Int]) fails BadReadings {
+  for block, node in nodes {
+    if stopped[block] > counts[block] { fail :too_many_stops(node.name) }
+  }
 }
 
 // Rejects a loop whose test would have gone one way a negative number of times.
@@ -48,6 +56,7 @@ fn check_loop_tests(nodes: [Node], counts: [Int], stopped: [Int]) fails BadReadi
     }
 
     if node.kind is :while_loop(_) | :do_while(_) and escaped > count {
+      if has_stops_within(nodes, stopped, block) { fail :too_many_stops(node.name) }
       fail :too_many_exits(node.name)
     }
 
@@ -64,6 +73,13 @@ fn check_loop_tests(nodes: [Node], counts: [Int], stopped: [Int]) fails BadReadi
 
     escapes[block] = escaped
   }
+}
+
+// Whether a run stopped at this block, or at one inside it.
+fn has_stops_within(nodes: [Node], stopped: [Int], block: Size) -> Bool {
+  var last = block
+  while nodes[last].children.last() is some(child) { last = child }
+  stopped[block..=last].any(runs => runs > 0)
 }
 
 // A loop's passes balance among themselves, even if nothing entered the loop.

@@ -13,8 +13,10 @@ pub type BadReadings =
   | stops_not_allowed(Text)  // The plan was made without `allow_stops`.
   | unknown_stop(Text)
   | negative_stop(Text, Int)
-  | cannot_stop(Text)      // It's a sequence, or a loop with no test.
-  | stops_too_large(Text)  // Their sum doesn't fit in an Int.
+  | cannot_stop(Text)       // It's a sequence, or a loop with no test.
+  | stops_too_large(Text)   // Their sum doesn't fit in an Int.
+  | unreachable_stop(Text)  // No run can get to the block, or to its test.
+  | too_many_stops(Text)    // It didn't start often enough for the runs that stopped in it.
 
 BadReadings is Shown {
   fn text(self) -> Text {
@@ -35,6 +37,9 @@ BadReadings is Shown {
       :cannot_stop(name) =>
         "no run stops at \"{name}\", since it's a sequence or a loop with no test"
       :stops_too_large(name) => "the stops at \"{name}\" add up to more than an Int holds"
+      :unreachable_stop(name) => "no run can get to the stop at \"{name}\""
+      :too_many_stops(name) =>
+        "the readings and stops imply that \"{name}\" was stopped or left more often than entered"
     }
   }
 }
@@ -120,6 +125,7 @@ pub fn Plan.report(self, readings: [Int], stops: [Stop] = []) -> Report fails Ba
 
   counts.truncate(block_count)
   stopped = @narrow(totals)
+  @check_stops_are_reachable(stopped)
   consistency.check(@outline.nodes, counts, stopped)
   Report { outline: @outline, counts, stops: stopped }
 }

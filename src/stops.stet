@@ -40,3 +40,12 @@ fn Plan.narrow(self, totals: [i128]) -> List<Int> fails BadReadings {
 
   stopped
 }
+
+// A stop that no run can take has no edge, so no count would show that it's wrong.
+fn Plan.check_stops_are_reachable(self, stopped: [Int]) fails BadReadings {
+  for block, runs in stopped {
+    if runs > 0 and @solver.flow.edges[stopped.size + block] is none {
+      fail :unreachable_stop(@outline.nodes[block].name)
+    }
+  }
+}

@@ -161,7 +161,7 @@ test "every count and formula agrees with a counter on each block" (seed: u32, s
 }
 
 // Every list of this size whose items are from 0 to `limit`.
-fn all_readings(size: Int, limit: Int) -> List<List<Int>> {
+pub fn all_readings(size: Int, limit: Int) -> List<List<Int>> {
   if size == 0 { return [[]] }
   all_readings(size - 1, limit)
     .flat_map(shorter => List.filled_by(limit + 1, last => shorter + [last]))

@@ -1,8 +1,12 @@
 // What a user is told when their stops are refused.
 
-import ../fewcounters { Block, Plan, Stop, stop }
-import ./stop_plans { job, request, retry, server }
+import random
+import ../fewcounters { Block, Plan, Stop, arm, choice, exit, sequence, step, stop, while_loop }
+import ./possible { possible_counts }
+import ./report { all_readings }
+import ./stop_plans { job, leaving_at_once, request, retry, server }
 import ./stop_reports { report_on }
+import ./trees { TreeSize, all_trees, names_in, random_tree }
 
 // The readings are of "deny", "hit" and "miss".
 fn stops_refusal(stops: [Stop]) -> Text {
@@ -13,6 +17,7 @@ fn stops_refusal(stops: [Stop]) -> Text {
 const most = Int.max_value()
 
 test stops_refusal {
+  [stop("miss", 2)]                       => `the readings and stops imply that "miss" was stopped or left more often than entered`
   [stop("hit", 5)]                        => "accepted"
   [stop("alow", 1)]                       => `there's a stop at "alow", but no block has that name`
   [stop("request", 0)]                    => `no run stops at "request", since it's a sequence or a loop with no test`
@@ -54,4 +59,75 @@ test "a negative count is named and exact, however large the stops add up to be"
 
 test "a do-while's body starts before a run can stop in its test" {
   expect report_on(retry(), [2, 1], [stop("retry", 1)]) fails :too_few_passes("retry")
+}
+
+test "no run stops in dead code, or in a test that no run reaches" {
+  name = each("dead", "once")
+  expect report_on(leaving_at_once(), [3], [stop(name, 1)]) fails problem
+    and "{problem}" == "no run can get to the stop at \"{name}\""
+}
+
+test "each run that stops in a loop, or breaks out of it, has to have entered it" {
+  item = choice("item", [arm(9.0, step("row")), arm(1.0, exit("break", "scan"))])
+  mode = choice("mode", [arm(1.0, while_loop("scan", item)), arm(9.0, step("skip"))])
+  tree = sequence("main", [mode, step("save")])
+  expect Plan.new(tree, allow_stops: true).counters() == ["scan", "row", "break", "skip"]
+
+  expect report_on(tree, [2, 5, 1, 9], [stop("row", 1)]).completed() == 10
+  expect report_on(tree, [2, 5, 1, 9], [stop("row", 2)]) fails :too_many_stops("scan")
+  expect report_on(tree, [2, 5, 3, 9], [stop("save", 1)]) fails :too_many_exits("scan")
+}
+
+// Every list that puts at most `limit` runs at these blocks, with a stop for each run.
+fn all_stops(names: [Text], limit: Int) -> List<List<Stop>> {
+  if names.is_empty() or limit == 0 { return [[]] }
+  all_stops(names[1..], limit) + all_stops(names, limit - 1).map(rest => rest + [stop(names[0], 1)])
+}
+
+// Tries all readings that give no count above `limit`, with up to one stop too many for those.
+fn check_accepted_stops(tree: Block, limit: Int) {
+  plan = Plan.new(tree, allow_stops: true)
+  names = names_in(tree)
+  stop_lists = all_stops(names, limit + 1)
+  var accepted = Set<List<Int>>()
+  for readings in all_readings(plan.counters().size, limit) {
+    for stops in stop_lists {
+      report = plan.report(readings, stops) catch _ { continue }
+      counts = names.map(name => report.count(name))
+      stopped = names.map(name => stops.count(given => given.name == name))
+      if counts.all(count => count <= limit) { accepted.add(counts + stopped) }
+    }
+  }
+
+  expect accepted == Set.of(possible_counts(tree, limit, allow_stops: true))
+}
+
+test "in every small tree, readings and stops are accepted just when runs could give them" {
+  set_time_limit(120s)
+  for tree in all_trees(5) { check_accepted_stops(tree, 2) }
+}
+
+test "the same holds in larger trees" (seed: u32) {
+  set_time_limit(120s)
+  var rng = random.new(seed)
+  check_accepted_stops(random_tree(6 + rng.below(3), edit rng), 2)
+}
+
+test "huge readings and stops never panic, and any report on them adds up" (
+  seed: u32,
+  size: TreeSize,
+) {
+  var rng = random.new(seed)
+  tree = random_tree(size, edit rng)
+  plan = Plan.new(tree, allow_stops: true)
+  names = names_in(tree)
+  numbers = [0, 0, 1, most - 1, most]
+  for _ in 0..20 {
+    readings = plan.counters().map(_ => numbers[rng.below(5)])
+    stops =
+      List.filled_by(rng.below(4), _ => stop(names[rng.below(names.size)], numbers[rng.below(5)]))
+    report = plan.report(readings, stops) catch _ { continue }
+    expect report.completed() >= 0
+    expect report.completed() + stops.sum(given => given.runs) == report.count(tree.name)
+  }
 }
