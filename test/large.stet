@@ -1,7 +1,7 @@
 // Plans and reports on very wide and very deep trees. Work that grew with the square of their size
 // wouldn't finish, and a recursion would run out of stack.
 
-import fewcounters { Block, Plan, arm, choice, exit, sequence, step, while_loop }
+import fewcounters { Block, Plan, arm, choice, exit, forever, sequence, step, stop, while_loop }
 
 const levels = 100_000
 
@@ -39,7 +39,30 @@ fn check(tree: Block, counters: Int) {
   Console.print("{tree.name}: {Clock.monotonic() - began}")
 }
 
+// Checks the report of a run for each guard, which gets that far in its first pass and stops there.
+fn check_stopped(tree: Block, counters: Int) {
+  began = Clock.monotonic()
+  plan = Plan.new(tree, allow_stops: true)
+  readings = plan.counters().map(name => match name.cut(' ') {
+    ("leave", _) => 0
+    ("guard" | "stay", some(level)) => levels - (level.to_int() else panic("it's a number"))
+    else => levels
+  })
+
+  report = plan.report(readings, List.filled_by(levels, level => stop("stay {level}", 1)))
+  if plan.counters().size != counters { panic("the number of counters is wrong") }
+  if report.completed() != 0 or report.count(tree.name) != levels { panic("the runs are wrong") }
+  for level in 0..levels {
+    if report.count("guard {level}") != levels - level { panic("a count is wrong") }
+  }
+
+  Console.print("{tree.name}, with stops: {Clock.monotonic() - began}")
+}
+
 fn main() {
   check(guards_in_a_row(), levels + 1)
   check(nested_loops(), 2 * levels + 1)
+  check_stopped(guards_in_a_row(), levels + 1)
+  check_stopped(nested_loops(), 2 * levels + 1)
+  check_stopped(forever("serve", guards_in_a_row()), levels + 1)
 }
