@@ -131,6 +131,7 @@ fn Plan.place(take outline: Outline, take flow: Flow, expected_counts: [F64]) ->
 // The names of the blocks that these edges start, and of those that they stop at.
 fn terms_of(outline: Outline, edges: [Size]) -> (List<Text>, List<Text>) {
   var started = List<Text>(), stopped = List<Text>()
+  started.reserve(edges.size)
   for edge in edges {
     if edge < outline.nodes.size {
       started.push(outline.nodes[edge].name)
