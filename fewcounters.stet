@@ -12,7 +12,9 @@ import ./src/flow_proofs { has_every_run }
 import ./src/independence { counter_is_needed, has_no_other_rules, is_irreplaceable }
 import ./src/outline { Outline, encloses, is_rising, parent_of, root }
 import ./src/placement
-import ./src/run_counts { are_possible, counts_of, history_is_possible, totals_by_name }
+import ./src/run_counts {
+  are_possible, counts_of, history_balances, history_is_possible, stops_of, totals_by_name,
+}
 import ./src/run_walks { number }
 import ./src/runs { History, cannot_be_deduced }
 import ./src/solver { Solver, is_known }

@@ -8,8 +8,16 @@ import ./outline { Node }
 
 pub fn check(nodes: [Node], counts: [Int], stopped: [Int]) fails BadReadings {
   require counts.size == nodes.size and stopped.size == nodes.size
-  claim if succeeds { parents_ran(nodes, counts) }
-  claim if parents_ran(nodes, counts) and passes_loop_tests(nodes, counts) { succeeds }
+  claim if succeeds {
+    parents_ran(nodes, counts) and stops_started(counts, stopped)
+  }
+
+  claim if parents_ran(nodes, counts)
+      and stops_started(counts, stopped)
+      and passes_loop_tests(nodes, counts, stopped) {
+    succeeds
+  }
+
   claim if fails problem {
     problem is :too_many_exits(_) | :too_few_passes(_) | :never_entered(_) | :too_many_stops(_)
   }
@@ -28,7 +36,7 @@ fn check_stops_started(nodes: [Node], counts: [Int], stopped: [Int]) fails BadRe
 // Rejects a loop whose test would have gone one way a negative number of times.
 fn check_loop_tests(nodes: [Node], counts: [Int], stopped: [Int]) fails BadReadings {
   claim every tally: Escapes {
-    if explains_loops(nodes, counts, tally.escapes) { succeeds }
+    if explains_loops(nodes, counts, stopped, tally.escapes) { succeeds }
   }
 
   // How often a run didn't get to the end of each block, since it stopped or an exit took it
@@ -36,7 +44,7 @@ fn check_loop_tests(nodes: [Node], counts: [Int], stopped: [Int]) fails BadReadi
   var escapes = List.filled(nodes.size, i128(0))
   for block, node in reverse nodes {
     invariant every tally: Escapes {
-      if explains_loops(nodes, counts, tally.escapes) {
+      if explains_loops(nodes, counts, stopped, tally.escapes) {
         every later in block..nodes.size { escapes[later] == tally.escapes[later] }
       }
     }
@@ -45,9 +53,9 @@ fn check_loop_tests(nodes: [Node], counts: [Int], stopped: [Int]) fails BadReadi
     var escaped: i128 = if node.kind is :exit(_) { count } else { stopped[block] }
     for done, child in node.children {
       invariant every tally: Escapes {
-        if explains_loops(nodes, counts, tally.escapes) {
+        if explains_loops(nodes, counts, stopped, tally.escapes) {
           escaped
-            == (if node.kind is :exit(_) { count } else { 0 })
+            == (if node.kind is :exit(_) { count } else { stopped[block] })
               + total(node.children[..done], tally.escapes)
         }
       }
@@ -66,7 +74,8 @@ fn check_loop_tests(nodes: [Node], counts: [Int], stopped: [Int]) fails BadReadi
 
     spec cut_short = escaped
     for done, exit in node.exits {
-      invariant escaped == cut_short - total(node.exits[..done], counts)
+      invariant escaped
+        == cut_short - total(node.exits[..done], counts) + total(node.exits[..done], stopped)
 
       escaped -= counts[exit] - stopped[exit]
     }
@@ -100,25 +109,37 @@ pub spec fn parents_ran(nodes: [Node], counts: [Int]) -> Bool {
   }
 }
 
-// For each block, how often an exit left it for one further out.
+// Whether each block started at least once for each run that stopped at it.
+pub spec fn stops_started(counts: [Int], stopped: [Int]) -> Bool {
+  stopped.size == counts.size and every block, runs in stopped { runs <= counts[block] }
+}
+
+// For each block, how often a run didn't get to its end.
 pub spec data Escapes { escapes: List<Int> }
 
 // Whether no loop's test would have gone one way a negative number of times.
-pub spec fn passes_loop_tests(nodes: [Node], counts: [Int]) -> Bool {
-  any tally: Escapes { explains_loops(nodes, counts, tally.escapes) }
+pub spec fn passes_loop_tests(nodes: [Node], counts: [Int], stopped: [Int]) -> Bool {
+  any tally: Escapes { explains_loops(nodes, counts, stopped, tally.escapes) }
 }
 
-pub spec fn explains_loops(nodes: [Node], counts: [Int], escapes: [Int]) -> Bool {
+pub spec fn explains_loops(nodes: [Node], counts: [Int], stopped: [Int], escapes: [Int]) -> Bool {
   counts.size == nodes.size
     and escapes.size == nodes.size
-    and every block, node in nodes { explains_block(block, node, counts, escapes) }
+    and every block, node in nodes { explains_block(block, node, counts, stopped, escapes) }
 }
 
-pub spec fn explains_block(block: Int, node: Node, counts: [Int], escapes: [Int]) -> Bool {
+pub spec fn explains_block(
+  block: Int,
+  node: Node,
+  counts: [Int],
+  stopped: [Int],
+  escapes: [Int],
+) -> Bool {
   count = counts.get(block) else return false
-  cut_short = (if node.kind is :exit(_) { count } else { 0 }) + total(node.children, escapes)
+  stops = stopped.get(block) else return false
+  cut_short = (if node.kind is :exit(_) { count } else { stops }) + total(node.children, escapes)
   node.children.all(child => block < child < escapes.size)
-    and escapes.get(block) == cut_short - total(node.exits, counts)
+    and escapes.get(block) == cut_short - total(node.exits, counts) + total(node.exits, stopped)
     and cut_short <= count
     and if node.kind is :do_while(_) {
       node.children.size == 1 and total(node.children, counts) >= count

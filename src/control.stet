@@ -48,23 +48,67 @@ pub spec fn is_move(outline: Outline, limit: Int, move: (Int, Int)) -> Bool {
     or any block, node in outline.nodes { block < limit and is_move_of(block, node, move) }
 }
 
-pub spec fn is_start(outline: Outline, link: (Int, Int)) -> Bool {
-  link.0 % 3 == 0 and 0 <= link.0 < before(outline.nodes.size) and link.1 == link.0 + 1
+// A block's stop is numbered, and started, as if it were another block.
+pub spec fn stop_of(outline: Outline, block: Int) -> Int { outline.nodes.size + block }
+
+// Where control is in a run that's stopped at this block, if one can be.
+pub spec fn point_of_stop(block: Int, node: Node) -> Int? {
+  match node.kind {
+    :step | :exit(_) | :choice(_) | :while_loop(_) => inside(block)
+    :do_while(_) => after(try node.children.first())
+    :sequence | :forever => none
+  }
+}
+
+// Whether it leads into this block's stop, or from there to the end of the run.
+pub spec fn is_move_of_stop(outline: Outline, block: Int, move: (Int, Int)) -> Bool {
+  node = outline.nodes.get(block) else return false
+  point = point_of_stop(block, node) else return false
+  stop = stop_of(outline, block)
+  move == (point, before(stop)) or move == (inside(stop), after(root))
+}
+
+// Whether it's a move of the stop of one of the first `limit` blocks.
+pub spec fn is_stop_move(outline: Outline, limit: Int, move: (Int, Int)) -> Bool {
+  any block in 0..limit { is_move_of_stop(outline, block, move) }
+}
+
+pub spec fn edge_count(outline: Outline, allow_stops: Bool) -> Int {
+  if allow_stops { 2 * outline.nodes.size } else { outline.nodes.size }
+}
+
+pub spec fn is_start(outline: Outline, allow_stops: Bool, link: (Int, Int)) -> Bool {
+  link.0 % 3 == 0
+    and 0 <= link.0 < before(edge_count(outline, allow_stops))
+    and link.1 == link.0 + 1
+}
+
+pub spec fn is_any_move(outline: Outline, allow_stops: Bool, link: (Int, Int)) -> Bool {
+  is_move(outline, outline.nodes.size, link)
+    or (allow_stops and is_stop_move(outline, outline.nodes.size, link))
+}
+
+// A tree's links have all its stops or none, so the root's tells which.
+pub spec fn has_stops(outline: Outline, links: [(Int, Int)]) -> Bool {
+  links.has((before(stop_of(outline, root)), inside(stop_of(outline, root))))
 }
 
 // Whether these links are all the starts and moves of the tree, and no others.
 pub spec fn are_links_of(outline: Outline, links: [(Int, Int)]) -> Bool {
   opaque
 
+  allow_stops = has_stops(outline, links)
   (every link in links {
-    is_start(outline, link) or is_move(outline, outline.nodes.size, link)
+    is_start(outline, allow_stops, link) or is_any_move(outline, allow_stops, link)
   })
     and every link: (Int, Int) {
-      if is_start(outline, link) or is_move(outline, outline.nodes.size, link) { links.has(link) }
+      if is_start(outline, allow_stops, link) or is_any_move(outline, allow_stops, link) {
+        links.has(link)
+      }
     }
 }
 
-// The blocks that are started along a route.
+// The blocks and stops that are started along a route.
 pub spec fn trip_along(steps: [(Int, Int)]) -> [Int] {
   steps.flat_map(step => if step.0 % 3 == 0 { [step.0 / 3] } else { [] })
 }
@@ -112,28 +156,36 @@ pub proof fn walks_join(
   }
 }
 
-pub proof fn links_are_complete(outline: Outline, starts: [(Int, Int)], moves: List<(Int, Int)>) {
-  require starts.size == outline.nodes.size,
+pub proof fn links_are_complete(
+  outline: Outline,
+  allow_stops: Bool,
+  starts: [(Int, Int)],
+  moves: List<(Int, Int)>,
+) {
+  require starts.size == edge_count(outline, allow_stops),
     every block, start in starts { start == (before(block), inside(block)) }
-  require every move in moves { is_move(outline, outline.nodes.size, move) }
+  require every move in moves { is_any_move(outline, allow_stops, move) }
   require every move: (Int, Int) {
-    if is_move(outline, outline.nodes.size, move) { moves.has(move) }
+    if is_any_move(outline, allow_stops, move) { moves.has(move) }
   }
 
-  claim are_links_of(outline, starts + moves)
+  claim are_links_of(outline, starts + moves) and has_stops(outline, starts + moves) == allow_stops
+  claim every move in moves { move.0 % 3 != 0 }
 
   prove every link: (Int, Int) {
-    if is_start(outline, link) { starts[link.0 / 3] == link and starts.has(link) }
+    if is_start(outline, allow_stops, link) { starts[link.0 / 3] == link and starts.has(link) }
   }
 }
 
 // A link joins two of the tree's points, and the only one from before a block is its start.
 pub proof fn link_is_sound(outline: Outline, links: [(Int, Int)], link: (Int, Int)) {
   require are_links_of(outline, links), links.has(link)
-  claim 0 <= link.0 < before(outline.nodes.size) and 0 <= link.1 < before(outline.nodes.size)
+
+  spec point_count = before(edge_count(outline, has_stops(outline, links)))
+  claim 0 <= link.0 < point_count and 0 <= link.1 < point_count
   claim if link.0 % 3 == 0 {
     link.1 == link.0 + 1
   } else {
-    is_move(outline, outline.nodes.size, link)
+    is_any_move(outline, has_stops(outline, links), link)
   }
 }

@@ -5,7 +5,7 @@
 // `return` would. A run that's stopped at the block takes that edge, and so it's a round trip too.
 
 import ./connections { Groups, leading_to, reached_from }
-import ./control { is_move, is_move_within, links_are_complete }
+import ./control { is_move, is_move_within, is_stop_move, links_are_complete, point_of_stop }
 import ./flow_proofs { has_every_run, runs_are_round_trips }
 import ./independence { detours_free_counts, has_no_other_rules }
 import ./outline { Node, Outline, root }
@@ -16,9 +16,11 @@ pub data Edge { source: Size, target: Size }
 // moves between without starting a block. The blocks' edges come first, and then any stops, in the
 // same order. An edge is none if no run can take it.
 pub data Flow { edges: List<Edge?>, block_count: Size, junction_count: Size }
+  where edges.size == block_count or edges.size == 2 * block_count
 
 pub fn Flow.of(outline: Outline, allow_stops: Bool = false) -> Flow {
-  claim result.edges.size == outline.nodes.size and has_every_run(result, outline)
+  claim result.block_count == outline.nodes.size and result.allows_stops() == allow_stops
+  claim has_every_run(result, outline)
   claim has_no_other_rules(result, outline)
 
   block_count = outline.nodes.size
@@ -31,7 +33,7 @@ pub fn Flow.of(outline: Outline, allow_stops: Bool = false) -> Flow {
   // What no run can use is left out. If it stayed, a counter would be spent on measuring a path
   // that's always zero.
   links = starts + moves
-  proof links_are_complete(outline, starts, moves)
+  proof links_are_complete(outline, allow_stops, starts, moves)
   is_reachable = reached_from(before(root), point_count, links)
   can_end = leading_to(after(root), point_count, links)
   is_live = List.filled_by(point_count, point => is_reachable[point] and can_end[point])
@@ -111,8 +113,14 @@ fn lap(top: Int, body: Int) -> List<(Int, Int)> { [(top, before(body)), (after(b
 
 // The moves into each stop, and from there to the end of the run.
 fn moves_of_stops(outline: Outline) -> List<(Int, Int)> {
+  claim every move: (Int, Int) {
+    result.has(move) == is_stop_move(outline, outline.nodes.size, move)
+  }
+
   var moves = List<(Int, Int)>()
   for block, node in outline.nodes {
+    invariant every move: (Int, Int) { moves.has(move) == is_stop_move(outline, block, move) }
+
     point = stopping_point(block, node) else continue
     stop = outline.nodes.size + block
     moves.push((point, before(stop)))
@@ -124,6 +132,8 @@ fn moves_of_stops(outline: Outline) -> List<(Int, Int)> {
 
 // Where control is in a run that's stopped at this block. This is none if no run stops at its kind.
 pub fn stopping_point(block: Int, node: Node) -> Int? {
+  claim result == point_of_stop(block, node)
+
   match node.kind {
     :step | :exit(_) | :choice(_) | :while_loop(_) => inside(block)
     :do_while(_) => after(node.children[0])

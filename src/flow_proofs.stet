@@ -1,19 +1,23 @@
-// The proof that a tree's completed runs are round trips in its graph. None of this is compiled.
+// The proof that a tree's runs are round trips in its graph. None of this is compiled.
 
 import ./balance { is_path, is_round_trip, source_of, target_of }
-import ./control { after, are_links_of, before, inside, link_is_sound, trip_along, walks }
+import ./control {
+  after, are_links_of, before, edge_count, has_stops, inside, link_is_sound, trip_along, walks,
+}
 import ./flow { Flow }
 import ./outline { Outline, root }
 import ./routes { Route, is_route, leads_on, leads_to, link_leads }
 import ./run_walks { history_walks, trip_of }
 import ./runs { History }
 
-// Whether the blocks that any completed runs start are a round trip.
+// Whether the blocks and stops that any runs start are a round trip.
 pub spec fn has_every_run(flow: Flow, outline: Outline) -> Bool {
   opaque
 
   every history: History {
-    if history.is_of(outline.blocks[root]) { is_round_trip(flow, trip_of(outline, history.runs)) }
+    if history.is_of(outline.blocks[root], flow.allows_stops()) {
+      is_round_trip(flow, trip_of(outline, history.runs))
+    }
   }
 }
 
@@ -24,8 +28,9 @@ pub spec fn is_live(links: [(Int, Int)], point: Int) -> Bool {
 // Whether each live block has an edge between the junctions of its points, which `labels` gives.
 pub spec fn is_flow_of(flow: Flow, outline: Outline, links: [(Int, Int)], labels: [Int]) -> Bool {
   are_links_of(outline, links)
-    and flow.edges.size == outline.nodes.size
-    and labels.size == before(outline.nodes.size)
+    and flow.block_count == outline.nodes.size
+    and flow.edges.size == edge_count(outline, has_stops(outline, links))
+    and labels.size == before(flow.edges.size)
     and (every block, edge in flow.edges {
       if is_live(links, before(block)) {
         edge is some(ends)
@@ -52,7 +57,9 @@ pub proof fn runs_are_round_trips(
   claim has_every_run(flow, outline)
 
   prove every history: History {
-    if history.is_of(outline.blocks[root]) { is_round_trip(flow, trip_of(outline, history.runs)) }
+    if history.is_of(outline.blocks[root], flow.allows_stops()) {
+      is_round_trip(flow, trip_of(outline, history.runs))
+    }
   } by {
     history_walks(outline, links, history.runs)
     if history.runs.size > 0 {

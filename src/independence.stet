@@ -326,7 +326,7 @@ proof fn level_start_is_free(
 }
 
 proof fn trips_differ(outline: Outline, watched: [Int], fewer: [Int], more: [Int], block: Int) {
-  require can_happen(outline, fewer), can_happen(outline, more), watched.has(block)
+  require can_happen(outline, false, fewer), can_happen(outline, false, more), watched.has(block)
   require every other in watched {
     0 <= other < outline.nodes.size
       and more.count_of(other) == fewer.count_of(other) + one_if(other == block)
@@ -337,9 +337,9 @@ proof fn trips_differ(outline: Outline, watched: [Int], fewer: [Int], more: [Int
 
   prove every first: History {
     every second: History {
-      if first.is_of(tree)
+      if first.is_of(tree, false)
           and trip_of(outline, first.runs) == fewer
-          and second.is_of(tree)
+          and second.is_of(tree, false)
           and trip_of(outline, second.runs) == more {
         cannot_be_deduced(tree, outline.nodes[block].name, outline.names(watched))
       }

@@ -189,12 +189,12 @@ pub fn Plan.source(self, name: Str) -> read Source {
   // No completed run includes a block that's called impossible.
   claim if result is :impossible {
     every history: History {
-      if history.is_of(@outline.blocks[root]) { history.count(name) == 0 }
+      if history.is_of(@outline.blocks[root], false) { history.count(name) == 0 }
     }
   }
 
   prove every history: History {
-    if history.is_of(@outline.blocks[root]) { @is_true_of(history) }
+    if history.is_of(@outline.blocks[root], false) { @is_true_of(history) }
   } by {
     solver_is_true(self, history)
   }
@@ -210,7 +210,7 @@ spec fn Plan.is_for(self, tree: Block) -> Bool { identical(@outline.blocks[root]
 // Whether these are completed runs of the plan's tree, and few enough that each count fits in an
 // Int.
 spec fn Plan.covers(self, history: History) -> Bool {
-  history.is_of(@outline.blocks[root])
+  history.is_of(@outline.blocks[root], false)
     and every node in @outline.nodes { history.count(node.name) <= Int.max_value() }
 }
 

@@ -18,10 +18,10 @@ spec fn Plan.is_true_of(self, history: History) -> Bool {
 }
 
 proof fn solver_is_true(plan: Plan, history: History) {
-  require history.is_of(plan.outline.blocks[root])
+  require history.is_of(plan.outline.blocks[root], false)
   claim plan.is_true_of(history)
 
-  history_is_possible(plan.solver.flow, plan.outline, history)
+  history_balances(plan.solver.flow, plan.outline, history)
   prove every equation in plan.solver.equations {
     if plan.covers(history) {
       history.count(plan.outline.nodes[equation.block].name)

@@ -100,10 +100,11 @@ pub fn Plan.report(self, readings: [Int], stops: [Stop] = []) -> Report fails Ba
   prove every history: History {
     if @covers(history) and @would_read(readings, history) {
       @solver.explains(counts_of(@outline, history), readings)
-        and are_possible(@outline, counts_of(@outline, history))
+        and are_possible(@outline, counts_of(@outline, history), stops_of(@outline, history))
     }
   } by {
-    history_is_possible(@solver.flow, @outline, history)
+    history_balances(@solver.flow, @outline, history)
+    history_is_possible(@outline, history)
   }
 
   totals = @stop_totals(stops)

@@ -1,11 +1,15 @@
 // The proof that every run of a tree is a walk along its links. None of this is compiled.
 
 import ./control {
-  after, are_links_of, before, inside, is_move_of, link_walks, move_after, walks, walks_join,
+  after, are_links_of, before, has_stops, inside, is_move_of, is_move_of_stop, link_walks,
+  move_after, point_of_stop, stop_of, walks, walks_join,
 }
 import ./outline { Outline, root }
 import ./routes { leads_to }
-import ./runs { History, Run, exit_taken, has_right_length, is_run_of, times_started }
+import ./runs {
+  History, Run, carries_on, exit_taken, has_right_end, is_run_of, stops_here, times_started,
+  times_stopped,
+}
 
 // This is -1 for a name that isn't in the tree.
 pub spec fn number(outline: Outline, name: Text) -> Int { outline.numbers.get(name) else -1 }
@@ -17,17 +21,25 @@ pub spec fn is_run_in(outline: Outline, run: Run) -> Bool {
   outline.blocks.get(number(outline, run.name)) is some(block) and is_run_of(run, block)
 }
 
-// The blocks that these runs start, in order.
+// The blocks that these runs start and the stops that they take, in order.
 pub spec fn trip_of(outline: Outline, runs: [Run]) -> [Int] {
   runs.flat_map(run => trip_within(outline, run))
 }
 
 pub spec fn trip_within(outline: Outline, run: Run) -> [Int] {
-  [number(outline, run.name)] + run.inner.flat_map(inner => trip_within(outline, inner))
+  [number(outline, run.name)]
+    + run.inner.flat_map(inner => trip_within(outline, inner))
+    + own_stop(outline, run)
+}
+
+pub spec fn own_stop(outline: Outline, run: Run) -> [Int] {
+  block = number(outline, run.name)
+  if stops_here(run) and block >= 0 { [stop_of(outline, block)] } else { [] }
 }
 
 // The point where a run leaves control.
 pub spec fn end_of(outline: Outline, run: Run) -> Int {
+  if run.is_stopped { return after(root) }
   after(number(outline, run.leaving else run.name))
 }
 
@@ -45,16 +57,9 @@ pub proof fn run_fits(outline: Outline, run: Run) {
   spec block = number(outline, run.name)
   claim is_run_in(outline, run)
     == (0 <= block < outline.nodes.size
-      and run.leaving
-        == (if exit_taken(run, outline.blocks[block]) == run.name {
-          none
-        } else {
-          exit_taken(run, outline.blocks[block])
-        })
-      and has_right_length(run, outline.blocks[block])
+      and has_right_end(run, outline.blocks[block])
       and every at, inner in run.inner {
-        (inner.leaving is none or at == run.inner.size - 1)
-          and can_be_inner(outline, block, at, inner)
+        (carries_on(inner) or at == run.inner.size - 1) and can_be_inner(outline, block, at, inner)
       })
 
   if 0 <= block < outline.nodes.size {
@@ -80,7 +85,8 @@ proof fn inner_fits(outline: Outline, block: Int, at: Int, inner: Run) {
 }
 
 pub proof fn history_walks(outline: Outline, links: [(Int, Int)], runs: [Run]) {
-  require are_links_of(outline, links), History { runs }.is_of(outline.blocks[root])
+  require are_links_of(outline, links),
+    History { runs }.is_of(outline.blocks[root], has_stops(outline, links))
   claim walks(links, before(root), trip_of(outline, runs), before(root))
   claim runs.size == 0 or leads_to(links, before(root), after(root))
 
@@ -103,6 +109,7 @@ pub proof fn history_walks(outline: Outline, links: [(Int, Int)], runs: [Run]) {
 
 proof fn run_walks(outline: Outline, links: [(Int, Int)], run: Run) {
   require are_links_of(outline, links), is_run_in(outline, run)
+  require has_stops(outline, links) or not run.is_stopped
 
   spec block = number(outline, run.name)
   claim walks(links, before(block), trip_within(outline, run), end_of(outline, run))
@@ -121,10 +128,17 @@ proof fn run_walks(outline: Outline, links: [(Int, Int)], run: Run) {
 
   size = run.inner.size
   inner_runs_walk(outline, links, run, size)
-  trip = trip_within(outline, run)
+  trip = [block] + trip_of(outline, run.inner)
   point = point_after(outline, run, size)
   kind = outline.nodes[block].kind
-  if kind is :exit(target) {
+  if stops_here(run) {
+    if kind is :while_loop(_) and size > 0 {
+      moves_on(outline, links, block, before(block), trip, point, inside(block))
+      walk_stops(outline, links, block, trip, inside(block))
+    } else {
+      walk_stops(outline, links, block, trip, point)
+    }
+  } else if kind is :exit(target) {
     moves_on(
       outline,
       links,
@@ -134,7 +148,7 @@ proof fn run_walks(outline: Outline, links: [(Int, Int)], run: Run) {
       point,
       after(number(outline, target)),
     )
-  } else if exit_taken(run, outline.blocks[block]) is none {
+  } else if not run.is_stopped and exit_taken(run, outline.blocks[block]) is none {
     if kind is :while_loop(_) and size > 0 {
       moves_on(outline, links, block, before(block), trip, point, inside(block))
       moves_on(outline, links, block, before(block), trip, inside(block), after(block))
@@ -224,10 +238,33 @@ proof fn moves_on(
   walks_join(links, from, trip, via, [], to)
 }
 
-// A trip has each block as often as a counter on it would show.
+// A walk into a block can go on by its stop, to the end of the run.
+proof fn walk_stops(outline: Outline, links: [(Int, Int)], block: Int, trip: [Int], point: Int) {
+  require are_links_of(outline, links),
+    has_stops(outline, links),
+    walks(links, before(block), trip, point)
+  require 0 <= block < outline.nodes.size, point_of_stop(block, outline.nodes[block]) == point
+
+  spec stop = stop_of(outline, block)
+  claim walks(links, before(block), trip + [stop], after(root))
+
+  prove is_move_of_stop(outline, block, (point, before(stop)))
+  prove is_move_of_stop(outline, block, (inside(stop), after(root)))
+  link_walks(links, point, before(stop))
+  walks_join(links, before(block), trip, point, [], before(stop))
+  link_walks(links, before(stop), inside(stop))
+  walks_join(links, before(block), trip, before(stop), [stop], inside(stop))
+  link_walks(links, inside(stop), after(root))
+  walks_join(links, before(block), trip + [stop], inside(stop), [], after(root))
+}
+
+// A trip has each block as often as a counter on it would show, and each stop once for each run
+// that stopped there.
 pub proof fn trip_counts(outline: Outline, runs: [Run], block: Int) {
   require 0 <= block < outline.nodes.size
   claim trip_of(outline, runs).count_of(block) == History { runs }.count(outline.nodes[block].name)
+  claim trip_of(outline, runs).count_of(stop_of(outline, block))
+    == History { runs }.stopped(outline.nodes[block].name)
 
   prove every run in runs { is_counted(outline, run, block) } by { run_counts(outline, run, block) }
 
@@ -237,6 +274,7 @@ pub proof fn trip_counts(outline: Outline, runs: [Run], block: Int) {
 spec fn is_counted(outline: Outline, run: Run, block: Int) -> Bool {
   outline.nodes.get(block) is some(node)
     and trip_within(outline, run).count_of(block) == times_started(run, node.name)
+    and trip_within(outline, run).count_of(stop_of(outline, block)) == times_stopped(run, node.name)
 }
 
 proof fn run_counts(outline: Outline, run: Run, block: Int) {
@@ -254,6 +292,8 @@ proof fn counts_add_up(outline: Outline, runs: [Run], block: Int) {
   require 0 <= block < outline.nodes.size, every run in runs { is_counted(outline, run, block) }
   claim trip_of(outline, runs).count_of(block)
     == runs.sum(run => times_started(run, outline.nodes[block].name))
+  claim trip_of(outline, runs).count_of(stop_of(outline, block))
+    == runs.sum(run => times_stopped(run, outline.nodes[block].name))
 
   if runs.last() is some(last) {
     earlier = runs[..runs.size - 1]

@@ -3,11 +3,12 @@
 
 import ../fewcounters { Block }
 
-// One start of a block, and all that happened before it ended.
+// One start of a block, and all that happened before it ended or the run stopped.
 pub spec data Run {
   name: Text,
   inner: List<Run>,  // The runs of its children, in the order that they happened.
   leaving: Text?,    // The block further out that an exit is on its way to the end of, if any.
+  is_stopped: Bool,  // It hasn't ended, since it's stopped here or in its last inner run.
 }
 
 // Runs of a whole tree, one after another.
@@ -15,15 +16,45 @@ pub spec data History { runs: List<Run> }
 
 // Whether the block can run in this way. Every choice and every loop's test may go either way.
 pub spec fn is_run_of(run: Run, block: Block) -> Bool {
-  run.name == block.name
-    and run.leaving
-      == (if exit_taken(run, block) == block.name { none } else { exit_taken(run, block) })
-    and has_right_length(run, block)
-    and every at, inner in run.inner {
-      (inner.leaving is none or at == run.inner.size - 1) and any place, child in block.children {
-        (place == at or block.kind is not :sequence) and is_run_of(inner, child)
-      }
+  run.name == block.name and has_right_end(run, block) and every at, inner in run.inner {
+    (carries_on(inner) or at == run.inner.size - 1) and any place, child in block.children {
+      (place == at or block.kind is not :sequence) and is_run_of(inner, child)
     }
+  }
+}
+
+// Whether control goes on to what follows this run's block.
+pub spec fn carries_on(run: Run) -> Bool { run.leaving is none and not run.is_stopped }
+
+pub spec fn is_stopped_inside(run: Run) -> Bool {
+  run.inner.last() is some(last) and last.is_stopped
+}
+
+// Whether this is the innermost block that the run has started and not ended.
+pub spec fn stops_here(run: Run) -> Bool { run.is_stopped and not is_stopped_inside(run) }
+
+// Whether the block may end or stop in this way, after these runs of its children.
+pub spec fn has_right_end(run: Run, block: Block) -> Bool {
+  if is_stopped_inside(run) {
+    run.is_stopped and run.leaving is none and has_right_length(run, block)
+  } else if run.is_stopped {
+    run.leaving is none and can_stop(run, block)
+  } else {
+    run.leaving
+        == (if exit_taken(run, block) == block.name { none } else { exit_taken(run, block) })
+      and has_right_length(run, block)
+  }
+}
+
+// A run stops inside a step, at an exit before it jumps, in a choice before any arm starts, or in a
+// loop's test.
+pub spec fn can_stop(run: Run, block: Block) -> Bool {
+  match block.kind {
+    :step | :exit(_) | :choice(_) => run.inner.size == 0
+    :while_loop(_) => exit_taken(run, block) is none
+    :do_while(_) => exit_taken(run, block) is none and run.inner.size >= 1
+    :sequence | :forever => false
+  }
 }
 
 // The target of the exit that cut the run short, if one did.
@@ -35,7 +66,7 @@ pub spec fn exit_taken(run: Run, block: Block) -> Text? {
 
 // Whether the block may end after this many runs of its children.
 pub spec fn has_right_length(run: Run, block: Block) -> Bool {
-  is_cut_short = exit_taken(run, block) is not none
+  is_cut_short = exit_taken(run, block) is not none or is_stopped_inside(run)
   match block.kind {
     :step | :exit(_) => run.inner.size == 0
     :sequence => is_cut_short or run.inner.size == block.children.size
@@ -46,9 +77,11 @@ pub spec fn has_right_length(run: Run, block: Block) -> Bool {
   }
 }
 
-// Whether these are all completed runs of the tree.
-pub spec fn History.is_of(self, tree: Block) -> Bool {
-  every run in @runs { is_run_of(run, tree) and run.leaving is none }
+// Whether these are all runs of the tree, which completed unless stops are allowed.
+pub spec fn History.is_of(self, tree: Block, allow_stops: Bool) -> Bool {
+  every run in @runs {
+    is_run_of(run, tree) and run.leaving is none and (allow_stops or not run.is_stopped)
+  }
 }
 
 // What a counter on the block with this name would show.
@@ -60,6 +93,15 @@ pub spec fn times_started(run: Run, name: Text) -> Int {
   Int(run.name == name) + run.inner.sum(inner => times_started(inner, name))
 }
 
+// How many runs stopped at the block with this name.
+pub spec fn History.stopped(self, name: Text) -> Int { @runs.sum(run => times_stopped(run, name)) }
+
+pub spec fn times_stopped(run: Run, name: Text) -> Int {
+  claim 0 <= result <= times_started(run, name)
+
+  Int(run.name == name and stops_here(run)) + run.inner.sum(inner => times_stopped(inner, name))
+}
+
 // Whether no sum, difference or other rule could give this block's count from those of the others.
 // That's so if two histories agree on all of theirs, and differ on its own.
 pub spec fn cannot_be_deduced(tree: Block, name: Text, others: [Text]) -> Bool {
@@ -67,8 +109,8 @@ pub spec fn cannot_be_deduced(tree: Block, name: Text, others: [Text]) -> Bool {
 
   any first: History {
     any second: History {
-      first.is_of(tree)
-        and second.is_of(tree)
+      first.is_of(tree, false)
+        and second.is_of(tree, false)
         and first.count(name) != second.count(name)
         and every other in others { other == name or first.count(other) == second.count(other) }
     }
