@@ -4,7 +4,7 @@ pub module
 
 part src/tree, src/plan, src/stops, src/report, src/annotated, src/plan_proofs, src/unreached_proofs
 
-import ./src/balance { Unbounded, source_of, total }
+import ./src/balance { Unbounded, and_stops, source_of, stop_edges, total }
 import ./src/consistency
 import ./src/estimate
 import ./src/flow { Flow, stopping_point }
@@ -13,7 +13,8 @@ import ./src/independence { counter_is_needed, has_no_other_rules, is_irreplacea
 import ./src/outline { Outline, encloses, is_rising, parent_of, root }
 import ./src/placement
 import ./src/run_counts {
-  are_possible, counts_of, history_balances, history_is_possible, stops_of, totals_by_name,
+  are_possible, counts_of, edge_counts_of, history_balances, history_is_possible, stops_of,
+  totals_by_name,
 }
 import ./src/run_walks { number }
 import ./src/runs { History, cannot_be_deduced }

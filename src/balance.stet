@@ -2,13 +2,14 @@
 // None of this is compiled.
 
 import ./flow { Flow }
+import ./outline { is_rising }
 
 // A count for each block, which may be of any size. A claim about every `List<Int>` would leave out
 // those that don't fit in an Int.
 pub spec data Unbounded { counts: List<Int> }
 
 // Whether each block of a trip ends at the junction where the next begins, and the last leads back
-// to the first. Several completed runs, one after another, are one round trip.
+// to the first. Several runs, one after another, are one round trip.
 pub spec fn is_round_trip(flow: Flow, trip: [Int]) -> Bool {
   (every block in trip {
     0 <= block < flow.edges.size and flow.edges[block] is not none
@@ -57,6 +58,25 @@ pub spec fn source_of(flow: Flow, block: Int) -> Int {
 
 pub spec fn target_of(flow: Flow, block: Int) -> Int {
   if 0 <= block < flow.edges.size and flow.edges[block] is some(edge) { edge.target } else { -1 }
+}
+
+// The stops below `limit` that have edges.
+pub spec fn stop_edges(flow: Flow, limit: Int) -> [Int] {
+  decreases max(limit, 0)
+  claim is_rising(result)
+  claim every edge in result {
+    flow.block_count <= edge < limit and source_of(flow, edge) >= 0
+  }
+
+  claim every edge in flow.block_count..limit { source_of(flow, edge) < 0 or result.has(edge) }
+
+  if limit <= flow.block_count { return [] }
+  stop_edges(flow, limit - 1) + if source_of(flow, limit - 1) >= 0 { [limit - 1] } else { [] }
+}
+
+// These blocks, and then all the stops that have edges.
+pub spec fn and_stops(flow: Flow, blocks: [Int]) -> [Int] {
+  blocks + stop_edges(flow, flow.edges.size)
 }
 
 pub spec fn is_path(flow: Flow, path: [Int]) -> Bool {

@@ -4,6 +4,7 @@
 // If runs may stop, each block has a second edge, its stop, which leads to the end of the root as a
 // `return` would. A run that's stopped at the block takes that edge, and so it's a round trip too.
 
+import ./balance { stop_edges }
 import ./connections { Groups, leading_to, reached_from }
 import ./control { is_move, is_move_within, is_stop_move, links_are_complete, point_of_stop }
 import ./flow_proofs { has_every_run, runs_are_round_trips }
@@ -55,8 +56,12 @@ pub fn Flow.allows_stops(self) -> Bool { @edges.size > @block_count }
 
 // The edges of the stops that a run can take, in order.
 pub fn Flow.stops(self) -> List<Size> {
+  claim result == stop_edges(self, @edges.size)
+
   var stops = List<Size>()
   for edge in @block_count..@edges.size {
+    invariant stops == stop_edges(self, edge)
+
     if @edges[edge] is not none { stops.push(edge) }
   }
 

@@ -3,20 +3,24 @@
 
 import ./balance { one_if, source_of }
 import ./connections { are_together, joins_no_more }
-import ./control { after, are_links_of, before, inside, link_walks, trip_along, walks, walks_join }
+import ./control {
+  after, are_links_of, before, has_stops, inside, link_walks, stop_of, trip_along, walks,
+  walks_join,
+}
 import ./flow { Flow }
 import ./flow_proofs { is_flow_of, is_live }
 import ./outline { Outline, root }
 import ./placement { crosses, has_hotter_detour, is_colder }
 import ./routes { Route, is_route, leads_on, link_leads }
-import ./run_walks { trip_counts, trip_of }
+import ./run_walks { number, strangers_never_stop, trip_counts, trip_of }
 import ./runs { History, cannot_be_deduced, fewer_tell_no_more }
 import ./walk_runs { can_happen, walk_can_happen }
 
-// Whether this counter's reading can't be deduced from the other counters, even with the counts of
-// all the blocks that are expected to be colder.
+// Whether this counter's reading can't be deduced from the other counters and the stops, even with
+// the counts of all the blocks that are expected to be colder.
 pub spec fn is_irreplaceable(
   outline: Outline,
+  allow_stops: Bool,
   counted: [Int],
   expected_counts: [F64],
   block: Int,
@@ -24,6 +28,7 @@ pub spec fn is_irreplaceable(
   outline.nodes.get(block) is some(node)
     and cannot_be_deduced(
       outline.blocks[root],
+      allow_stops,
       node.name,
       outline.names(counted_or_colder(counted, expected_counts, block)),
     )
@@ -43,10 +48,16 @@ pub proof fn counter_is_needed(
 ) {
   require has_no_other_rules(flow, outline),
     has_hotter_detour(flow, counted, expected_counts, block)
-  require flow.edges.size == outline.nodes.size, expected_counts.size == outline.nodes.size
-  require counted.has(block), every other in counted { source_of(flow, other) >= 0 }
-  claim is_irreplaceable(outline, counted, expected_counts, block)
-  claim cannot_be_deduced(outline.blocks[root], outline.nodes[block].name, outline.names(counted))
+  require flow.block_count == outline.nodes.size, expected_counts.size == outline.nodes.size
+  require counted.has(block),
+    every other in counted { other < flow.block_count and source_of(flow, other) >= 0 }
+  claim is_irreplaceable(outline, flow.allows_stops(), counted, expected_counts, block)
+  claim cannot_be_deduced(
+    outline.blocks[root],
+    flow.allows_stops(),
+    outline.nodes[block].name,
+    outline.names(counted),
+  )
 
   watched = counted_or_colder(counted, expected_counts, block)
   prove every other in 0..expected_counts.size {
@@ -57,10 +68,11 @@ pub proof fn counter_is_needed(
   prove has_detour(flow, watched, block)
 
   // The detour gives runs that change this count, and none of the other watched ones.
-  prove is_free(outline, Question { watched, block })
+  prove is_free(flow, outline, Question { watched, block })
 
   fewer_tell_no_more(
     outline.blocks[root],
+    flow.allows_stops(),
     outline.nodes[block].name,
     outline.names(watched),
     outline.names(counted),
@@ -72,28 +84,33 @@ pub spec fn has_no_other_rules(flow: Flow, outline: Outline) -> Bool {
   opaque
 
   every question: Question {
-    if has_detour(flow, question.watched, question.block) { is_free(outline, question) }
+    if has_detour(flow, question.watched, question.block) { is_free(flow, outline, question) }
   }
 }
 
-// Can the counts of the other watched blocks give this one's?
+// Can the counts of the other watched blocks, and the stops, give this one's?
 spec data Question { watched: List<Int>, block: Int }
 
-spec fn is_free(outline: Outline, question: Question) -> Bool {
+spec fn is_free(flow: Flow, outline: Outline, question: Question) -> Bool {
   outline.nodes.get(question.block) is some(node)
-    and cannot_be_deduced(outline.blocks[root], node.name, outline.names(question.watched))
+    and cannot_be_deduced(
+      outline.blocks[root],
+      flow.allows_stops(),
+      node.name,
+      outline.names(question.watched),
+    )
 }
 
-// Whether this block is watched, and its ends are joined by edges that aren't.
+// Whether this block is watched, and its ends are joined by blocks that aren't.
 spec fn has_detour(flow: Flow, watched: [Int], block: Int) -> Bool {
   opaque
 
   source_of(flow, block) >= 0
     and watched.has(block)
-    and watched.all(other => 0 <= other < flow.edges.size)
+    and watched.all(other => 0 <= other < flow.block_count)
     and every side: List<Bool> {
       if crosses(flow, side, block) {
-        any other in 0..flow.edges.size { crosses(flow, side, other) and not watched.has(other) }
+        any other in 0..flow.block_count { crosses(flow, side, other) and not watched.has(other) }
       }
     }
 }
@@ -123,19 +140,26 @@ pub proof fn detours_free_counts(
   claim has_no_other_rules(flow, outline)
 
   prove every question: Question {
-    if has_detour(flow, question.watched, question.block) { is_free(outline, question) }
+    if has_detour(flow, question.watched, question.block) { is_free(flow, outline, question) }
   } by {
     Question { watched, block } = question
 
     start_is_live(outline, links, block)
     lies_between_walks(outline, links, before(block), inside(block))
     prove every around: Trips {
-      if goes_around(links, around, before(block), inside(block)) { is_free(outline, question) }
+      if goes_around(links, around, before(block), inside(block)) {
+        is_free(flow, outline, question)
+      }
     } by {
       detour_is_level(flow, outline, links, live_moves, labels, watched, around.first, block)
       level_start_is_free(outline, links, watched, around, block)
     }
   }
+}
+
+// The user knows how many runs took each stop, so they're all watched too.
+spec fn with_all_stops(outline: Outline, watched: [Int]) -> [Int] {
+  watched + range_list(stop_of(outline, root), stop_of(outline, outline.nodes.size))
 }
 
 spec data Trips { first: List<Int>, second: List<Int> }
@@ -147,7 +171,7 @@ spec fn goes_around(links: [(Int, Int)], trips: Trips, from: Int, to: Int) -> Bo
 }
 
 // Whether some walk to this point starts each watched block as often as `base` does, together with
-// some completed runs. That spreads both ways along each live link that starts no watched block.
+// some runs. That spreads both ways along each live link that starts no watched block.
 spec fn is_level(links: [(Int, Int)], watched: [Int], base: [Int], point: Int) -> Bool {
   opaque
 
@@ -204,7 +228,7 @@ proof fn level_spreads(
     level_is_shown(links, watched, base, to, Trips { ..trips, first: trips.first + step })
   }
 
-  // A walk can't go backward, but it can finish its run and start another. The completed runs then
+  // A walk can't go backward, but it can finish its run and start another. The runs then
   // gain one that takes the link, to make up for that.
   lies_between_walks(outline, links, from, to)
   prove every trips: Trips {
@@ -257,22 +281,24 @@ proof fn detour_is_level(
   require source_of(flow, block) >= 0,
     has_detour(flow, watched, block),
     walks(links, before(root), base, before(block))
-  claim is_level(links, watched, base, inside(block))
 
-  level_is_shown(links, watched, base, before(block), Trips { first: base, second: [] })
+  spec known = with_all_stops(outline, watched)
+  claim is_level(links, known, base, inside(block))
 
-  points = range_list(0, labels.size).map(point => is_level(links, watched, base, point))
+  level_is_shown(links, known, base, before(block), Trips { first: base, second: [] })
+
+  points = range_list(0, labels.size).map(point => is_level(links, known, base, point))
   prove every move in live_moves { are_together(points, move.0, move.1) } by {
-    level_spreads(outline, links, watched, base, move.0, move.1)
+    level_spreads(outline, links, known, base, move.0, move.1)
   }
 
   side = junctions_among(points, labels)
   junctions_keep_sides(live_moves, labels, points)
-  prove every other in 0..flow.edges.size {
+  prove every other in 0..flow.block_count {
     if source_of(flow, other) >= 0 and not watched.has(other) { not crosses(flow, side, other) }
   } by {
     start_is_live(outline, links, other)
-    level_spreads(outline, links, watched, base, before(other), inside(other))
+    level_spreads(outline, links, known, base, before(other), inside(other))
   }
 
   // No detour leaves the level junctions, so the block doesn't either.
@@ -304,13 +330,25 @@ proof fn level_start_is_free(
     watched.has(block),
     every other in watched { 0 <= other < outline.nodes.size }
   require goes_around(links, around, before(block), inside(block)),
-    is_level(links, watched, around.first, inside(block))
-  claim cannot_be_deduced(outline.blocks[root], outline.nodes[block].name, outline.names(watched))
+    is_level(links, with_all_stops(outline, watched), around.first, inside(block))
+
+  spec allow_stops = has_stops(outline, links)
+  claim cannot_be_deduced(
+    outline.blocks[root],
+    allow_stops,
+    outline.nodes[block].name,
+    outline.names(watched),
+  )
 
   link_walks(links, before(block), inside(block))
   prove every trips: Trips {
-    if shows_level(links, watched, around.first, inside(block), trips) {
-      cannot_be_deduced(outline.blocks[root], outline.nodes[block].name, outline.names(watched))
+    if shows_level(links, with_all_stops(outline, watched), around.first, inside(block), trips) {
+      cannot_be_deduced(
+        outline.blocks[root],
+        allow_stops,
+        outline.nodes[block].name,
+        outline.names(watched),
+      )
     }
   } by {
     fewer = trips.first + around.second
@@ -318,30 +356,39 @@ proof fn level_start_is_free(
     walks_join(links, before(root), trips.first, inside(block), around.second, before(root))
     run_is_added(links, trips.second, around, before(block), [block], inside(block))
 
-    // Both end where they began, so both are what some completed runs do.
+    // Both end where they began, so both are what some runs do.
     walk_can_happen(outline, links, fewer)
     walk_can_happen(outline, links, more)  // This one starts the block once more.
-    trips_differ(outline, watched, fewer, more, block)
+    trips_differ(outline, allow_stops, watched, fewer, more, block)
   }
 }
 
-proof fn trips_differ(outline: Outline, watched: [Int], fewer: [Int], more: [Int], block: Int) {
-  require can_happen(outline, false, fewer), can_happen(outline, false, more), watched.has(block)
-  require every other in watched {
-    0 <= other < outline.nodes.size
-      and more.count_of(other) == fewer.count_of(other) + one_if(other == block)
+proof fn trips_differ(
+  outline: Outline,
+  allow_stops: Bool,
+  watched: [Int],
+  fewer: [Int],
+  more: [Int],
+  block: Int,
+) {
+  require can_happen(outline, allow_stops, fewer),
+    can_happen(outline, allow_stops, more),
+    watched.has(block)
+  require every other in watched { 0 <= other < outline.nodes.size }
+  require every other in with_all_stops(outline, watched) {
+    more.count_of(other) == fewer.count_of(other) + one_if(other == block)
   }
 
   spec tree = outline.blocks[root]
-  claim cannot_be_deduced(tree, outline.nodes[block].name, outline.names(watched))
+  claim cannot_be_deduced(tree, allow_stops, outline.nodes[block].name, outline.names(watched))
 
   prove every first: History {
     every second: History {
-      if first.is_of(tree, false)
+      if first.is_of(tree, allow_stops)
           and trip_of(outline, first.runs) == fewer
-          and second.is_of(tree, false)
+          and second.is_of(tree, allow_stops)
           and trip_of(outline, second.runs) == more {
-        cannot_be_deduced(tree, outline.nodes[block].name, outline.names(watched))
+        cannot_be_deduced(tree, allow_stops, outline.nodes[block].name, outline.names(watched))
       }
     }
   } by {
@@ -351,6 +398,18 @@ proof fn trips_differ(outline: Outline, watched: [Int], fewer: [Int], more: [Int
     } by {
       trip_counts(outline, first.runs, other)
       trip_counts(outline, second.runs, other)
+    }
+
+    prove every name: Text { first.stopped(name) == second.stopped(name) } by {
+      stopped = number(outline, name)
+      if stopped >= 0 {
+        prove with_all_stops(outline, watched)[watched.size + stopped] == stop_of(outline, stopped)
+        trip_counts(outline, first.runs, stopped)
+        trip_counts(outline, second.runs, stopped)
+      } else {
+        strangers_never_stop(outline, first, name)
+        strangers_never_stop(outline, second, name)
+      }
     }
   }
 }

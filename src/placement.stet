@@ -1,7 +1,7 @@
 // Chooses the blocks that get counters.
 
 import graph { UnionFind }
-import ./balance { source_of, target_of }
+import ./balance { and_stops, source_of, target_of }
 import ./components { closes_cycle, component, degree, far_leaf, stays_on_its_side, touches }
 import ./flow { Flow }
 import ./outline { is_rising }
@@ -11,8 +11,9 @@ import ./outline { is_rising }
 // returns the remaining blocks in order. The stops stay out of the tree, since the user gives them.
 pub fn coldest_blocks(flow: Flow, expected_counts: [F64]) -> List<Size> {
   require expected_counts.size == flow.block_count
-  claim is_rising(result) and every block in result { source_of(flow, block) >= 0 }
-  claim leaves_no_cycle(flow, result)
+  claim is_rising(result)
+    and every block in result { block < flow.block_count and source_of(flow, block) >= 0 }
+  claim leaves_no_cycle(flow, and_stops(flow, result))
   claim every block in result { has_hotter_detour(flow, result, expected_counts, block) }
 
   // In a tie the later block joins the tree, so that a counter goes at the start of a path.
@@ -87,7 +88,7 @@ pub spec fn has_hotter_detour(
 
   every side: List<Bool> {
     if crosses(flow, side, block) {
-      any other in 0..flow.edges.size {
+      any other in 0..flow.block_count {
         crosses(flow, side, other)
           and not counted.has(other)
           and not is_colder(expected_counts, other, block)
@@ -123,8 +124,8 @@ spec fn are_distinct(blocks: [Int]) -> Bool {
 // Whether this lists each block once.
 spec fn is_order(flow: Flow, order: [Int]) -> Bool {
   are_distinct(order)
-    and (every block in order { 0 <= block < flow.edges.size })
-    and every block in 0..flow.edges.size { order.has(block) }
+    and (every block in order { 0 <= block < flow.block_count })
+    and every block in 0..flow.block_count { order.has(block) }
 }
 
 spec fn is_hottest_first(order: [Int], expected_counts: [F64]) -> Bool {
@@ -168,12 +169,12 @@ proof fn tree_has_detour(
 
 proof fn tree_has_no_cycle(flow: Flow, order: [Int], counted: [Int]) {
   require is_order(flow, order), are_those_left_out(flow, order, counted)
-  claim leaves_no_cycle(flow, counted)
+  claim leaves_no_cycle(flow, and_stops(flow, counted))
 
   prove every is_chosen: List<Bool> {
     every at, block in order {
       if is_chosen.size == flow.edges.size
-          and (every listed in counted { is_chosen.get(listed) != true })
+          and (every listed in and_stops(flow, counted) { is_chosen.get(listed) != true })
           and is_chosen[block]
           and source_of(flow, block) >= 0 {
         any last in 0..flow.edges.size {
@@ -189,7 +190,8 @@ proof fn tree_has_no_cycle(flow: Flow, order: [Int], counted: [Int]) {
 
 proof fn choice_has_leaf(flow: Flow, order: [Int], counted: [Int], is_chosen: [Bool], at: Int) {
   require is_order(flow, order), are_those_left_out(flow, order, counted)
-  require is_chosen.size == flow.edges.size, every block in counted { is_chosen.get(block) != true }
+  require is_chosen.size == flow.edges.size,
+    every block in and_stops(flow, counted) { is_chosen.get(block) != true }
   require 0 <= at < order.size, is_chosen[order[at]], source_of(flow, order[at]) >= 0
   claim any block in 0..flow.edges.size {
     is_leaf(flow, is_chosen, block, source_of(flow, block))

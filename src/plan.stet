@@ -31,25 +31,28 @@ pub type Plan {
   solver: Solver,       // It's given their readings, and then the runs that took each stop.
   sources: List<Source>,
 }
-  claim @solver.flow.edges.size == @outline.nodes.size and has_every_run(@solver.flow, @outline)
+  claim @solver.flow.block_count == @outline.nodes.size and has_every_run(@solver.flow, @outline)
+  claim @solver.counted == and_stops(@solver.flow, @counted)
+  claim every block in @counted { block < @outline.nodes.size }
   // The sources say just what the solver does.
   claim @sources.size == @outline.nodes.size
   claim every block, source in @sources { describes(@outline, @solver, block, source) }
-  // No counter's reading can be deduced from the others.
+  // No counter's reading can be deduced from the others and the stops.
   claim every name in @counted_names() {
-    cannot_be_deduced(@outline.blocks[root], name, @counted_names())
+    cannot_be_deduced(@outline.blocks[root], @solver.flow.allows_stops(), name, @counted_names())
   }
 
 // Places the counters where the tree's weights and passes say that they'll be hit least often. With
 // `allow_stops`, the plan also covers runs that crashed or are still going, so long as its report
 // is told where they stopped.
 pub fn Plan.new(tree: Block, allow_stops: Bool = false) -> Plan fails BadTree {
-  claim if succeeds { result.is_for(tree) }
+  claim if succeeds { result.is_for(tree, allow_stops) }
 
   // The counters are the coldest by the estimates. That those follow from the guesses is only
   // tested.
   claim if succeeds
-      and estimate.expected_counts(result.outline, result.solver.flow) returns estimates {
+      and Flow.of(result.outline) returns completed
+      and estimate.expected_counts(result.outline, completed) returns estimates {
     result.is_coldest(estimates)
   }
 
@@ -70,7 +73,7 @@ pub fn Plan.from_expected(
   expected_count: fn(Str) -> Frequency,
   allow_stops: Bool = false,
 ) -> Plan fails BadTree {
-  claim if succeeds { result.is_for(tree) }
+  claim if succeeds { result.is_for(tree, allow_stops) }
   claim if succeeds {
     result.is_coldest(result.outline.nodes.map(node => expected_count(node.name)))
   }
@@ -82,14 +85,19 @@ pub fn Plan.from_expected(
 }
 
 fn Plan.place(take outline: Outline, take flow: Flow, expected_counts: [F64]) -> Plan {
-  proved require flow.edges.size == outline.nodes.size
+  proved require flow.block_count == outline.nodes.size
   proved require has_every_run(flow, outline) and has_no_other_rules(flow, outline)
   claim result.is_coldest(expected_counts)
 
   counted = placement.coldest_blocks(flow, expected_counts)
   prove every block in counted {
-    is_irreplaceable(outline, counted, expected_counts, block)
-      and cannot_be_deduced(outline.blocks[root], outline.nodes[block].name, outline.names(counted))
+    is_irreplaceable(outline, flow.allows_stops(), counted, expected_counts, block)
+      and cannot_be_deduced(
+        outline.blocks[root],
+        flow.allows_stops(),
+        outline.nodes[block].name,
+        outline.names(counted),
+      )
   } by {
     counter_is_needed(flow, outline, counted, expected_counts, block)
   }
@@ -204,8 +212,10 @@ pub fn Plan.source(self, name: Str) -> read Source {
 
 // The claims above are written in these terms, which are never compiled.
 
-// Whether this is the tree that the plan was made from.
-spec fn Plan.is_for(self, tree: Block) -> Bool { identical(@outline.blocks[root], tree) }
+// Whether this is what the plan was made from.
+spec fn Plan.is_for(self, tree: Block, allow_stops: Bool) -> Bool {
+  identical(@outline.blocks[root], tree) and @solver.flow.allows_stops() == allow_stops
+}
 
 // Whether these are completed runs of the plan's tree, and few enough that each count fits in an
 // Int.
@@ -219,7 +229,9 @@ spec fn Plan.counted_names(self) -> [Text] { @outline.names(@counted) }
 
 // Whether no colder block could take the place of any counter.
 spec fn Plan.is_coldest(self, expected_counts: [F64]) -> Bool {
-  every block in @counted { is_irreplaceable(@outline, @counted, expected_counts, block) }
+  every block in @counted {
+    is_irreplaceable(@outline, @solver.flow.allows_stops(), @counted, expected_counts, block)
+  }
 }
 
 // When a block's count is worked out. This is 0 if it's known from the start.

@@ -300,3 +300,24 @@ proof fn counts_add_up(outline: Outline, runs: [Run], block: Int) {
     counts_add_up(outline, earlier, block)
   }
 }
+
+// No run stops at a name that isn't in the tree.
+pub proof fn strangers_never_stop(outline: Outline, history: History, name: Text) {
+  require history.is_of(outline.blocks[root], true), number(outline, name) < 0
+  claim history.stopped(name) == 0
+
+  prove every run in history.runs { times_stopped(run, name) == 0 } by {
+    unfold is_run_in(outline, run)
+    stranger_has_no_stop(outline, run, name)
+  }
+}
+
+proof fn stranger_has_no_stop(outline: Outline, run: Run, name: Text) {
+  require is_run_in(outline, run), number(outline, name) < 0
+  claim times_stopped(run, name) == 0
+
+  run_fits(outline, run)
+  prove every inner in run.inner { times_stopped(inner, name) == 0 } by {
+    stranger_has_no_stop(outline, inner, name)
+  }
+}

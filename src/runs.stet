@@ -96,28 +96,39 @@ pub spec fn times_started(run: Run, name: Text) -> Int {
 // How many runs stopped at the block with this name.
 pub spec fn History.stopped(self, name: Text) -> Int { @runs.sum(run => times_stopped(run, name)) }
 
+pub spec fn History.has_stops_of(self, other: History) -> Bool {
+  every name: Text { @stopped(name) == other.stopped(name) }
+}
+
 pub spec fn times_stopped(run: Run, name: Text) -> Int {
   claim 0 <= result <= times_started(run, name)
 
   Int(run.name == name and stops_here(run)) + run.inner.sum(inner => times_stopped(inner, name))
 }
 
-// Whether no sum, difference or other rule could give this block's count from those of the others.
-// That's so if two histories agree on all of theirs, and differ on its own.
-pub spec fn cannot_be_deduced(tree: Block, name: Text, others: [Text]) -> Bool {
+// Whether no sum, difference or other rule could give this block's count from those of the others
+// and the stops. That's so if two histories agree on all of those, and differ on its own.
+pub spec fn cannot_be_deduced(tree: Block, allow_stops: Bool, name: Text, others: [Text]) -> Bool {
   opaque
 
   any first: History {
     any second: History {
-      first.is_of(tree, false)
-        and second.is_of(tree, false)
+      first.is_of(tree, allow_stops)
+        and second.is_of(tree, allow_stops)
         and first.count(name) != second.count(name)
+        and first.has_stops_of(second)
         and every other in others { other == name or first.count(other) == second.count(other) }
     }
   }
 }
 
-pub proof fn fewer_tell_no_more(tree: Block, name: Text, more: [Text], fewer: [Text]) {
-  require cannot_be_deduced(tree, name, more), every other in fewer { more.has(other) }
-  claim cannot_be_deduced(tree, name, fewer)
+pub proof fn fewer_tell_no_more(
+  tree: Block,
+  allow_stops: Bool,
+  name: Text,
+  more: [Text],
+  fewer: [Text],
+) {
+  require cannot_be_deduced(tree, allow_stops, name, more), every other in fewer { more.has(other) }
+  claim cannot_be_deduced(tree, allow_stops, name, fewer)
 }
