@@ -14,8 +14,7 @@ import ./src/outline { Outline, encloses, is_rising, parent_of, root }
 import ./src/placement
 import ./src/run_counts {
   are_possible, counts_of, edge_counts_of, history_balances, history_is_possible, stops_of,
-  totals_by_name,
 }
 import ./src/run_walks { number }
 import ./src/runs { History, cannot_be_deduced }
-import ./src/solver { Solver, is_known }
+import ./src/solver { Equation, Solver, is_known }

@@ -138,9 +138,14 @@ fn Plan.place(take outline: Outline, take flow: Flow, expected_counts: [F64]) ->
 
 // The names of the blocks that these edges start, and of those that they stop at.
 fn terms_of(outline: Outline, edges: [Size]) -> (List<Text>, List<Text>) {
+  claim result.0 == started_names(outline, edges) and result.1 == stopped_names(outline, edges)
+
   var started = List<Text>(), stopped = List<Text>()
   started.reserve(edges.size)
-  for edge in edges {
+  for at, edge in edges {
+    invariant started == started_names(outline, edges[..at])
+      and stopped == stopped_names(outline, edges[..at])
+
     if edge < outline.nodes.size {
       started.push(outline.nodes[edge].name)
     } else {
@@ -179,13 +184,16 @@ pub fn Plan.source(self, name: Str) -> read Source {
   claim (if result is :counter(counter) { some(counter) } else { none })
     == @counted_names().find(name)
 
-  // A formula is true of any completed runs, and only names blocks that are worked out earlier.
+  // A formula is true of any runs that the plan allows, and only uses counts that are worked out
+  // earlier.
   claim if result is :derived(formula) {
     every history: History {
       if @covers(history) {
         history.count(name)
           == formula.plus.sum(term => history.count(term))
+            + formula.plus_stopped.sum(term => history.stopped(term))
             - formula.minus.sum(term => history.count(term))
+            - formula.minus_stopped.sum(term => history.stopped(term))
       }
     }
   }
@@ -194,19 +202,26 @@ pub fn Plan.source(self, name: Str) -> read Source {
     every term in formula.plus + formula.minus { @has(term) and @turn_of(term) < @turn_of(name) }
   }
 
-  // No completed run includes a block that's called impossible.
+  claim if result is :derived(formula) {
+    every term in formula.plus_stopped + formula.minus_stopped {
+      @has(term) and @solver.flow.allows_stops()
+    }
+  }
+
+  // No run that the plan allows includes a block that's called impossible.
   claim if result is :impossible {
     every history: History {
-      if history.is_of(@outline.blocks[root], false) { history.count(name) == 0 }
+      if @allows(history) { history.count(name) == 0 }
     }
   }
 
   prove every history: History {
-    if history.is_of(@outline.blocks[root], false) { @is_true_of(history) }
+    if @allows(history) { @is_true_of(history) }
   } by {
     solver_is_true(self, history)
   }
 
+  proof terms_come_first(self, number(@outline, name))
   @sources[@outline.number_of(name)]
 }
 
@@ -217,11 +232,14 @@ spec fn Plan.is_for(self, tree: Block, allow_stops: Bool) -> Bool {
   identical(@outline.blocks[root], tree) and @solver.flow.allows_stops() == allow_stops
 }
 
-// Whether these are completed runs of the plan's tree, and few enough that each count fits in an
-// Int.
+// Whether these are runs of the plan's tree, which all completed unless it allows stops.
+spec fn Plan.allows(self, history: History) -> Bool {
+  history.is_of(@outline.blocks[root], @solver.flow.allows_stops())
+}
+
+// Whether the plan allows these runs, and they're few enough that each count fits in an Int.
 spec fn Plan.covers(self, history: History) -> Bool {
-  history.is_of(@outline.blocks[root], false)
-    and every node in @outline.nodes { history.count(node.name) <= Int.max_value() }
+  @allows(history) and every node in @outline.nodes { history.count(node.name) <= Int.max_value() }
 }
 
 // The names of the blocks that have counters, in the order of their readings.
@@ -247,11 +265,26 @@ spec fn describes(outline: Outline, solver: Solver, block: Int, source: Source) 
   match source {
     :counter(counter) => solver.counted.get(counter) is some(counted) and counted == block
     :derived(formula) => any equation in solver.equations {
-      equation.block == block
-        and formula.plus == outline.names(equation.plus)
-        and formula.minus == outline.names(equation.minus)
+      equation.block == block and formula.is_for(outline, equation)
     }
     :impossible => source_of(solver.flow, block) < 0
       and not any counted in solver.counted { counted == block }
   }
+}
+
+spec fn Formula.is_for(self, outline: Outline, equation: Equation) -> Bool {
+  @plus == started_names(outline, equation.plus)
+    and @minus == started_names(outline, equation.minus)
+    and @plus_stopped == stopped_names(outline, equation.plus)
+    and @minus_stopped == stopped_names(outline, equation.minus)
+}
+
+spec fn started_names(outline: Outline, edges: [Int]) -> [Text] {
+  outline.names(edges.filter(edge => edge < outline.nodes.size))
+}
+
+spec fn stopped_names(outline: Outline, edges: [Int]) -> [Text] {
+  outline.names(
+    edges.filter(edge => edge >= outline.nodes.size).map(edge => edge - outline.nodes.size)
+  )
 }

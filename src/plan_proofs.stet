@@ -11,50 +11,171 @@ spec fn Plan.is_true_of(self, history: History) -> Bool {
     and every equation in @solver.equations {
       if @covers(history) {
         history.count(@outline.nodes[equation.block].name)
-          == @outline.names(equation.plus).sum(term => history.count(term))
-            - @outline.names(equation.minus).sum(term => history.count(term))
+          == times_taken(@outline, equation.plus, history)
+            - times_taken(@outline, equation.minus, history)
       }
     }
 }
 
+spec fn times_taken(outline: Outline, edges: [Int], history: History) -> Int {
+  started_names(outline, edges).sum(term => history.count(term))
+    + stopped_names(outline, edges).sum(term => history.stopped(term))
+}
+
 proof fn solver_is_true(plan: Plan, history: History) {
-  require history.is_of(plan.outline.blocks[root], false)
+  require plan.allows(history)
   claim plan.is_true_of(history)
 
   history_balances(plan.solver.flow, plan.outline, history)
+  history_is_possible(plan.outline, history)
+  counts = edge_counts_of(plan.solver.flow, plan.outline, history)
   prove every equation in plan.solver.equations {
     if plan.covers(history) {
       history.count(plan.outline.nodes[equation.block].name)
-        == plan.outline.names(equation.plus).sum(term => history.count(term))
-          - plan.outline.names(equation.minus).sum(term => history.count(term))
+        == times_taken(plan.outline, equation.plus, history)
+          - times_taken(plan.outline, equation.minus, history)
     }
   } by {
-    totals_by_name(plan.outline, history, equation.plus)
-    totals_by_name(plan.outline, history, equation.minus)
-    prove equation.holds_for(counts_of(plan.outline, history))
+    prove equation.block < plan.outline.nodes.size
+    totals_by_name(plan, history, equation.plus)
+    totals_by_name(plan, history, equation.minus)
+    prove equation.holds_for(counts)
   }
 }
 
-proof fn sources_are_equations(plan: Plan, readings: [Int], counts: [Int]) {
-  claim plan.implies(readings, counts) == plan.solver.explains(counts, readings)
+proof fn totals_by_name(plan: Plan, history: History, edges: [Int]) {
+  require every edge in edges { 0 <= edge < plan.solver.flow.edges.size }
+  claim total(edges, edge_counts_of(plan.solver.flow, plan.outline, history))
+    == times_taken(plan.outline, edges, history)
 
-  prove every equation in plan.solver.equations {
-    plan.sources[equation.block] is :derived(formula)
-      and formula.plus == plan.outline.names(equation.plus)
-      and formula.minus == plan.outline.names(equation.minus)
-      and plan.total_of(formula.plus, counts) == total(equation.plus, counts)
-      and plan.total_of(formula.minus, counts) == total(equation.minus, counts)
+  if edges.size > 0 { totals_by_name(plan, history, edges[..edges.size - 1]) }
+}
+
+proof fn terms_come_first(plan: Plan, block: Int) {
+  require 0 <= block < plan.sources.size
+
+  spec name = plan.outline.nodes[block].name
+  claim if plan.sources[block] is :derived(formula) {
+    (every term in formula.plus + formula.minus {
+      plan.has(term) and plan.turn_of(term) < plan.turn_of(name)
+    })
+      and every term in formula.plus_stopped + formula.minus_stopped {
+        plan.has(term) and plan.solver.flow.allows_stops()
+      }
+  }
+
+  prove every at, equation in plan.solver.equations {
+    if equation.block == block {
+      plan.turn_of(name) == at + 1
+        and plan.names_known(equation.plus, at)
+        and plan.names_known(equation.minus, at)
+    }
   } by {
-    names_find_counts(plan, equation.plus, counts)
-    names_find_counts(plan, equation.minus, counts)
+    known_edges_are_named(plan, equation.plus, at)
+    known_edges_are_named(plan, equation.minus, at)
   }
 }
 
-proof fn names_find_counts(plan: Plan, blocks: [Int], counts: [Int]) {
-  require every block in blocks { 0 <= block < plan.outline.nodes.size }
-  claim plan.total_of(plan.outline.names(blocks), counts) == total(blocks, counts)
+// Whether these edges only name the plan's stops, and counts that are known by this turn.
+spec fn Plan.names_known(self, edges: [Int], turn: Int) -> Bool {
+  (every term in started_names(@outline, edges) { @has(term) and @turn_of(term) <= turn })
+    and every term in stopped_names(@outline, edges) { @has(term) and @solver.flow.allows_stops() }
+}
 
-  if blocks.size > 0 { names_find_counts(plan, blocks[..blocks.size - 1], counts) }
+proof fn known_edges_are_named(plan: Plan, edges: [Int], turn: Int) {
+  require 0 <= turn,
+    every edge in edges {
+      0 <= edge < plan.solver.flow.edges.size
+        and is_known(plan.solver.counted, plan.solver.equations, turn, edge)
+    }
+
+  claim plan.names_known(edges, turn)
+
+  if edges.size > 0 { known_edges_are_named(plan, edges[..edges.size - 1], turn) }
+}
+
+// These counts of blocks, and then the runs that the user says took each stop that has an edge.
+spec fn Plan.edge_counts(self, counts: [Int], stops: [Stop]) -> [Int] {
+  counts + range_list(@outline.nodes.size, @solver.flow.edges.size)
+    .map(edge => @runs_taking(edge, stops))
+}
+
+spec fn Plan.runs_taking(self, edge: Int, stops: [Stop]) -> Int {
+  node = @outline.nodes.get(edge - @outline.nodes.size) else return 0
+  if source_of(@solver.flow, edge) >= 0 { runs_at(node.name, stops) } else { 0 }
+}
+
+// What the solver is given.
+spec fn Plan.given(self, readings: [Int], stops: [Stop]) -> [Int] {
+  readings
+    + stop_edges(@solver.flow, @solver.flow.edges.size).map(edge => @runs_taking(edge, stops))
+}
+
+proof fn sources_are_equations(plan: Plan, readings: [Int], stops: [Stop], counts: [Int]) {
+  spec edge_counts = plan.edge_counts(counts, stops)
+  claim plan.implies(readings, stops, counts)
+    == plan.solver.explains(edge_counts, plan.given(readings, stops))
+
+  if counts.size == plan.outline.nodes.size {
+    prove every equation in plan.solver.equations {
+      equation.block < counts.size
+        and plan.sources[equation.block] is :derived(formula)
+        and formula.is_for(plan.outline, equation)
+        and plan.value_of(formula, stops, counts)
+          == total(equation.plus, edge_counts) - total(equation.minus, edge_counts)
+    } by {
+      prove every edge in equation.plus + equation.minus { source_of(plan.solver.flow, edge) >= 0 }
+      names_find_counts(plan, equation.plus, stops, counts)
+      names_find_counts(plan, equation.minus, stops, counts)
+    }
+  }
+}
+
+proof fn names_find_counts(plan: Plan, edges: [Int], stops: [Stop], counts: [Int]) {
+  require counts.size == plan.outline.nodes.size,
+    every edge in edges { source_of(plan.solver.flow, edge) >= 0 }
+  claim total(edges, plan.edge_counts(counts, stops))
+    == plan.total_of(started_names(plan.outline, edges), counts)
+      + stopped_names(plan.outline, edges).sum(name => runs_at(name, stops))
+
+  if edges.size > 0 {
+    names_find_counts(plan, edges[..edges.size - 1], stops, counts)
+  }
+}
+
+// The solver's answer ends with just the stops that it was given.
+proof fn answer_is_implied(plan: Plan, readings: [Int], stops: [Stop], answer: [Int]) {
+  require plan.solver.explains(answer, plan.given(readings, stops))
+
+  spec counts = answer[..plan.outline.nodes.size]
+  claim plan.implies(readings, stops, counts)
+
+  prove every at, edge in stop_edges(plan.solver.flow, answer.size) {
+    plan.solver.counted[readings.size + at] == edge
+      and answer[edge] == plan.runs_taking(edge, stops)
+  }
+
+  prove answer == plan.edge_counts(counts, stops)
+  sources_are_equations(plan, readings, stops, counts)
+}
+
+// True readings and stops imply the true counts, and pass every check.
+proof fn truth_is_implied(plan: Plan, readings: [Int], stops: [Stop], history: History) {
+  require plan.covers(history), plan.would_read(readings, history), plan.are_true(stops, history)
+
+  spec counts = counts_of(plan.outline, history)
+  spec stopped = stops_of(plan.outline, history)
+  claim plan.implies(readings, stops, counts) and are_possible(plan.outline, counts, stopped)
+  claim plan.can_take(stopped)
+
+  history_balances(plan.solver.flow, plan.outline, history)
+  history_is_possible(plan.outline, history)
+  edge_counts = edge_counts_of(plan.solver.flow, plan.outline, history)
+  prove edge_counts == plan.edge_counts(counts, stops)
+  prove every count in edge_counts { 0 <= count <= Int.max_value() }
+  prove every equation in plan.solver.equations { equation.holds_for(edge_counts) }
+  prove plan.solver.explains(edge_counts, plan.given(readings, stops))
+  sources_are_equations(plan, readings, stops, counts)
 }
 
 // Whether these are the blocks from `first` on whose parents come before it, in order.

@@ -49,6 +49,8 @@ pub type Report { outline: Frozen<Outline>, counts: List<Int>, stops: List<Int> 
   // No report has a negative count, or a block that ran inside one that didn't.
   claim @counts.size == @outline.nodes.size and every count in @counts { count >= 0 }
   claim consistency.parents_ran(@outline.nodes, @counts)
+  // A block where a run stopped was reached.
+  claim consistency.stops_started(@counts, @stops) and every runs in @stops { runs >= 0 }
 
 // Works out every block's count. `readings` has one number for each counter, in order, totaled over
 // any number of runs. If the plan allows stops, `stops` says where the unfinished runs are, in any
@@ -57,26 +59,37 @@ pub type Report { outline: Frozen<Outline>, counts: List<Int>, stops: List<Int> 
 pub fn Plan.report(self, readings: [Int], stops: [Stop] = []) -> Report fails BadReadings {
   claim if succeeds { identical(result.outline, @outline) }
 
-  // The readings of completed runs are accepted, and give what a counter on each block would have
-  // shown.
+  // True readings and stops are accepted, and give what a counter on each block would have shown.
   claim every history: History {
-    if @covers(history) and @would_read(readings, history) { succeeds and result.shows(history) }
+    if @covers(history) and @would_read(readings, history) and @are_true(stops, history) {
+      succeeds and result.shows(history)
+    }
   }
 
-  // Whatever the readings came from, the counts are the ones that they and the formulas imply.
-  claim if succeeds { @implies(readings, result.counts) }
-  claim (fails :wrong_size(_, _)) == (readings.size != @counted_names().size)
+  // Whatever the readings and stops came from, the counts are the ones that they and the formulas
+  // imply.
+  claim if succeeds { @implies(readings, stops, result.counts) }
+  claim if succeeds {
+    every block, node in @outline.nodes { result.stops[block] == runs_at(node.name, stops) }
+  }
 
-  // Readings that imply a negative count are rejected, with such a count and its block's name.
+  // A bad stop is named before any other fault.
+  claim if not @takes_all(stops) { fails problem and @is_first_fault(problem, stops) }
+  claim (fails :wrong_size(_, _)) == (@takes_all(stops) and readings.size != @counted_names().size)
+
+  // Readings and stops that imply a negative count are rejected, with such a count and its block's
+  // name.
   claim every implied: Unbounded {
-    if @implies(readings, implied.counts) and implied.counts.any(count => count < 0) {
+    if @takes_all(stops)
+        and @implies(readings, stops, implied.counts)
+        and implied.counts.any(count => count < 0) {
       fails :negative_count(_, _)
     }
   }
 
   claim if fails :negative_count(name, count) {
     count < 0 and every implied: Unbounded {
-      if @implies(readings, implied.counts) {
+      if @implies(readings, stops, implied.counts) {
         implied.counts.get(number(@outline, name)) is some(implied_count) and implied_count == count
       }
     }
@@ -85,26 +98,27 @@ pub fn Plan.report(self, readings: [Int], stops: [Stop] = []) -> Report fails Ba
   // A count is only called too large if it is.
   claim if fails :count_too_large(name) {
     every implied: Unbounded {
-      if @implies(readings, implied.counts) {
+      if @implies(readings, stops, implied.counts) {
         implied.counts.get(number(@outline, name)) is some(count) and count > Int.max_value()
       }
     }
   }
 
   prove every implied: Unbounded {
-    @implies(readings, implied.counts) == @solver.explains(implied.counts, readings)
+    @implies(readings, stops, implied.counts)
+      == @solver.explains(@edge_counts(implied.counts, stops), @given(readings, stops))
   } by {
-    sources_are_equations(self, readings, implied.counts)
+    sources_are_equations(self, readings, stops, implied.counts)
   }
 
   prove every history: History {
-    if @covers(history) and @would_read(readings, history) {
-      @solver.explains(counts_of(@outline, history), readings)
+    if @covers(history) and @would_read(readings, history) and @are_true(stops, history) {
+      @implies(readings, stops, counts_of(@outline, history))
         and are_possible(@outline, counts_of(@outline, history), stops_of(@outline, history))
+        and @can_take(stops_of(@outline, history))
     }
   } by {
-    history_balances(@solver.flow, @outline, history)
-    history_is_possible(@outline, history)
+    truth_is_implied(self, readings, stops, history)
   }
 
   totals = @stop_totals(stops)
@@ -113,6 +127,7 @@ pub fn Plan.report(self, readings: [Int], stops: [Stop] = []) -> Report fails Ba
   block_count = @outline.nodes.size
   given = readings.map(reading => i128(reading))
     + @solver.flow.stops().map(edge => totals[edge - block_count])
+  prove given == @given(readings, stops)
   var counts = @solver.solve(given) catch bad {
     if not bad.count.negative {
       // Too many stops make the counts around them too large as well, so they're named first.
@@ -124,6 +139,7 @@ pub fn Plan.report(self, readings: [Int], stops: [Stop] = []) -> Report fails Ba
     fail :negative_count(@outline.nodes[bad.block].name, count)
   }
 
+  proof answer_is_implied(self, readings, stops, counts)
   counts.truncate(block_count)
   stopped = @narrow(totals)
   @check_stops_are_reachable(stopped)
@@ -147,6 +163,9 @@ pub fn Report.count(self, name: Str) -> Int {
 // How many runs stopped at this block. That leaves out those that stopped at a block inside it.
 pub fn Report.stopped(self, name: Str) -> Int {
   require @has(name)
+  claim every block, node in @outline.nodes {
+    if node.name == name { result == @stops[block] }
+  }
 
   @stops[@outline.number_of(name)]
 }
@@ -183,8 +202,8 @@ spec fn Plan.would_read(self, readings: [Int], history: History) -> Bool {
   readings == @counted_names().map(name => history.count(name))
 }
 
-// Whether these counts are what each block's source gives, with these readings.
-spec fn Plan.implies(self, readings: [Int], counts: [Int]) -> Bool {
+// Whether these counts are what each block's source gives, with these readings and stops.
+spec fn Plan.implies(self, readings: [Int], stops: [Stop], counts: [Int]) -> Bool {
   opaque
 
   readings.size == @counted_names().size
@@ -192,19 +211,30 @@ spec fn Plan.implies(self, readings: [Int], counts: [Int]) -> Bool {
     and every block, source in @sources {
       counts[block] == match source {
         :counter(counter) => readings.get(counter) else 0
-        :derived(formula) => @total_of(formula.plus, counts) - @total_of(formula.minus, counts)
+        :derived(formula) => @value_of(formula, stops, counts)
         :impossible => 0
       }
     }
+}
+
+spec fn Plan.value_of(self, formula: Formula, stops: [Stop], counts: [Int]) -> Int {
+  @total_of(formula.plus, counts)
+    + formula.plus_stopped.sum(name => runs_at(name, stops))
+    - @total_of(formula.minus, counts)
+    - formula.minus_stopped.sum(name => runs_at(name, stops))
 }
 
 spec fn Plan.total_of(self, names: [Text], counts: [Int]) -> Int {
   names.sum(name => counts.get(number(@outline, name)) else 0)
 }
 
-// Whether each block's count is the number of times that these runs started it.
+// Whether each block's count is the number of times that these runs started it, and its stops are
+// the runs that stopped at it.
 spec fn Report.shows(self, history: History) -> Bool {
-  every block, node in @outline.nodes { @counts.get(block) == history.count(node.name) }
+  every block, node in @outline.nodes {
+    @counts.get(block) == history.count(node.name)
+      and @stops.get(block) == history.stopped(node.name)
+  }
 }
 
 // Whether a block never ran, though every block around it did.

@@ -103,14 +103,6 @@ pub proof fn history_is_possible(outline: Outline, history: History) {
   }
 }
 
-pub proof fn totals_by_name(outline: Outline, history: History, blocks: [Int]) {
-  require every block in blocks { 0 <= block < outline.nodes.size }
-  claim total(blocks, counts_of(outline, history))
-    == outline.names(blocks).sum(name => history.count(name))
-
-  if blocks.size > 0 { totals_by_name(outline, history, blocks[..blocks.size - 1]) }
-}
-
 proof fn is_part_of_total(blocks: [Int], counts: [Int], block: Int) {
   require every count in counts { count >= 0 }
   claim total(blocks, counts) >= if blocks.has(block) { counts.get(block) else 0 } else { 0 }
