@@ -171,7 +171,18 @@ pub fn Report.stopped(self, name: Str) -> Int {
 }
 
 // How many runs got to the end.
-pub fn Report.completed(self) -> Int { @counts[root] - @stops.sum() }
+pub fn Report.completed(self) -> Int {
+  claim every history: History {
+    if history.is_of(@outline.blocks[root], true) and @shows(history) {
+      result == history.completed()
+    }
+  } by {
+    prove @counts == counts_of(@outline, history) and @stops == stops_of(@outline, history)
+    others_completed(@outline, history)
+  }
+
+  @counts[root] - @stops.sum()
+}
 
 // The outermost blocks that never started, in the order that they're written.
 pub fn Report.never_reached(self) -> List<Text> {

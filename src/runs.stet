@@ -93,6 +93,8 @@ pub spec fn times_started(run: Run, name: Text) -> Int {
   Int(run.name == name) + run.inner.sum(inner => times_started(inner, name))
 }
 
+pub spec fn History.completed(self) -> Int { @runs.count(run => not run.is_stopped) }
+
 // How many runs stopped at the block with this name.
 pub spec fn History.stopped(self, name: Text) -> Int { @runs.sum(run => times_stopped(run, name)) }
 
