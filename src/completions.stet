@@ -14,7 +14,6 @@ pub proof fn others_completed(outline: Outline, history: History) {
   prove every run in history.runs {
     is_one_run(outline, run) and number(outline, run.name) == root
   } by {
-    unfold is_run_in(outline, run)
     run_is_one(outline, run)
   }
 

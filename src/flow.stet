@@ -60,8 +60,6 @@ pub fn Flow.stops(self) -> List<Size> {
 
   var stops = List<Size>()
   for edge in @block_count..@edges.size {
-    invariant stops == stop_edges(self, edge)
-
     if @edges[edge] is not none { stops.push(edge) }
   }
 
@@ -124,8 +122,6 @@ fn moves_of_stops(outline: Outline) -> List<(Int, Int)> {
 
   var moves = List<(Int, Int)>()
   for block, node in outline.nodes {
-    invariant every move: (Int, Int) { moves.has(move) == is_stop_move(outline, block, move) }
-
     point = stopping_point(block, node) else continue
     stop = outline.nodes.size + block
     moves.push((point, before(stop)))

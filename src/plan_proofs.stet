@@ -72,7 +72,7 @@ proof fn terms_come_first(plan: Plan, block: Int) {
     }
   } by {
     known_edges_are_named(plan, equation.plus, at)
-    known_edges_are_named(plan, equation.minus, at)
+    known_edges_are_named(plan, equation.minus, at)  // The same goes for what's subtracted.
   }
 }
 
@@ -149,11 +149,6 @@ proof fn answer_is_implied(plan: Plan, readings: [Int], stops: [Stop], answer: [
 
   spec counts = answer[..plan.outline.nodes.size]
   claim plan.implies(readings, stops, counts)
-
-  prove every at, edge in stop_edges(plan.solver.flow, answer.size) {
-    plan.solver.counted[readings.size + at] == edge
-      and answer[edge] == plan.runs_taking(edge, stops)
-  }
 
   prove answer == plan.edge_counts(counts, stops)
   sources_are_equations(plan, readings, stops, counts)

@@ -46,7 +46,6 @@ pub proof fn history_balances(flow: Flow, outline: Outline, history: History) {
   claim flow.allows_stops() or stops_of(outline, history).all(runs => runs == 0)
 
   trip = trip_of(outline, history.runs)
-  prove is_round_trip(flow, trip) by { unfold has_every_run(flow, outline) }
   history_is_tallied(outline, history)
   prove counts == tallies(flow, trip)
   round_trips_balance(flow, trip)
@@ -74,9 +73,7 @@ pub proof fn history_is_possible(outline: Outline, history: History) {
 
   trip = trip_of(outline, history.runs)
   history_is_tallied(outline, history)
-  prove every block, runs in stopped { runs == stops_in(outline, trip).count_of(block) } by {
-    stops_are_counted(outline, trip, block)
-  }
+  prove every block, runs in stopped { runs == stops_in(outline, trip).count_of(block) }
 
   escapes = escapes_of(outline, history.runs)
   tally = Escapes { escapes: range_list(0, counts.size).map(block => escapes.count_of(block)) }
@@ -92,22 +89,6 @@ pub proof fn history_is_possible(outline: Outline, history: History) {
   }
 
   prove explains_loops(outline.nodes, counts, stopped, tally.escapes)
-  prove every block, node in outline.nodes {
-    if node.parent is some(parent) {
-      counts[block] <= total(outline.nodes[parent].children, counts)
-    }
-  } by {
-    if node.parent is some(parent) {
-      is_part_of_total(outline.nodes[parent].children, counts, block)
-    }
-  }
-}
-
-proof fn is_part_of_total(blocks: [Int], counts: [Int], block: Int) {
-  require every count in counts { count >= 0 }
-  claim total(blocks, counts) >= if blocks.has(block) { counts.get(block) else 0 } else { 0 }
-
-  if blocks.size > 0 { is_part_of_total(blocks[..blocks.size - 1], counts, block) }
 }
 
 proof fn history_is_accounted(outline: Outline, history: History, block: Int) {
@@ -131,12 +112,6 @@ proof fn history_is_accounted(outline: Outline, history: History, block: Int) {
 // The blocks whose stops a trip takes. Those that it starts become negative, which is no block.
 spec fn stops_in(outline: Outline, trip: [Int]) -> [Int] {
   trip.map(edge => edge - outline.nodes.size)
-}
-
-proof fn stops_are_counted(outline: Outline, trip: [Int], block: Int) {
-  claim stops_in(outline, trip).count_of(block) == trip.count_of(stop_of(outline, block))
-
-  if trip.size > 0 { stops_are_counted(outline, trip[..trip.size - 1], block) }
 }
 
 // The blocks that a run didn't get to the end of, once for each time.

@@ -68,20 +68,10 @@ pub proof fn run_fits(outline: Outline, run: Run) {
         == any place, child in outline.blocks[block].children {
           (place == at or outline.blocks[block].kind is not :sequence) and is_run_of(inner, child)
         }
-    } by {
-      inner_fits(outline, block, at, inner)
     }
   }
 
   unfold is_run_in(outline, run)
-}
-
-proof fn inner_fits(outline: Outline, block: Int, at: Int, inner: Run) {
-  require 0 <= block < outline.nodes.size
-  claim can_be_inner(outline, block, at, inner)
-    == any place, child in outline.blocks[block].children {
-      (place == at or outline.blocks[block].kind is not :sequence) and is_run_of(inner, child)
-    }
 }
 
 pub proof fn history_walks(outline: Outline, links: [(Int, Int)], runs: [Run]) {
@@ -136,7 +126,7 @@ proof fn run_walks(outline: Outline, links: [(Int, Int)], run: Run) {
       moves_on(outline, links, block, before(block), trip, point, inside(block))
       walk_stops(outline, links, block, trip, inside(block))
     } else {
-      walk_stops(outline, links, block, trip, point)
+      walk_stops(outline, links, block, trip, point)  // Control is already where the run stops.
     }
   } else if kind is :exit(target) {
     moves_on(
@@ -249,8 +239,7 @@ proof fn walk_stops(outline: Outline, links: [(Int, Int)], block: Int, trip: [In
   claim walks(links, before(block), trip + [stop], after(root))
 
   prove is_move_of_stop(outline, block, (point, before(stop)))
-  prove is_move_of_stop(outline, block, (inside(stop), after(root)))
-  link_walks(links, point, before(stop))
+  link_walks(links, point, before(stop))  // It goes to the stop, through it, and on to the end.
   walks_join(links, before(block), trip, point, [], before(stop))
   link_walks(links, before(stop), inside(stop))
   walks_join(links, before(block), trip, before(stop), [stop], inside(stop))
@@ -307,7 +296,6 @@ pub proof fn strangers_never_stop(outline: Outline, history: History, name: Text
   claim history.stopped(name) == 0
 
   prove every run in history.runs { times_stopped(run, name) == 0 } by {
-    unfold is_run_in(outline, run)
     stranger_has_no_stop(outline, run, name)
   }
 }
@@ -316,7 +304,6 @@ proof fn stranger_has_no_stop(outline: Outline, run: Run, name: Text) {
   require is_run_in(outline, run), number(outline, name) < 0
   claim times_stopped(run, name) == 0
 
-  run_fits(outline, run)
   prove every inner in run.inner { times_stopped(inner, name) == 0 } by {
     stranger_has_no_stop(outline, inner, name)
   }

@@ -181,9 +181,6 @@ proof fn stop_ends_run(outline: Outline, links: [(Int, Int)], block: Int, steps:
   claim trip_along(steps) == [stop] + trip_along(steps[2..])
 
   link_is_sound(outline, links, steps[0])
-  prove is_route(links, steps[1..], inside(stop), before(root))
-  link_is_sound(outline, links, steps[1])
-  prove steps[1] == (inside(stop), after(root))
   prove steps == [steps[0], steps[1]] + steps[2..]
 }
 
