@@ -31,10 +31,12 @@ None. The owner has settled those that were asked, and the answers are among the
 - In a plan that allows stops, a block is impossible only if no run includes it, completed or stopped. No run stops at a sequence or a `forever`, so an endless loop that holds nothing else is still impossible, and so is a sequence that only leads into it.
 - Stops cost no counters, and the guesses inside an endless loop say what's coldest there. If completed runs can include every block that stopped runs can, the counters are the ordinary plan's.
 - The order of the stops doesn't change the counts, and a repeated name adds up.
+- A formula may name every block where a run can stop, since each stopped run is one that didn't get to the end.
 - Faults are looked for in this order:
   1. The first stop in the list that has an unknown name, a negative number, or a block of a kind where no run stops. An ordinary plan rejects the first stop, whatever it is, even one of 0 runs.
   2. The wrong number of readings.
   3. A negative count, however large the stops add up to be.
   4. Stops at one block that add up to more than an Int holds, and then a count that's too large.
   5. Runs that stopped at a place that no run can reach. A stop of 0 runs there is fine.
-  6. Anything else that no runs could have given, such as more stops at a block than it had starts, or more stops and exits in a loop than it had starts.
+  6. More stops at a block than it had starts. The first such block that's written is named.
+  7. Anything else that no runs could have given, such as more stops and exits in a loop than it had starts. The loop is named.

@@ -54,31 +54,91 @@ Weights, passes and repeats are your guesses. They only decide where the counter
 |-|-|
 | `Plan.new(tree)` | A plan, or the failure `BadTree` for a repeated name, a choice with no arms, or an exit that isn't inside its target. |
 | `Plan.from_expected(tree, name => …)` | The same, placed by your own expected count for each block, such as `F64(last_report.count(name))`. |
+| `Plan.new(tree, allow_stops: true)` | A plan that also covers [stopped runs](#runs-that-stopped-part-way). `from_expected` takes this too. |
 | `plan.counters()` | The names of the blocks that have counters, in the order of their readings. |
 | `plan.counter_on(name)` | The number of that block's counter, if it has one. |
-| `plan.source(name)` | Its counter, its formula (such as `cache - miss`), or `:impossible` if no completed run includes it. |
+| `plan.source(name)` | Its counter, its formula (such as `cache - miss`), or `:impossible` if no run that the plan allows includes it. |
 | `plan.report(readings)` | A report, or the failure `BadReadings`, which names the block whose count is impossible. |
+| `plan.report(readings, stops)` | The same, for a plan that allows stops. A bad stop gives a `BadReadings` too. |
 | `report.count(name)` | How many times that block started. |
+| `report.stopped(name)` | How many runs stopped at that block itself. |
+| `report.completed()` | How many runs got to the end. |
 | `report.never_reached()` | The names of the outermost blocks that never started. |
 | `plan.tree()`, `report.tree()` | The tree, with each block's source or count as its `note`. A plan or a report also prints as an indented tree. |
 
 Asking about a name that isn't in the tree panics, so test one from outside with `has(name)` first.
 
-**Only read the counters between completed runs.** A run that crashed or is still going makes the derived counts wrong, and that can't always be noticed. If a step can throw, describe that as a choice with an exit.
+**With an ordinary plan, only read the counters between completed runs.** A run that crashed or is still going makes the derived counts wrong, and that can't always be noticed. If you may have such runs, allow stops.
 
-A tree of 400,000 blocks takes about a second to plan and report on, even when it's 100,000 deep. But its printed text grows with its size times its depth, so walk `tree()` instead of printing one that's thousands deep.
+A tree of 400,000 blocks takes about a second to plan and report on, with or without stops, even when it's 100,000 deep. But its printed text grows with its size times its depth, so walk `tree()` instead of printing one that's thousands deep.
+
+## Runs that stopped part-way
+Make the plan with `allow_stops: true`, and give the report a `stop(name, runs)` for the runs that crashed or are still going. Each is stopped at the innermost block that it has started and not ended:
+
+| Block | Where a run is stopped in it |
+|-|-|
+| `step` | Inside it. |
+| `exit` | Before it jumps. |
+| `choice` | Before any arm starts. |
+| `while_loop`, `do_while` | In its test. |
+| `sequence`, `forever` | Nowhere. Name the block inside it. |
+
+The stops can be in any order, a repeated name adds up, and an empty list means that every run completed. **List every unfinished run, as it was when the counters were read.** Stops that no runs could have given are rejected, with the block named, but one that's missing or misplaced can't always be noticed.
+
+### A crashed run
+Say that `request` is the first example's tree, and the stack traces show three crashes in `allow` and two in `miss`.
+```stet
+plan = Plan.new(request, allow_stops: true)
+report = plan.report([10, 880, 107], [stop("allow", 3), stop("miss", 2)])
+Console.print("{report}\n{report.completed()} completed")
+```
+```text
+1000  request
+1000    auth
+ 990      allow  [3 stopped]
+  10      deny
+ 987    cache
+ 880      hit
+ 107      miss  [2 stopped]
+ 985    reply
+995 completed
+```
+A count is still how often the block started, so a block where a run stopped was reached. Stops cost no counters. If completed runs can include every block that stopped ones can, as here, the counters are the ordinary plan's, so you can use readings that you've already taken.
+
+### A server's loop
+No run of a server completes, so its ordinary plan has no counters. Allow stops, and say where it is now.
+```stet
+kind = choice("kind", [arm(9.0, step("get")), arm(1.0, step("put"))])
+server = sequence("main", [step("boot"), forever("serve", sequence("turn", [step("wait"), kind]))])
+plan = Plan.new(server, allow_stops: true)  // The counters are on get and put.
+
+// It has served 100 requests, and is waiting for the next.
+Console.print("{plan.report([90, 10], [stop("wait", 1)])}")
+```
+```text
+  1  main
+  1    boot
+  1    serve
+101      turn
+101        wait  [1 stopped]
+100        kind
+ 90          get
+ 10          put
+```
+Such a plan's formulas may add or subtract the runs that stopped at a block, as in `kind = get + put + stopped(kind)`. A `Formula` has those names in `plus_stopped` and `minus_stopped`, apart from the counts in `plus` and `minus`.
 
 ## What's proved, and what isn't
-The proofs are about your own tree and its runs. src/runs.stet says in a page what a run is, and lets every choice and every loop's test go either way. They take it that your program behaves as its tree says, and that you add 1 to a counter each time that its block starts.
+The proofs are about your own tree and its runs. src/runs.stet says in a page what a run is, and lets every choice and every loop's test go either way. They take it that your program behaves as its tree says, and that you add 1 to a counter each time that its block starts. Below, runs are completed ones for an ordinary plan, and completed or stopped ones for a plan that allows stops.
 
 **Proved,** for any tree that's accepted, and for calls that return:
-- The readings of any completed runs are accepted, and every block's count is what a counter on that block would have shown, as long as each count fits in an Int.
-- No counter can be deduced from the others. For each one, there are two sets of completed runs that differ on it, and agree on all the rest.
-- No counter could be moved to a colder block. Its reading can't be deduced even from the other counters and the counts of all colder blocks together. For `Plan.new`, colder means by the package's own estimates.
+- The readings of any runs are accepted with their true stops, and every block's count is what a counter on that block would have shown, as long as each count fits in an Int. The numbers of runs that stopped at each block, and that completed, are exact too.
+- No counter can be deduced from the others and the stops. For each one, there are two sets of runs that differ on it, and agree on all the rest and on every stop.
+- No counter could be moved to a colder block. Its reading can't be deduced even from the other counters, the stops and the counts of all colder blocks together. For `Plan.new`, colder means by the package's own estimates.
 - `counters`, `counter_on` and `source` agree on which blocks have counters, and on their numbers.
-- Every formula is true of any completed runs whose counts fit in an Int, and following formulas never leads in a circle. No completed run includes a block that's called `:impossible`.
-- Whatever the readings came from, a report's counts are the ones that they and the formulas give. No report has a negative count, or a block that ran inside one that didn't.
-- If the readings and the formulas give a block a negative count, the readings are rejected, with the name and count of such a block, however large the other counts are. A count is only called too large if it doesn't fit in an Int.
+- Every formula is true of any runs whose counts fit in an Int, and following formulas never leads in a circle. No run includes a block that's called `:impossible`. An ordinary plan's formulas have no stops.
+- Whatever the readings and stops came from, a report's counts are the ones that they and the formulas give. No report has a negative count, a block that ran inside one that didn't, or more stops at a block than starts.
+- If any stop has an unknown name, a negative number or a block of a kind where no run stops, the first such is named, before any other fault. An ordinary plan rejects every stop.
+- Failing that, if the readings, the stops and the formulas give a block a negative count, the readings are rejected, with the name and count of such a block, however large the other counts are. A count is only called too large if it doesn't fit in an Int.
 - The parts that are listed as never reached hold every block whose count is 0 and no other, and none is inside another.
 - `plan.tree()` and `report.tree()` have just your tree's blocks, in its shape, each with the note that `source` or `count` gives for its name.
 
@@ -87,10 +147,12 @@ The counters are also proved to be enough: working out the counts from the readi
 **Only tested:**
 - That a tree is refused just when it has a fault, and that the first fault is named, on random trees.
 - That the estimates follow from your guesses. They're compared with a separate model, on random trees with very lopsided guesses. They lose their order beyond the range of a float, as NOTES.md says.
-- That a block is always called `:impossible` if no completed run includes it, for every tree of up to five blocks and random larger ones.
+- That a block is always called `:impossible` if no run includes it, for every tree of up to five blocks and random larger ones.
+- That allowing stops leaves the counters where they were, if it makes no more blocks possible, on the same trees.
 - That readings which no completed runs could have given are always rejected, for every tree of up to five blocks and counts of up to three, and for random trees of up to twelve and counts of up to two.
-- Which block is named when readings are rejected for a loop, or when several counts are out of range.
+- That the same goes for readings with stops, for every tree of up to five blocks and random trees of up to eight, with counts of up to two and up to three stopped runs. Huge readings and stops are tested not to panic, on random trees.
+- Which block is named when readings are rejected for a loop, for too many stops or for a stop that no run can reach, or when several counts are out of range.
 - The printed plans and reports, and the message of each failure.
 - That planning and reporting finish, and don't run out of stack, on trees of 400,000 blocks.
 
-The tests also check the proofs' idea of a run from outside. Counts and formulas are compared with an interpreter that counts each block, on random trees of up to 30 blocks. Linear algebra on real runs shows that the counters are enough, that none is spare, and that no other set has a smaller total of expected hits, for every tree of up to five blocks and random larger ones.
+The tests also check the proofs' idea of a run from outside. Counts and formulas are compared with an interpreter that counts each block and can stop a run, on random trees of up to 30 blocks. Linear algebra on real runs shows that the counters are enough, that none is spare, and that no other set has a smaller total of expected hits, with and without stops, for every tree of up to five blocks and random larger ones.

@@ -22,7 +22,7 @@ Formula is Shown {
 // Where a block's count comes from.
 pub type Source =
   | counter(Size)     // The counter's position among the readings.
-  | derived(Formula)  // Following formulas always ends at counters.
+  | derived(Formula)  // Following formulas always ends at counters and stops.
   | impossible        // No run that the plan allows includes the block, so its count is 0.
 
 pub type Plan {

@@ -1,6 +1,6 @@
-// Works out every block's count from the counts of a few. Completed runs leave each junction as
-// often as they arrive at it, so when only one of its edges is unknown, the others give that edge's
-// count. A stop is solved as if it were a block with a counter.
+// Works out every block's count from the counts of a few. Runs leave each junction as often as they
+// arrive at it, so when only one of its edges is unknown, the others give that edge's count. A stop
+// is solved as if it were a block with a counter.
 
 part solver_proofs
 
