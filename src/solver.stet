@@ -181,7 +181,17 @@ fn Solver.exact_counts(self, readings: [i128]) -> List<Integer> fails OutOfRange
     }
   }
 
-  known.map(count => count else panic("every block is counted or has an equation"))
+  // A `map` would copy each count.
+  spec values = or_zero(known)
+  var counts = List<Integer>()
+  counts.reserve(known.size)
+  for block, count in take known {
+    invariant values_of(counts) == values[..block]
+
+    counts.push(count else panic("every block is counted or has an equation"))
+  }
+
+  counts
 }
 
 fn not_negative(block: Size, take count: Integer) -> Integer fails OutOfRange {
