@@ -238,7 +238,6 @@ proof fn walk_stops(outline: Outline, links: [(Int, Int)], block: Int, trip: [In
   spec stop = stop_of(outline, block)
   claim walks(links, before(block), trip + [stop], after(root))
 
-  prove is_move_of_stop(outline, block, (point, before(stop)))
   link_walks(links, point, before(stop))  // It goes to the stop, through it, and on to the end.
   walks_join(links, before(block), trip, point, [], before(stop))
   link_walks(links, before(stop), inside(stop))
