@@ -1,14 +1,16 @@
 # Notes
 
 ## Open questions about the spec
-None. The owner has settled those that were asked, and the answers are among the rules below.
+- **Should a period list a block as never reached if its count didn't rise, but a count inside it did?** That happens when a run is still going at the earlier report. In a server's week, `main` and its loop start 0 times, while they serve every request. The ticket on periods asks for "the outermost blocks whose counts didn't rise", which would list `main`, and so call the whole server dead. That breaks rule 5, so the rule is kept: such a block has a count of 0 but isn't listed, and the outermost parts inside it in which no count rose are. Every other block is listed as the ticket says.
 
 ## Rules that must always hold
 1. If all my runs completed, or my plan allows stops and I say truly where the others stopped, my readings are accepted, and every block's count is what a counter on that block would have shown.
 2. I never pay for a counter whose reading could be worked out from the other counters and my stops.
 3. The counters are on the paths that I expect to be coldest: no other set that gives every count is expected to be hit less often.
 4. No report has a negative count. Readings and stops that imply one are rejected, and I'm told which block it is.
-5. The parts that are listed as never reached hold every block that didn't run and none that did, and none of them is inside another.
+5. The parts that are listed as never reached hold every block that didn't run and none that did, and none of them is inside another. In a period, a block ran if its count rose, or that of a block inside it did.
+6. If two reports are true and the counters weren't reset, I get the period between them, and every block's count is what a counter on it would have gained.
+7. No period has a negative count.
 
 ## Other rules
 - The user says what's cold by a weight on each arm and the expected passes of each loop, or by an expected count for every block.
@@ -40,3 +42,12 @@ None. The owner has settled those that were asked, and the answers are among the
   5. Runs that stopped at a place that no run can reach. A stop of 0 runs there is fine.
   6. More stops at a block than it had starts. The first such block that's written is named.
   7. Anything else that no runs could have given, such as more stops and exits in a loop than it had starts. The loop is named.
+
+## Other rules on periods
+- A period counts the starts and the completions that happened in it. So a run that was still going at the earlier report can give a block more starts than the one around it, or the period more completed runs than its root has starts.
+- A block that such a run only stayed in or finished is never reached, if no count in it rose.
+- Faults in a pair of reports are looked for in this order, and no other pair is rejected, even if only a reset could explain it:
+  1. The trees differ in a name, a kind of block, an exit's target or their shape, which includes the order of parts and arms.
+  2. A count fell. The first such block that's written is named.
+  3. The number of completed runs fell. The root is named.
+- A period's `tree()` has the later report's guesses.
