@@ -80,6 +80,25 @@ pub fn Outline.names_of(self, blocks: [Size]) -> List<Text> {
   blocks.map(block => @nodes[block].name)
 }
 
+// Whether the two trees differ in nothing but their guesses.
+pub fn Outline.matches(self, other: Outline) -> Bool {
+  if @nodes.size != other.nodes.size { return false }
+  for block, node in @nodes {
+    if not node.matches(other.nodes[block]) { return false }
+  }
+
+  true
+}
+
+fn Node.matches(self, other: Node) -> Bool {
+  @name == other.name and @children == other.children and match @kind {
+    :step | :sequence | :forever | :exit(_) => other.kind == @kind
+    :choice(_) => other.kind is :choice(_)
+    :while_loop(_) => other.kind is :while_loop(_)
+    :do_while(_) => other.kind is :do_while(_)
+  }
+}
+
 // Adds a block without its children, and returns its number. `path` has the blocks that enclose it.
 fn Draft.add(edit self, block: Block, path: [Open]) -> Size fails BadTree {
   proved require @is_sound() and @has_open(path)

@@ -1,0 +1,52 @@
+// What ran between an earlier report and a later one.
+
+part of fewcounters
+
+// Why the second of two reports can't have followed the first.
+pub type BadPair =
+  | different_trees       // They differ in more than their guesses.
+  | count_fell(Text)      // The first such block that's written.
+  | completed_fell(Text)  // The root.
+
+BadPair is Shown {
+  fn text(self) -> Text {
+    match self {
+      :different_trees => "the reports are for different trees"
+      :count_fell(name) => "the count of \"{name}\" is lower in the later report"
+      :completed_fell(name) => "fewer runs of \"{name}\" have completed in the later report"
+    }
+  }
+}
+
+// How often each block started between two reports, and how many runs completed.
+pub type Period { outline: Frozen<Outline>, counts: List<Int>, completed_runs: Int }
+
+// Takes the earlier report's counts from the later one's. Their plans may differ in their guesses,
+// their counters and whether they allow stops. If the counters were reset in between and have since
+// passed their old readings, the counts are wrong, in a way that can't always be noticed.
+pub fn Period.between(earlier: Report, later: Report) -> Period fails BadPair {
+  if not earlier.outline.matches(later.outline) { fail :different_trees }
+
+  var counts = List<Int>()
+  for block, node in later.outline.nodes {
+    if later.counts[block] < earlier.counts[block] { fail :count_fell(node.name) }
+    counts.push(later.counts[block] - earlier.counts[block])
+  }
+
+  completed_runs = later.completed() - earlier.completed()
+  if completed_runs < 0 { fail :completed_fell(later.outline.nodes[root].name) }
+  Period { outline: later.outline, counts, completed_runs }
+}
+
+// Whether the tree has a block with this name.
+pub fn Period.has(self, name: Str) -> Bool { @outline.has(name) }
+
+// How many times this block started in the period.
+pub fn Period.count(self, name: Str) -> Int {
+  require @has(name)
+
+  @counts[@outline.number_of(name)]
+}
+
+// How many runs got to the end in the period, whenever they began.
+pub fn Period.completed(self) -> Int { @completed_runs }

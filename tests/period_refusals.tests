@@ -1,0 +1,110 @@
+// Which pairs of reports give a period, and what a user is told about the others.
+
+import ../fewcounters {
+  Block, Period, Plan, Report, arm, choice, do_while, exit, sequence, step, stop, while_loop,
+}
+import ./periods { gains_in, requests }
+import ./stop_plans { request }
+import ./stop_reports { report_on }
+import ./trees { all_trees }
+
+// The tree `request`, with any of these changed.
+fn request_with(hit_weight: F64 = 9.0, target: Str = "request", last: Str = "reply") -> Block {
+  sequence("request", [
+    choice("auth", [arm(99.0, step("allow")), arm(1.0, exit("deny", target))]),
+    choice("cache", [arm(hit_weight, step("hit")), arm(1.0, step("miss"))]),
+    step(last),
+  ])
+}
+
+// The report from before anything has run.
+fn blank_report(tree: Block) -> Report {
+  plan = Plan.new(tree)
+  plan.report(plan.counters().map(_ => 0))
+}
+
+test "the first block whose count fell is named" {
+  expect Period.between(requests([10, 1330, 160]), requests([10, 880, 110])) fails :count_fell(
+    "request"
+  )
+  expect Period.between(requests([10, 880, 110]), requests([10, 1000, 100])) fails :count_fell(
+    "miss"
+  )
+}
+
+test "the root is named if fewer runs have completed" {
+  earlier = report_on(request(), [0, 5, 0], [])
+  later = report_on(request(), [0, 5, 0], [stop("reply", 1)])
+  expect Period.between(earlier, later) fails :completed_fell("request")
+}
+
+test "the plans may differ in their guesses, and in allowing stops" {
+  later = report_on(request_with(hit_weight: 1.0), [10, 1330, 160], [])
+  period = Period.between(requests([10, 880, 110]), later)
+  expect gains_in(period, request()) == [500, 500, 500, 0, 500, 450, 50, 500]
+  expect period.completed() == 500
+}
+
+test "the plans may have different counters" {
+  plan = Plan.from_expected(request(), name => if name == "hit" { 9.0 } else { 1.0 })
+  expect plan.counters() == ["request", "allow", "miss"]
+
+  period = Period.between(requests([10, 880, 110]), plan.report([1500, 1490, 160]))
+  expect gains_in(period, request()) == [500, 500, 500, 0, 500, 450, 50, 500]
+}
+
+test "trees that differ in a name or an exit's target are rejected" {
+  renamed = Plan.new(request_with(last: "answer")).report([10, 1330, 160])
+  expect Period.between(requests([10, 880, 110]), renamed) fails :different_trees
+  expect Period.between(
+    blank_report(request()),
+    blank_report(request_with(target: "auth")),
+  ) fails :different_trees
+}
+
+test "trees that differ only in their shape are rejected" {
+  flat = sequence("main", [sequence("inner", [step("a")]), step("b")])
+  other = each(
+    sequence("main", [sequence("inner", [step("a"), step("b")])]),
+    sequence("main", [step("b"), sequence("inner", [step("a")])]),
+    sequence("main", [sequence("inner", [step("a")])]),
+  )
+
+  expect Period.between(blank_report(flat), blank_report(other)) fails :different_trees
+  expect Period.between(blank_report(other), blank_report(flat)) fails :different_trees
+}
+
+fn refusal(earlier: Report, later: Report) -> Text {
+  _ = Period.between(earlier, later) catch problem { return "{problem}" }
+  "accepted"
+}
+
+test "different trees are named first, then a count that fell, then the completed runs" {
+  // Fewer runs have completed in each of the later reports, and in two there are fewer hits.
+  earlier = requests([0, 5, 0])
+  expect refusal(earlier, report_on(request_with(last: "answer"), [0, 4, 1], [stop("miss", 1)]))
+    == "the reports are for different trees"
+  expect refusal(earlier, report_on(request(), [0, 4, 1], [stop("miss", 1)]))
+    == `the count of "hit" is lower in the later report`
+  expect refusal(earlier, report_on(request(), [0, 5, 0], [stop("reply", 1)]))
+    == `fewer runs of "request" have completed in the later report`
+}
+
+test "a loop's guess may differ too" {
+  (earlier, later) = each(
+    (while_loop("loop", step("body"), 1.0), while_loop("loop", step("body"), 2.0)),
+    (do_while("loop", step("body"), 1.0), do_while("loop", step("body"), 2.0)),
+  )
+
+  expect refusal(blank_report(earlier), blank_report(later)) == "accepted"
+}
+
+test "no two small trees pass for each other" {
+  reports = all_trees(3).map(blank_report)
+  for first, earlier in reports {
+    for second, later in reports {
+      expect refusal(earlier, later)
+        == if first == second { "accepted" } else { "the reports are for different trees" }
+    }
+  }
+}
