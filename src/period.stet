@@ -50,3 +50,32 @@ pub fn Period.count(self, name: Str) -> Int {
 
 // How many runs got to the end in the period, whenever they began.
 pub fn Period.completed(self) -> Int { @completed_runs }
+
+// The outermost blocks in which nothing started during the period, in the order that they're
+// written. A block whose count is 0 isn't listed if a run that was already in it started another
+// block there.
+pub fn Period.never_reached(self) -> List<Text> {
+  ran = @blocks_that_ran()
+  var names = List<Text>()
+  for block, node in @outline.nodes {
+    if @is_outermost_unreached(block, ran) { names.push(node.name) }
+  }
+
+  names
+}
+
+// For each block, whether it or one inside it started.
+fn Period.blocks_that_ran(self) -> List<Bool> {
+  var ran = List.filled(@counts.size, false)
+  for block, node in reverse @outline.nodes {
+    ran[block] = @counts[block] > 0 or node.children.any(child => ran[child])
+  }
+
+  ran
+}
+
+fn Period.is_outermost_unreached(self, block: Size, ran: [Bool]) -> Bool {
+  if ran[block] { return false }
+  parent = @outline.nodes[block].parent else return true
+  ran[parent]
+}

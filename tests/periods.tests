@@ -1,7 +1,7 @@
 // The period between two reports.
 
 import ../fewcounters { Block, Period, Plan, Report, stop }
-import ./stop_plans { request }
+import ./stop_plans { request, server }
 import ./stop_reports { report_on }
 import ./trees { names_in }
 
@@ -16,28 +16,50 @@ pub fn gains_in(period: Period, tree: Block) -> List<Int> {
 test "a period's counts are the later ones less the earlier" {
   period = Period.between(requests([10, 880, 110]), requests([10, 1330, 160]))
   expect gains_in(period, request()) == [500, 500, 500, 0, 500, 450, 50, 500]
-  expect period.completed() == 500
+  expect period.completed() == 500 and period.never_reached() == ["deny"]
   expect period.has("deny") and not period.has("delay")
 }
 
 test "a period in which every run took an exit" {
   period = Period.between(requests([10, 880, 110]), requests([13, 880, 110]))
   expect gains_in(period, request()) == [3, 3, 0, 3, 0, 0, 0, 0] and period.completed() == 3
+  expect period.never_reached() == ["allow", "cache", "reply"]
 }
 
 test "nothing ran between a report and itself" {
   period = Period.between(requests([10, 880, 110]), requests([10, 880, 110]))
   expect gains_in(period, request()) == [0, 0, 0, 0, 0, 0, 0, 0] and period.completed() == 0
+  expect period.never_reached() == ["request"]
 }
 
 test "runs that had stopped can complete in a period" {
   earlier = report_on(request(), [10, 880, 107], [stop("allow", 3), stop("miss", 2)])
   period = Period.between(earlier, report_on(request(), [12, 970, 117], [stop("allow", 1)]))
   expect gains_in(period, request()) == [100, 100, 98, 2, 100, 90, 10, 102]
-  expect period.completed() == 104
+  expect period.completed() == 104 and period.never_reached().is_empty()
 }
 
 test "a period can hold the largest count" {
   period = Period.between(requests([0, 0, 0]), requests([0, Int.max_value(), 0]))
   expect period.count("hit") == Int.max_value() and period.completed() == Int.max_value()
+}
+
+test "a server that began before the period isn't listed as never reached" {
+  earlier = report_on(server(), [90, 10], [stop("wait", 1)])
+  period = Period.between(earlier, report_on(server(), [140, 10], [stop("wait", 1)]))
+  expect gains_in(period, server()) == [0, 0, 0, 50, 50, 50, 50, 0]
+  expect period.never_reached() == ["boot", "put"]
+}
+
+test "a block whose count didn't rise is looked into, even inside one whose count did" {
+  // The run that was choosing in "cache" has a hit, and a new one is denied.
+  earlier = report_on(request(), [0, 0, 0], [stop("cache", 1)])
+  period = Period.between(earlier, requests([1, 1, 0]))
+  expect gains_in(period, request()) == [1, 1, 0, 1, 0, 1, 0, 1]
+  expect period.never_reached() == ["allow", "miss"]
+}
+
+test "a run that only finishes starts nothing" {
+  period = Period.between(report_on(request(), [0, 5, 0], [stop("reply", 1)]), requests([0, 5, 0]))
+  expect period.completed() == 1 and period.never_reached() == ["request"]
 }
