@@ -1,8 +1,9 @@
-// A plan or a report as a tree, for programs to walk and for people to read.
+// A plan, a report or a period as a tree, for programs to walk and for people to read.
 
 part of fewcounters
 
-// A block with a note on it. That's a Source in a plan's tree, and a count in a report's.
+// A block with a note on it. That's a Source in a plan's tree, and a count in a report's or a
+// period's.
 pub data Annotated<Note: Owned> {
   name: Text,
   kind: Kind,
@@ -24,6 +25,9 @@ pub fn Report.tree(self) -> Annotated<Int> {
 
   annotate(@outline, @counts)
 }
+
+// The later report's tree, with each block's count in the period.
+pub fn Period.tree(self) -> Annotated<Int> { annotate(@outline, @counts) }
 
 fn annotate<Note: Owned + Copy>(outline: Outline, notes: [Note]) -> Annotated<Note> {
   claim annotates(result, outline.blocks[root], outline, notes)
@@ -67,17 +71,37 @@ Plan is Shown {
 // A line for each block, with its count in the margin.
 Report is Shown {
   fn text(self) -> Text {
-    width = "{@counts.max() else panic("a tree has a root")}".size
-    var lines = List<Text>()
-    for block, name in indented_names(@outline) {
-      margin = "{@counts[block]}".pad_start(width)
-      mark = if @is_outermost_unreached(block) { "  [never reached]" } else { "" }
-      stopped = if @stops[block] > 0 { "  [{@stops[block]} stopped]" } else { "" }
-      lines.push("{margin}  {name}{mark}{stopped}")
+    var lines = lines_with_counts(@outline, @counts, block => @is_outermost_unreached(block))
+    for block, runs in @stops {
+      if runs > 0 { lines[block] += "  [{runs} stopped]" }
     }
 
     lines.join("\n")
   }
+}
+
+// The same lines as a report's, with no stops.
+Period is Shown {
+  fn text(self) -> Text {
+    ran = @blocks_that_ran()
+    lines_with_counts(@outline, @counts, block => @is_outermost_unreached(block, ran)).join("\n")
+  }
+}
+
+fn lines_with_counts(
+  outline: Outline,
+  counts: [Int],
+  is_unreached: fn(Size) -> Bool,
+) -> List<Text> {
+  width = "{counts.max() else panic("a tree has a root")}".size
+  var lines = List<Text>()
+  for block, name in indented_names(outline) {
+    margin = "{counts[block]}".pad_start(width)
+    mark = if is_unreached(block) { "  [never reached]" } else { "" }
+    lines.push("{margin}  {name}{mark}")
+  }
+
+  lines
 }
 
 fn indented_names(outline: Outline) -> List<Text> {

@@ -42,7 +42,9 @@ test "the plans may differ in their guesses, and in allowing stops" {
   later = report_on(request_with(hit_weight: 1.0), [10, 1330, 160], [])
   period = Period.between(requests([10, 880, 110]), later)
   expect gains_in(period, request()) == [500, 500, 500, 0, 500, 450, 50, 500]
-  expect period.completed() == 500
+  expect period.completed() == 500 and period.never_reached() == ["deny"]
+  expect "{period}" == "{Period.between(requests([10, 880, 110]), requests([10, 1330, 160]))}"
+  expect period.tree().children[1].kind == :choice([1.0, 1.0])
 }
 
 test "the plans may have different counters" {

@@ -18,6 +18,16 @@ test "a period's counts are the later ones less the earlier" {
   expect gains_in(period, request()) == [500, 500, 500, 0, 500, 450, 50, 500]
   expect period.completed() == 500 and period.never_reached() == ["deny"]
   expect period.has("deny") and not period.has("delay")
+  expect "{period}" == """
+    500  request
+    500    auth
+    500      allow
+      0      deny  [never reached]
+    500    cache
+    450      hit
+     50      miss
+    500    reply
+    """
 }
 
 test "a period in which every run took an exit" {
@@ -32,11 +42,27 @@ test "nothing ran between a report and itself" {
   expect period.never_reached() == ["request"]
 }
 
+test "the period since counting began looks just like the later report" {
+  later = requests(each([10, 880, 110], [3, 0, 0]))
+  period = Period.between(requests([0, 0, 0]), later)
+  expect "{period}" == "{later}" and period.tree() == later.tree()
+}
+
 test "runs that had stopped can complete in a period" {
   earlier = report_on(request(), [10, 880, 107], [stop("allow", 3), stop("miss", 2)])
   period = Period.between(earlier, report_on(request(), [12, 970, 117], [stop("allow", 1)]))
   expect gains_in(period, request()) == [100, 100, 98, 2, 100, 90, 10, 102]
   expect period.completed() == 104 and period.never_reached().is_empty()
+  expect "{period}" == """
+    100  request
+    100    auth
+     98      allow
+      2      deny
+    100    cache
+     90      hit
+     10      miss
+    102    reply
+    """
 }
 
 test "a period can hold the largest count" {
@@ -49,6 +75,16 @@ test "a server that began before the period isn't listed as never reached" {
   period = Period.between(earlier, report_on(server(), [140, 10], [stop("wait", 1)]))
   expect gains_in(period, server()) == [0, 0, 0, 50, 50, 50, 50, 0]
   expect period.never_reached() == ["boot", "put"]
+  expect "{period}" == """
+     0  main
+     0    boot  [never reached]
+     0    serve
+    50      turn
+    50        wait
+    50        kind
+    50          get
+     0          put  [never reached]
+    """
 }
 
 test "a block whose count didn't rise is looked into, even inside one whose count did" {
