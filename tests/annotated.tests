@@ -35,7 +35,7 @@ test "a report prints each block's count, and marks the outermost that weren't r
     """
 }
 
-fn check_same_shape<Note: Owned + Equal>(
+pub fn check_same_shape<Note: Owned + Equal>(
   annotated: Annotated<Note>,
   block: Block,
   note_on: fn(Str) -> Note,

@@ -17,7 +17,13 @@ pub data Trace { started: List<Text> = [], stopped_at: Text? = none, patience: I
 // A run that's stopped after a while, unless it completes first. This is none if it spins where it
 // can't stop.
 pub fn random_run_or_stop(tree: Block, edit rng: Rng) -> Trace? {
-  var trace = Trace { patience: rng.below(1 + rng.below(40)) }
+  patience = rng.below(1 + rng.below(40))
+  run_for(tree, patience, edit rng)
+}
+
+// The same, for this long. With the same dice and more patience, it's the same run at a later time.
+pub fn run_for(tree: Block, patience: Int, edit rng: Rng) -> Trace? {
+  var trace = Trace { patience }
   _ = run(tree, edit trace, edit rng) catch reason {
     if reason is :too_long { return none }
   }
