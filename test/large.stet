@@ -1,7 +1,9 @@
-// Plans and reports on very wide and very deep trees. Work that grew with the square of their size
-// wouldn't finish, and a recursion would run out of stack.
+// Plans, reports and periods on very wide and very deep trees. Work that grew with the square of
+// their size wouldn't finish, and a recursion would run out of stack.
 
-import fewcounters { Block, Plan, arm, choice, exit, forever, sequence, step, stop, while_loop }
+import fewcounters {
+  Block, Period, Plan, arm, choice, exit, forever, sequence, step, stop, while_loop,
+}
 
 const levels = 100_000
 
@@ -59,10 +61,39 @@ fn check_stopped(tree: Block, counters: Int) {
   Console.print("{tree.name}, with stops: {Clock.monotonic() - began}")
 }
 
+// Checks the period in which a run gets from the first guard to the last. Each report has a plan of
+// its own, and the blocks around the guards all started before the period.
+fn check_period(tree: Block) {
+  first_plan = Plan.new(tree, allow_stops: true)
+  first_readings = first_plan.counters().map(name => match name.cut(' ') {
+    ("leave", _) => 0
+    ("guard" | "stay", level) => Int(level == "0")
+    else => 1
+  })
+
+  earlier = first_plan.report(first_readings, [stop("stay 0", 1)])
+  plan = Plan.new(tree, allow_stops: true)
+  readings = plan.counters().map(name => Int(not name.starts_with("leave")))
+  later = plan.report(readings, [stop("stay {levels - 1}", 1)])
+
+  began = Clock.monotonic()
+  period = Period.between(earlier, later)
+  if period.completed() != 0 or period.tree().note != 0 { panic("the runs are wrong") }
+  for level in 0..levels {
+    if period.count("stay {level}") != Int(level > 0) { panic("a count is wrong") }
+  }
+
+  unreached = List.filled_by(levels, level => if level == 0 { "guard 0" } else { "leave {level}" })
+  if period.never_reached() != unreached { panic("the unreached parts are wrong") }
+  Console.print("{tree.name}, a period: {Clock.monotonic() - began}")
+}
+
 fn main() {
   check(guards_in_a_row(), levels + 1)
   check(nested_loops(), 2 * levels + 1)
   check_stopped(guards_in_a_row(), levels + 1)
   check_stopped(nested_loops(), 2 * levels + 1)
   check_stopped(forever("serve", guards_in_a_row()), levels + 1)
+  check_period(nested_loops())
+  check_period(forever("serve", guards_in_a_row()))
 }
