@@ -1,12 +1,13 @@
 // Which pairs of reports give a period, and what a user is told about the others.
 
+import random
 import ../fewcounters {
   Block, Period, Plan, Report, arm, choice, do_while, exit, sequence, step, stop, while_loop,
 }
 import ./periods { gains_in, requests }
 import ./stop_plans { request }
 import ./stop_reports { report_on }
-import ./trees { all_trees }
+import ./trees { TreeSize, all_trees, names_in, random_tree }
 
 // The tree `request`, with any of these changed.
 fn request_with(hit_weight: F64 = 9.0, target: Str = "request", last: Str = "reply") -> Block {
@@ -107,6 +108,37 @@ test "no two small trees pass for each other" {
     for second, later in reports {
       expect refusal(earlier, later)
         == if first == second { "accepted" } else { "the reports are for different trees" }
+    }
+  }
+}
+
+test "any two reports on a tree give a period or the first fault, however large they are" (
+  seed: u32,
+  size: TreeSize,
+) {
+  var rng = random.new(seed), reports = List<Report>()
+  tree = random_tree(size, edit rng)
+  names = names_in(tree)
+  plan = Plan.new(tree, allow_stops: true)
+  numbers = [0, 0, 1, 2, Int.max_value()]
+  for _ in 0..30 {
+    readings = plan.counters().map(_ => numbers[rng.below(5)])
+    stops =
+      List.filled_by(rng.below(2), _ => stop(names[rng.below(names.size)], numbers[rng.below(5)]))
+    reports.push(plan.report(readings, stops) catch _ { continue })
+  }
+
+  for earlier in reports {
+    for later in reports {
+      if names.first_where(name => later.count(name) < earlier.count(name)) is some(fallen) {
+        expect Period.between(earlier, later) fails :count_fell(name) and name == fallen
+      } else if later.completed() < earlier.completed() {
+        expect Period.between(earlier, later) fails :completed_fell(name) and name == tree.name
+      } else {
+        period = Period.between(earlier, later)
+        expect gains_in(period, tree) == names.map(name => later.count(name) - earlier.count(name))
+        expect period.completed() == later.completed() - earlier.completed()
+      }
     }
   }
 }
