@@ -27,7 +27,11 @@ pub fn Report.tree(self) -> Annotated<Int> {
 }
 
 // The later report's tree, with each block's count in the period.
-pub fn Period.tree(self) -> Annotated<Int> { annotate(@outline, @counts) }
+pub fn Period.tree(self) -> Annotated<Int> {
+  claim annotates(result, @outline.blocks[root], @outline, @counts)
+
+  annotate(@outline, @counts)
+}
 
 fn annotate<Note: Owned + Copy>(outline: Outline, notes: [Note]) -> Annotated<Note> {
   claim annotates(result, outline.blocks[root], outline, notes)

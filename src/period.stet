@@ -20,6 +20,9 @@ BadPair is Shown {
 
 // How often each block started between two reports, and how many runs completed.
 pub type Period { outline: Frozen<Outline>, counts: List<Int>, completed_runs: Int }
+  // No period has a negative count. But a block may have started inside one that didn't.
+  claim @counts.size == @outline.nodes.size and every count in @counts { count >= 0 }
+  claim @completed_runs >= 0
 
 // Takes the earlier report's counts from the later one's. Their plans may differ in their guesses,
 // their counters and whether they allow stops. If the counters were reset in between and have since
@@ -44,6 +47,9 @@ pub fn Period.has(self, name: Str) -> Bool { @outline.has(name) }
 // How many times this block started in the period.
 pub fn Period.count(self, name: Str) -> Int {
   require @has(name)
+  claim every block, node in @outline.nodes {
+    if node.name == name { result == @counts[block] }
+  }
 
   @counts[@outline.number_of(name)]
 }
@@ -55,9 +61,13 @@ pub fn Period.completed(self) -> Int { @completed_runs }
 // written. A block whose count is 0 isn't listed if a run that was already in it started another
 // block there.
 pub fn Period.never_reached(self) -> List<Text> {
+  claim result == @outline.names(@unreached_parts(@counts.size))
+
   ran = @blocks_that_ran()
   var names = List<Text>()
   for block, node in @outline.nodes {
+    invariant names == @outline.names(@unreached_parts(block))
+
     if @is_outermost_unreached(block, ran) { names.push(node.name) }
   }
 
@@ -66,8 +76,14 @@ pub fn Period.never_reached(self) -> List<Text> {
 
 // For each block, whether it or one inside it started.
 fn Period.blocks_that_ran(self) -> List<Bool> {
+  claim result.size == @counts.size and every block, has_run in result { has_run == @ran(block) }
+
   var ran = List.filled(@counts.size, false)
   for block, node in reverse @outline.nodes {
+    invariant ran.size == @counts.size
+    invariant every later in block..ran.size { ran[later] == @ran(later) }
+
+    proof children_decide(self, block)
     ran[block] = @counts[block] > 0 or node.children.any(child => ran[child])
   }
 
@@ -75,7 +91,29 @@ fn Period.blocks_that_ran(self) -> List<Bool> {
 }
 
 fn Period.is_outermost_unreached(self, block: Size, ran: [Bool]) -> Bool {
+  proved require ran.size == @counts.size and every other, has_run in ran { has_run == @ran(other) }
+  claim result == @is_unreached_part(block) by { parent_decides_in_period(self, block) }
+
   if ran[block] { return false }
   parent = @outline.nodes[block].parent else return true
   ran[parent]
+}
+
+// The claims above are written in these terms, which are never compiled.
+
+// Whether this block, or one inside it at any depth, started in the period.
+spec fn Period.ran(self, block: Int) -> Bool {
+  any inner in 0..@counts.size { @counts[inner] > 0 and @outline.is_within(inner, block) }
+}
+
+// Whether a block didn't run, though every block around it did.
+spec fn Period.is_unreached_part(self, block: Int) -> Bool {
+  not @ran(block) and every outer in 0..@counts.size {
+    if outer != block and @outline.is_within(block, outer) { @ran(outer) }
+  }
+}
+
+// The unreached parts whose numbers are below `limit`.
+spec fn Period.unreached_parts(self, limit: Int) -> [Int] {
+  range_list(0, limit).filter(block => @is_unreached_part(block))
 }
