@@ -2,6 +2,7 @@
 // loop over the list meets each one before its children, and nothing has to recurse.
 
 import ../fewcounters { BadTree, Block, Kind }
+import ./matching { is_same_program, nodes_match, nodes_tell_programs_apart }
 
 pub const root: Size = 0
 
@@ -82,6 +83,11 @@ pub fn Outline.names_of(self, blocks: [Size]) -> List<Text> {
 
 // Whether the two trees differ in nothing but their guesses.
 pub fn Outline.matches(self, other: Outline) -> Bool {
+  claim result == nodes_match(self, other)
+  claim result == is_same_program(@blocks[root], other.blocks[root]) by {
+    nodes_tell_programs_apart(self, other)
+  }
+
   if @nodes.size != other.nodes.size { return false }
   for block, node in @nodes {
     if not node.matches(other.nodes[block]) { return false }

@@ -28,6 +28,30 @@ pub type Period { outline: Frozen<Outline>, counts: List<Int>, completed_runs: I
 // their counters and whether they allow stops. If the counters were reset in between and have since
 // passed their old readings, the counts are wrong, in a way that can't always be noticed.
 pub fn Period.between(earlier: Report, later: Report) -> Period fails BadPair {
+  spec is_same = is_same_program(earlier.outline.blocks[root], later.outline.blocks[root])
+  spec fallen = later.outline.nodes.find_where(
+    node => later.count_named(node.name) < earlier.count_named(node.name)
+  )
+
+  // Whatever the reports came from, the counts are the later ones less the earlier.
+  claim if succeeds { identical(result.outline, later.outline) }
+  claim if succeeds {
+    every block, node in later.outline.nodes {
+      result.counts[block] == later.count_named(node.name) - earlier.count_named(node.name)
+    }
+  }
+
+  // The first fault is named, and a pair that has none is accepted.
+  claim if not is_same {
+    fails :different_trees
+  } else if fallen is some(block) {
+    fails :count_fell(name) and name == later.name_of(block)
+  } else if later.completed() < earlier.completed() {
+    fails :completed_fell(name) and name == later.outline.blocks[root].name
+  } else {
+    succeeds and result.completed() == later.completed() - earlier.completed()
+  }
+
   if not earlier.outline.matches(later.outline) { fail :different_trees }
 
   var counts = List<Int>()
@@ -100,6 +124,8 @@ fn Period.is_outermost_unreached(self, block: Size, ran: [Bool]) -> Bool {
 }
 
 // The claims above are written in these terms, which are never compiled.
+
+spec fn Report.count_named(self, name: Text) -> Int { @counts.get(number(@outline, name)) else 0 }
 
 // Whether this block, or one inside it at any depth, started in the period.
 spec fn Period.ran(self, block: Int) -> Bool {
