@@ -11,6 +11,7 @@ import ./src/consistency
 import ./src/estimate
 import ./src/flow { Flow, stopping_point }
 import ./src/flow_proofs { has_every_run }
+import ./src/growth { nothing_falls }
 import ./src/independence { counter_is_needed, has_no_other_rules, is_irreplaceable }
 import ./src/matching { is_same_program }
 import ./src/outline { Outline, encloses, is_rising, parent_of, root }

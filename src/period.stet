@@ -33,6 +33,17 @@ pub fn Period.between(earlier: Report, later: Report) -> Period fails BadPair {
     node => later.count_named(node.name) < earlier.count_named(node.name)
   )
 
+  // True reports with no reset between them give what a counter on each block would have gained.
+  claim every before: History {
+    every after: History {
+      if is_same and earlier.is_on(before) and later.is_on(after) and before.leads_to(after) {
+        succeeds and result.shows(before, after)
+      }
+    }
+  } by {
+    nothing_falls(before, after)
+  }
+
   // Whatever the reports came from, the counts are the later ones less the earlier.
   claim if succeeds { identical(result.outline, later.outline) }
   claim if succeeds {
@@ -126,6 +137,19 @@ fn Period.is_outermost_unreached(self, block: Size, ran: [Bool]) -> Bool {
 // The claims above are written in these terms, which are never compiled.
 
 spec fn Report.count_named(self, name: Text) -> Int { @counts.get(number(@outline, name)) else 0 }
+
+// Whether this is a true report on these runs of its tree.
+spec fn Report.is_on(self, history: History) -> Bool {
+  history.is_of(@outline.blocks[root], true) and @shows(history)
+}
+
+// Whether the counts and the completed runs are what the later history has gained on the earlier.
+spec fn Period.shows(self, before: History, after: History) -> Bool {
+  @completed_runs == after.completed() - before.completed()
+    and every block, node in @outline.nodes {
+      @counts[block] == after.count(node.name) - before.count(node.name)
+    }
+}
 
 // Whether this block, or one inside it at any depth, started in the period.
 spec fn Period.ran(self, block: Int) -> Bool {

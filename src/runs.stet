@@ -108,6 +108,20 @@ pub spec fn times_stopped(run: Run, name: Text) -> Int {
   Int(run.name == name and stops_here(run)) + run.inner.sum(inner => times_stopped(inner, name))
 }
 
+// Whether `later` has each of these runs in the same place, and perhaps more after them. That's so
+// if the counters weren't reset in between.
+pub spec fn History.leads_to(self, later: History) -> Bool {
+  @runs.size <= later.runs.size and every at, run in @runs { grows_into(run, later.runs[at]) }
+}
+
+// Whether a run has lost nothing by the time that it's `later`. It may have gone further.
+pub spec fn grows_into(run: Run, later: Run) -> Bool {
+  later.name == run.name
+    and (run.is_stopped or not later.is_stopped)
+    and run.inner.size <= later.inner.size
+    and every at, inner in run.inner { grows_into(inner, later.inner[at]) }
+}
+
 // Whether no sum, difference or other rule could give this block's count from those of the others
 // and the stops. That's so if two histories agree on all of those, and differ on its own.
 pub spec fn cannot_be_deduced(tree: Block, allow_stops: Bool, name: Text, others: [Text]) -> Bool {
