@@ -90,9 +90,6 @@ proof fn numbers_agree(first: Outline, second: Outline, limit: Int) {
     above = parent_of(longer.nodes, block)
     prove 0 <= above < block and longer.nodes[above].children.has(block)
     if longer.nodes[above].children.find(block) is some(place) {
-      prove first.nodes[above].children[place] == block
-        and second.nodes[above].children[place] == block
-      prove block < first.nodes.size and block < second.nodes.size
       prove is_same_program(first.blocks[block], second.blocks[block])
       prove every child in first.nodes[block].children { child > block }
       prove every child in second.nodes[block].children { child > block }
@@ -108,13 +105,13 @@ proof fn next_is_in_place(first: Outline, second: Outline, block: Int, parent: I
   claim if first.nodes[parent].children[at] == block { second.nodes[parent].children[at] == block }
 
   if first.nodes[parent].children[at] == block {
-    prove encloses(second.nodes, parent, second.nodes[parent].children[at])
     other = parent_of(second.nodes, block)
     prove parent <= other < block
     if second.nodes[other].children.find(block) is some(place) {
       prove encloses(first.nodes, other, first.nodes[other].children[place])
+
+      // Each of the two parents encloses the block in the other's outline, so they're the same.
       prove other == parent
-      prove place == at
     }
   }
 }

@@ -61,10 +61,7 @@ pub proof fn period_parts_are_exact(period: Period, block: Int) {
 
   parent_decides_in_period(period, block)
 
-  if period.outline.nodes[block].parent is some(parent) {
-    period_parts_are_exact(period, parent)
-    children_decide(period, parent)
-  }
+  if period.outline.nodes[block].parent is some(parent) { period_parts_are_exact(period, parent) }
 }
 
 proof fn parent_decides_in_period(period: Period, block: Int) {
