@@ -127,6 +127,45 @@ Console.print("{plan.report([90, 10], [stop("wait", 1)])}")
 ```
 Such a plan's formulas may add or subtract the runs that stopped at a block, as in `kind = get + put + stopped(kind)`. A `Formula` has those names in `plus_stopped` and `minus_stopped`, apart from the counts in `plus` and `minus`.
 
+## The period between two reports
+A report covers everything since counting began, so a branch that ran once in spring still looks alive in autumn. To see what ran this week, take the period between last week's report and this week's. Say that `plan` is the first example's.
+```stet
+last_week = plan.report([10, 880, 110])
+this_week = plan.report([10, 1330, 160])
+week = Period.between(last_week, this_week)
+Console.print("{week}\n{week.completed()} completed")
+```
+```text
+500  request
+500    auth
+500      allow
+  0      deny  [never reached]
+500    cache
+450      hit
+ 50      miss
+500    reply
+500 completed
+```
+
+| Call | What it gives |
+|-|-|
+| `Period.between(earlier, later)` | A period, or the failure `BadPair`. |
+| `period.count(name)` | The block's later count less its earlier one. Test a name from outside with `has(name)` first. |
+| `period.completed()` | How many more runs have got to the end. |
+| `period.never_reached()` | The names of the outermost blocks in which no count rose, in the order that they're written. |
+| `period.tree()` | The tree, with each block's count as its `note`. A period also prints as a report does, but shows no stops. |
+
+The reports' plans may differ in their guesses, their counters and whether they allow stops, so long as both count from the same beginning. A pair that doesn't fit fails with the first of these:
+1. `:different_trees`, if the trees differ in a name, a kind of block, an exit's target or their shape.
+2. `:count_fell(name)`, for the first block whose count fell, as when the reports are swapped.
+3. `:completed_fell(name)`, with the root's name, if fewer runs have completed.
+
+**Don't reset the counters between the two reports.** If they were reset and have since passed their old readings, the period's counts are too low, and that can't always be noticed. A run that crashed before the earlier report still has to be among the later one's stops.
+
+A run that's still going at the earlier report adds only what it starts afterward. So a week of [the server above](#a-servers-loop) has a count of 0 for `main` and `serve`. They aren't listed as never reached, since blocks inside them ran, but `boot` is.
+
+A period of a tree of 400,000 blocks takes about a tenth of a second.
+
 ## What's proved, and what isn't
 The proofs are about your own tree and its runs. src/runs.stet says in a page what a run is, and lets every choice and every loop's test go either way. They take it that your program behaves as its tree says, and that you add 1 to a counter each time that its block starts. Below, runs are completed ones for an ordinary plan, and completed or stopped ones for a plan that allows stops.
 
@@ -142,6 +181,13 @@ The proofs are about your own tree and its runs. src/runs.stet says in a page wh
 - The parts that are listed as never reached hold every block whose count is 0 and no other, and none is inside another.
 - `plan.tree()` and `report.tree()` have just your tree's blocks, in its shape, each with the note that `source` or `count` gives for its name.
 
+**Proved of periods,** for calls that return:
+- Two true reports on the same tree, with no reset between them, give a period, even if runs were under way at either. Every block's count is what a counter on it would have gained, and the number of completed runs is exact too.
+- Whatever the reports came from, a period's counts and completed runs are the later report's less the earlier one's, and none is negative.
+- A pair is rejected just when it has one of the three faults, and for the first of them, with the name that's given above. Guesses never make two trees differ.
+- The parts that are listed as never reached hold every block in which nothing started, and no block whose count rose. None is inside another, and they're in the order that they're written.
+- `period.tree()` has just the later tree's blocks, in its shape, each with its count in the period.
+
 The counters are also proved to be enough: working out the counts from the readings never panics. The other steps aren't proved not to panic, and their indexes and sums are checked as they run. The proofs rely on the claims of Stet's `graph` and `big` packages.
 
 **Only tested:**
@@ -152,7 +198,8 @@ The counters are also proved to be enough: working out the counts from the readi
 - That readings which no completed runs could have given are always rejected, for every tree of up to five blocks and counts of up to three, and for random trees of up to twelve and counts of up to two.
 - That the same goes for readings with stops, for every tree of up to five blocks and random trees of up to eight, with counts of up to two and up to three stopped runs. Huge readings and stops are tested not to panic, on random trees.
 - Which block is named when readings are rejected for a loop, for too many stops or for a stop that no run can reach, or when several counts are out of range.
-- The printed plans and reports, and the message of each failure.
-- That planning and reporting finish, and don't run out of stack, on trees of 400,000 blocks.
+- That no pair of reports makes `Period.between` panic, on random trees with huge readings and stops, and on every pair of trees of up to three blocks.
+- The printed plans, reports and periods, and the message of each failure.
+- That planning, reporting and taking a period finish, and don't run out of stack, on trees of 400,000 blocks.
 
-The tests also check the proofs' idea of a run from outside. Counts and formulas are compared with an interpreter that counts each block and can stop a run, on random trees of up to 30 blocks. Linear algebra on real runs shows that the counters are enough, that none is spare, and that no other set has a smaller total of expected hits, with and without stops, for every tree of up to five blocks and random larger ones.
+The tests also check the proofs' idea of a run from outside. Counts and formulas are compared with an interpreter that counts each block and can stop a run, on random trees of up to 30 blocks. So are periods, with runs that carry on from one report to the next. Linear algebra on real runs shows that the counters are enough, that none is spare, and that no other set has a smaller total of expected hits, with and without stops, for every tree of up to five blocks and random larger ones.
