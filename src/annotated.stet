@@ -87,8 +87,8 @@ Report is Shown {
 // The same lines as a report's, with no stops.
 Period is Shown {
   fn text(self) -> Text {
-    ran = @blocks_that_ran()
-    lines_with_counts(@outline, @counts, block => @is_outermost_unreached(block, ran)).join("\n")
+    is_listed = @unreached_marks()
+    lines_with_counts(@outline, @counts, block => is_listed[block]).join("\n")
   }
 }
 

@@ -98,15 +98,29 @@ pub fn Period.completed(self) -> Int { @completed_runs }
 pub fn Period.never_reached(self) -> List<Text> {
   claim result == @outline.names(@unreached_parts(@counts.size))
 
-  ran = @blocks_that_ran()
+  is_listed = @unreached_marks()
   var names = List<Text>()
   for block, node in @outline.nodes {
     invariant names == @outline.names(@unreached_parts(block))
 
-    if @is_outermost_unreached(block, ran) { names.push(node.name) }
+    if is_listed[block] { names.push(node.name) }
   }
 
   names
+}
+
+// For each block, whether it's one of the parts that were never reached.
+fn Period.unreached_marks(self) -> List<Bool> {
+  claim result.size == @counts.size
+  claim every block, is_listed in result { is_listed == @is_unreached_part(block) } by {
+    parent_decides_in_period(self, block)
+  }
+
+  ran = @blocks_that_ran()
+  List.filled_by(ran.size, block => match @outline.nodes[block].parent {
+    some(parent) => ran[parent] and not ran[block]
+    none => not ran[block]
+  })
 }
 
 // For each block, whether it or one inside it started.
@@ -123,15 +137,6 @@ fn Period.blocks_that_ran(self) -> List<Bool> {
   }
 
   ran
-}
-
-fn Period.is_outermost_unreached(self, block: Size, ran: [Bool]) -> Bool {
-  proved require ran.size == @counts.size and every other, has_run in ran { has_run == @ran(other) }
-  claim result == @is_unreached_part(block) by { parent_decides_in_period(self, block) }
-
-  if ran[block] { return false }
-  parent = @outline.nodes[block].parent else return true
-  ran[parent]
 }
 
 // The claims above are written in these terms, which are never compiled.
