@@ -167,28 +167,36 @@ A run that's still going at the earlier report adds only what it starts afterwar
 A period of a tree of 400,000 blocks takes about a tenth of a second.
 
 ## What's proved, and what isn't
-The proofs are about your own tree and its runs. src/runs.stet says in a page what a run is, and lets every choice and every loop's test go either way. They take it that your program behaves as its tree says, and that you add 1 to a counter each time that its block starts. Below, runs are completed ones for an ordinary plan, and completed or stopped ones for a plan that allows stops.
+The proofs are about your own tree and its runs. src/runs.stet says in a page what a run is, and lets every choice and every loop's test go either way. Below, runs are completed ones for an ordinary plan, and completed or stopped ones for a plan that allows stops.
 
-**Proved,** for any tree that's accepted, and for calls that return:
-- The readings of any runs are accepted with their true stops, and every block's count is what a counter on that block would have shown, as long as each count fits in an Int. The numbers of runs that stopped at each block, and that completed, are exact too.
-- No counter can be deduced from the others and the stops. For each one, there are two sets of runs that differ on it, and agree on all the rest and on every stop.
-- No counter could be moved to a colder block. Its reading can't be deduced even from the other counters, the stops and the counts of all colder blocks together. For `Plan.new`, colder means by the package's own estimates.
+The proofs have these limits:
+- **They can't tell whether your readings are true.** Your program has to behave as its tree says, and add 1 to a counter each time that its block starts. Give the readings to the plan that they were taken under, since changing a guess can move the counters. The stops have to list every unfinished run since counting began.
+- **They only cover calls that return.** That `Plan.new`, `plan.report`, `Period.between` and the rest finish without a panic is only tested.
+- They leave out a run that's stuck in an endless loop with nowhere to stop, such as a `forever` of an empty sequence. That loop is called `:impossible` and listed as never reached, so put a `step` in it.
+- They rely on the claims of Stet's `graph` and `big` packages.
+
+**Proved of plans,** for any tree that's accepted:
+- The counters are enough. With the stops, they give every block's count.
+- No counter is spare. Its reading can't be worked out from the other counters and the stops.
+- No counter could be moved to a colder block. Its reading couldn't be worked out even if every colder block had a counter too. For `Plan.new`, colder means by the package's estimates, which are only tested.
 - `counters`, `counter_on` and `source` agree on which blocks have counters, and on their numbers.
-- Every formula is true of any runs whose counts fit in an Int, and following formulas never leads in a circle. No run includes a block that's called `:impossible`. An ordinary plan's formulas have no stops.
-- Whatever the readings and stops came from, a report's counts are the ones that they and the formulas give. No report has a negative count, a block that ran inside one that didn't, or more stops at a block than starts.
-- If any stop has an unknown name, a negative number or a block of a kind where no run stops, the first such is named, before any other fault. An ordinary plan rejects every stop.
-- Failing that, if the readings, the stops and the formulas give a block a negative count, the readings are rejected, with the name and count of such a block, however large the other counts are. A count is only called too large if it doesn't fit in an Int.
+- Every formula is true of any runs whose counts fit in an Int, and following formulas never leads in a circle. An ordinary plan's formulas have no stops.
+- No run includes a block that's called `:impossible`.
+
+**Proved of reports:**
+- True readings and stops are accepted, as long as each count fits in an Int. Every block's count is what a counter on it would have shown, and the numbers of stopped and completed runs are exact.
+- Even if the readings or stops are false, a report's counts are the ones that the formulas give. No block has a negative count or more stops than starts, or ran inside one that didn't.
+- The first stop with an unknown name, a negative number or a block of a kind where no run stops is rejected by name, before any other fault. An ordinary plan rejects every stop.
+- If there's no such stop, readings that imply a negative count are rejected, with the name and count of such a block, however large the other counts are. A count is only called too large if it doesn't fit in an Int.
 - The parts that are listed as never reached hold every block whose count is 0 and no other, and none is inside another.
-- `plan.tree()` and `report.tree()` have just your tree's blocks, in its shape, each with the note that `source` or `count` gives for its name.
 
-**Proved of periods,** for calls that return:
-- Two true reports on the same tree, with no reset between them, give a period, even if runs were under way at either. Every block's count is what a counter on it would have gained, and the number of completed runs is exact too.
-- Whatever the reports came from, a period's counts and completed runs are the later report's less the earlier one's, and none is negative.
-- A pair is rejected just when it has one of the three faults, and for the first of them, with the name that's given above. Guesses never make two trees differ.
-- The parts that are listed as never reached hold every block in which nothing started, and no block whose count rose. None is inside another, and they're in the order that they're written.
-- `period.tree()` has just the later tree's blocks, in its shape, each with its count in the period.
+**Proved of periods:**
+- Two true reports on the same tree, with no reset between them, give a period, even if runs were under way at either. Every block's count is what a counter on it would have gained, and the number of completed runs is exact.
+- Even if the reports are false, a period's counts and completed runs are the later report's less the earlier one's, and none is negative.
+- A pair is rejected only if the trees differ, a count fell or fewer runs have completed. It's always rejected then, for the first of those, and with the right name. Guesses never make two trees differ.
+- A block is listed as never reached, or is inside one that is, just when neither its count nor any inside it rose. No listed block is inside another, and they're in the order that they're written.
 
-The counters are also proved to be enough: working out the counts from the readings never panics. The other steps aren't proved not to panic, and their indexes and sums are checked as they run. The proofs rely on the claims of Stet's `graph` and `big` packages.
+It's also proved that the `tree()` of a plan, a report or a period has just your tree's blocks, in its shape, each with the note that `source` or `count` gives.
 
 **Only tested:**
 - That a tree is refused just when it has a fault, and that the first fault is named, on random trees.
