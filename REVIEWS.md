@@ -21,3 +21,22 @@ README.md or NOTES.md names each of these, so none is counted as a bug. The like
 5. **A period's never-reached list isn't quite the ticket's,** which is the open question in NOTES.md. For README.md's server, 90, 10 and then 180, 10, each with the stop wait 1, list boot and put, where the ticket's words give main. The list that's given seems the more useful. But a run that only finishes isn't seen: with `request`, 0, 5, 0 with the stop reply 1 and then with none gives 1 completed run, and lists request as never reached.
 
 The limits on printing and on a float's range are as NOTES.md says, and the owner has accepted them. The second comes sooner with guesses of 0 than its examples suggest: inside 17 nested arms of weight 0, a counter goes on an arm of weight 999 and not on its sibling of weight 1. Only the placement suffers.
+
+## 2027-01-09, at 981a7fb
+**No bug was found.** This review looked where the one above didn't.
+
+### What was tried
+All of it was through callers in other projects, which aren't committed.
+- `Plan.from_expected` on 30,000 random trees, with many ties, -0.0, and the smallest and largest floats. Its counters were just the coldest set by linear algebra on the trees' runs, and the earlier block won each tie.
+- `Plan.new` on 20,000 trees with such floats as guesses. None panicked, and the counters were enough, with none spare. In all 50,000 plans, each printed formula was true of the runs, and just the right blocks were impossible.
+- 9,700 faulty trees, each of which was refused for its first fault. A caller can't forge or alter a `Block` to get past the checks.
+- The messages for a million random readings and stops, which met every kind of fault. Each named a fault of the kind that NOTES.md puts first, and a block that has it.
+- Eight shapes of 400,000 blocks, with rising, falling, equal and random expected counts, which took 0.4 to 1.5 s each. Such trees also worked in a development build, in tasks, from Python on a 256 KB stack (560 MB at the peak) and as WebAssembly. As plain JavaScript they took 7 to 10 s.
+- A million periods in a row, which added up to the last report, and one plan used by eight tasks on several cores at once.
+- Adding the package to a new project, running README.md's four examples there, and releasing it.
+
+### Gaps for the owner to decide
+README.md names both, so neither is counted as a bug. The five above still stand.
+
+1. **An ordinary plan calls a running server dead, with no warning.** Take the choice "mode" (1: step "help", 99: README.md's `server`), and leave out `allow_stops`, as the first example does. The only counter is help. However many requests the server has handled, the reading 2 gives a report that prints `0    main  [never reached]`. With `server` alone there are no counters, and the root is listed. The plan prints such a block as `[in no completed run]`, but the report shows it just as it does code that was measured and never ran, which a user might delete. Should the report mark it differently, or an ordinary plan refuse an endless loop?
+2. **A step that crashes every run is listed as never reached, if the crashes aren't given as stops.** Take the sequence "job" of the step "load" and the choice "valid" (9: step "save", 1: step "skip"), and let every run crash in load. The counters are save and skip, and the readings 0, 0 give 0 runs and list job, with or without `allow_stops`. No counter sees those runs, so only the documentation can help. It says that counts can be wrong, but not that code which ran can be listed as never reached.
