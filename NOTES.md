@@ -11,15 +11,17 @@
 5. The parts that are listed as never reached hold every block that didn't run and none that did, and none of them is inside another. In a period, a block ran if its count rose, or that of a block inside it did.
 6. If two reports are true and the counters weren't reset, I get the period between them, and every block's count is what a counter on it would have gained.
 7. No period has a negative count.
+8. True readings that I give with their names are rejected or give the true counts, whichever of that tree's plans they were taken under.
 
 ## Other rules
 - The user says what's cold by a weight on each arm and the expected passes of each loop, or by an expected count for every block.
 - An ordinary plan only covers completed runs. So a block that only leads into a loop with no way out gets no counter, has a count of 0, and is listed as never reached.
 - Readings that are impossible are rejected even if they imply no negative count. The loop is named if exits left it more often than it was entered, if a `do_while` was entered more often than its body ran, or if its body ran though it was never entered.
 - Readings are rejected if there isn't exactly one for each counter, or if a count wouldn't fit in an Int.
+- Named readings give the bare readings' answer if their names are just the plan's counters, each once. Otherwise the first in the list that repeats a name or isn't a counter's is named, and failing that, the first counter with no reading.
 - If several counts are negative, a negative reading is named first, and otherwise the first that's derived. A count that's too large is only named if none is negative, and then it's the first that's written.
 - Counters are numbered in the order that their blocks are written. Of blocks whose expected counts are exactly equal, the earlier gets the counter. But the estimates that are made from guesses are rounded, so either of two blocks that should tie may get it.
-- The same tree and guesses always give the same plan. Changing a guess can move the counters, so readings only suit the plan that they were taken under.
+- The same tree and guesses always give the same plan. Changing a guess can move the counters, so readings only suit a plan with the counters that they were taken under.
 - Weights, passes and repeats have to be finite and not negative. If all of a choice's weights are 0, they count as equal.
 - A guess of 0 means very rare, and not never, so the guesses inside such a part still place its counters. No arm's weight counts as less than 2^-64 of the largest in its choice, and no `while_loop` as making fewer than 2^-64 passes.
 - A loop's expected passes are what it would make if no exit cut it short, so its exits lower the estimate.
@@ -36,7 +38,7 @@
 - A formula may name every block where a run can stop, since each stopped run is one that didn't get to the end.
 - Faults are looked for in this order:
   1. The first stop in the list that has an unknown name, a negative number, or a block of a kind where no run stops. An ordinary plan rejects the first stop, whatever it is, even one of 0 runs.
-  2. The wrong number of readings.
+  2. The wrong number of bare readings, or a fault in the names of named ones.
   3. A negative count, however large the stops add up to be.
   4. Stops at one block that add up to more than an Int holds, and then a count that's too large.
   5. Runs that stopped at a place that no run can reach. A stop of 0 runs there is fine.

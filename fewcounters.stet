@@ -2,7 +2,7 @@
 
 pub module
 
-part src/tree, src/plan, src/stops, src/report, src/period, src/annotated
+part src/tree, src/plan, src/stops, src/report, src/readings, src/period, src/annotated
 part src/plan_proofs, src/unreached_proofs
 
 import ./src/balance { Unbounded, and_stops, source_of, stop_edges, total }

@@ -17,6 +17,9 @@ pub type BadReadings =
   | stops_too_large(Text)   // Their sum doesn't fit in an Int.
   | unreachable_stop(Text)  // No run can get to the block, or to its test.
   | too_many_stops(Text)    // It didn't start often enough for the runs that stopped in it.
+  | not_a_counter(Text)     // A reading has this name, but none of the plan's counters does.
+  | repeated_reading(Text)
+  | missing_reading(Text)
 
 BadReadings is Shown {
   fn text(self) -> Text {
@@ -40,6 +43,9 @@ BadReadings is Shown {
       :unreachable_stop(name) => "no run can get to the stop at \"{name}\""
       :too_many_stops(name) =>
         "the readings and stops imply that \"{name}\" was stopped or left more often than entered"
+      :not_a_counter(name) => "there's a reading for \"{name}\", but the plan has no counter on it"
+      :repeated_reading(name) => "there's more than one reading for \"{name}\""
+      :missing_reading(name) => "there's no reading for the counter on \"{name}\""
     }
   }
 }
@@ -55,7 +61,7 @@ pub type Report { outline: Frozen<Outline>, counts: List<Int>, stops: List<Int> 
 // Works out every block's count. `readings` has one number for each counter, in order, totaled over
 // any number of runs. If the plan allows stops, `stops` says where the unfinished runs are, in any
 // order. An unfinished run that's left out makes the counts wrong, in a way that can't always be
-// noticed.
+// noticed. Nor can readings that were taken under another plan, so save them for `report_named`.
 pub fn Plan.report(self, readings: [Int], stops: [Stop] = []) -> Report fails BadReadings {
   claim if succeeds { identical(result.outline, @outline) }
 

@@ -1,7 +1,7 @@
 // Readings that carry the names of their counters' blocks.
 
 import random { Rng }
-import ../fewcounters { Block, Plan, Report, arm, choice, sequence, step, stop, Stop }
+import ../fewcounters { Block, Plan, Reading, Stop, arm, choice, reading, sequence, step, stop }
 import ./interpreter { random_run_or_stop }
 import ./report { times_started }
 import ./trees { TreeSize, names_in, random_tree }
@@ -17,19 +17,63 @@ fn two_choices(a_weight: F64, c_weight: F64) -> Block {
 fn flow() -> Block { two_choices(9.0, 2.0) }
 fn retuned() -> Block { two_choices(2.0, 9.0) }
 
-// A plan can't be told the names yet, so they're dropped.
-fn report_named(plan: Plan, saved: [(Text, Int)], stops: [Stop] = []) -> Report {
-  plan.report(saved.map(((_, count)) => count), stops)
-}
+// The readings of `flow` after 100 runs, of which 90 went through "a".
+fn saved() -> List<Reading> { [reading("d", 30), reading("b", 10), reading("c", 70)] }
 
 test "saved readings are rejected once a changed guess has moved the counters" {
   expect Plan.new(flow()).counters() == ["b", "c", "d"]
   expect Plan.new(retuned()).counters() == ["a", "b", "d"]
 
-  saved: List<(Text, Int)> = [("b", 10), ("c", 70), ("d", 30)]
-  report = report_named(Plan.new(flow()), saved)
+  report = Plan.new(flow()).report_named(saved())
   expect report.completed() == 100 and report.count("a") == 90
-  expect report_named(Plan.new(retuned()), saved) fails _
+  expect Plan.new(retuned()).report_named(saved()) fails :not_a_counter("c")
+}
+
+test "bare readings aren't checked" {
+  expect Plan.new(retuned()).report([10, 70, 30]).completed() == 80
+}
+
+fn plan_for(tree: Block, readings: [Reading], allow_stops: Bool = false) -> Plan {
+  names = Set.of(readings.map(given => given.name))
+  Plan.from_expected(tree, name => if names.has(name) { 0.0 } else { 1.0 }, allow_stops)
+}
+
+test "the saved names bring their counters back" {
+  plan = plan_for(retuned(), saved())
+  report = plan.report_named(saved())
+  expect plan.counters() == ["b", "c", "d"]
+  expect report.completed() == 100 and report.count("a") == 90
+}
+
+fn refusal(readings: [Reading], stops: [Stop] = []) -> Text {
+  plan = Plan.new(flow(), allow_stops: stops.size > 0)
+  _ = plan.report_named(readings, stops) catch problem { return "{problem}" }
+  "accepted"
+}
+
+test "the first repeated or foreign name is given, and failing that the first that's missing" {
+  (b, c, d) = (reading("b", 10), reading("c", 70), reading("d", 30))
+  expect refusal([d, b]) == `there's no reading for the counter on "c"`
+  expect refusal([b, c, b, d]) == `there's more than one reading for "b"`
+  expect refusal([b, reading("z", 1), b])
+    == `there's a reading for "z", but the plan has no counter on it`
+  expect refusal([]) == `there's no reading for the counter on "b"`
+  expect refusal([d, c, reading("b", -1)]) == `the readings imply a count of -1 for "b"`
+}
+
+test "named readings go with stops" {
+  readings = [reading("c", 70), reading("d", 30), reading("b", 10)]
+  report = Plan.new(flow(), allow_stops: true).report_named(readings, [stop("c", 2)])
+  expect report.count("flow") == 100 and report.completed() == 98
+}
+
+test "a fault in the names comes after a bad stop, and before any in the counts" {
+  expect refusal([reading("b", 10)], [stop("cc", 1)])
+    == `there's a stop at "cc", but no block has that name`
+  expect Plan.new(flow()).report_named([], [stop("c", 0)]) fails :stops_not_allowed("c")
+
+  most = stop("c", Int.max_value())
+  expect refusal([reading("b", -1)], [most, most]) == `there's no reading for the counter on "c"`
 }
 
 fn random_plan(tree: Block, allow_stops: Bool, edit rng: Rng) -> Plan {
@@ -50,12 +94,20 @@ test "true readings are rejected or give the true counts, whichever plan they we
     started = traces.flat_map(trace => trace.started)
     stops = traces.filter_map(trace => trace.stopped_at).map(name => stop(name, 1))
     taken_under = random_plan(tree, stops.size > 0 or rng.chance(0.5), edit rng)
-    var saved = taken_under.counters().map(name => (name, times_started([name], started)))
-    rng.shuffle(edit saved)
+    var readings = taken_under.counters().map(name => reading(name, times_started([name], started)))
+    rng.shuffle(edit readings)
 
     plan = random_plan(tree, rng.chance(0.5), edit rng)
-    report = report_named(plan, saved, stops) catch _ { continue }
+    report = plan.report_named(readings, stops) catch _ { continue }
     expect report.completed() == traces.size - stops.size
     for name in names_in(tree) { expect report.count(name) == times_started([name], started) }
   }
+}
+
+test "the names of any plan's counters bring just those counters back" (seed: u32, size: TreeSize) {
+  var rng = random.new(seed)
+  tree = random_tree(size, edit rng)
+  allow_stops = rng.chance(0.5)
+  counters = random_plan(tree, allow_stops, edit rng).counters()
+  expect plan_for(tree, counters.map(name => reading(name, 0)), allow_stops).counters() == counters
 }
