@@ -10,6 +10,7 @@ import ./runs { History, Run, is_stopped_inside }
 pub proof fn others_completed(outline: Outline, history: History) {
   require history.is_of(outline.blocks[root], true)
   claim counts_of(outline, history)[root] - stops_of(outline, history).sum() == history.completed()
+  claim stops_of(outline, history).sum() == history.runs.count(run => run.is_stopped)
 
   prove every run in history.runs {
     is_one_run(outline, run) and number(outline, run.name) == root

@@ -156,7 +156,7 @@ proof fn answer_is_implied(plan: Plan, readings: [Int], stops: [Stop], answer: [
 
 // True readings and stops imply the true counts, and pass every check.
 proof fn truth_is_implied(plan: Plan, readings: [Int], stops: [Stop], history: History) {
-  require plan.covers(history), plan.would_read(readings, history), plan.are_true(stops, history)
+  require plan.allows(history), plan.would_read(readings, history), plan.are_true(stops, history)
 
   spec counts = counts_of(plan.outline, history)
   spec stopped = stops_of(plan.outline, history)
@@ -167,10 +167,26 @@ proof fn truth_is_implied(plan: Plan, readings: [Int], stops: [Stop], history: H
   history_is_possible(plan.outline, history)
   edge_counts = edge_counts_of(plan.solver.flow, plan.outline, history)
   prove edge_counts == plan.edge_counts(counts, stops)
-  prove every count in edge_counts { 0 <= count <= Int.max_value() }
+  prove is_balanced(plan.solver.flow, Unbounded { counts: edge_counts }.counts)
   prove every equation in plan.solver.equations { equation.holds_for(edge_counts) }
   prove plan.solver.explains(edge_counts, plan.given(readings, stops))
   sources_are_equations(plan, readings, stops, counts)
+}
+
+// An ordinary plan takes no stops, so if that's true of some runs, they all completed.
+proof fn true_stops_are_allowed(plan: Plan, stops: [Stop], history: History) {
+  require history.is_of(plan.outline.blocks[root], true), plan.are_true(stops, history)
+  claim plan.allows(history)
+
+  if not plan.solver.flow.allows_stops() {
+    prove stops.size == 0 by {
+      if stops.size > 0 { prove plan.takes(stops[0]) }
+    }
+
+    prove every runs in stops_of(plan.outline, history) { runs == 0 }
+    others_completed(plan.outline, history)
+    prove history.runs.count(run => run.is_stopped) == 0
+  }
 }
 
 // Whether these are the blocks from `first` on whose parents come before it, in order.

@@ -72,6 +72,16 @@ pub fn Plan.report(self, readings: [Int], stops: [Stop] = []) -> Report fails Ba
     }
   }
 
+  // If a count doesn't fit in an Int, they still don't give a false one.
+  claim every history: History {
+    if succeeds
+        and @allows(history)
+        and @would_read(readings, history)
+        and @are_true(stops, history) {
+      result.shows(history)
+    }
+  }
+
   // Whatever the readings and stops came from, the counts are the ones that they and the formulas
   // imply.
   claim if succeeds { @implies(readings, stops, result.counts) }
@@ -118,7 +128,7 @@ pub fn Plan.report(self, readings: [Int], stops: [Stop] = []) -> Report fails Ba
   }
 
   prove every history: History {
-    if @covers(history) and @would_read(readings, history) and @are_true(stops, history) {
+    if @allows(history) and @would_read(readings, history) and @are_true(stops, history) {
       @implies(readings, stops, counts_of(@outline, history))
         and are_possible(@outline, counts_of(@outline, history), stops_of(@outline, history))
         and @can_take(stops_of(@outline, history))

@@ -391,8 +391,8 @@ pub spec fn Solver.explains(self, counts: [Int], readings: [Int]) -> Bool {
 }
 
 spec fn Equation.follows_from(self, flow: Flow) -> Bool {
-  every counts: List<Int> {
-    if is_balanced(flow, counts) { @holds_for(counts) }
+  every given: Unbounded {
+    if is_balanced(flow, given.counts) { @holds_for(given.counts) }
   }
 }
 
