@@ -60,6 +60,7 @@ Weights, passes and repeats are your guesses. They only decide where the counter
 | `plan.source(name)` | Its counter, its formula (such as `cache - miss`), or `:impossible` if no run that the plan allows includes it. |
 | `plan.report(readings)` | A report, or the failure `BadReadings`, which names the block whose count is impossible. |
 | `plan.report(readings, stops)` | The same, for a plan that allows stops. A bad stop gives a `BadReadings` too. |
+| `plan.report_named(readings)` | The same, from a `reading(name, count)` for each counter, in any order. It takes stops too. Use it for [saved readings](#saving-readings). |
 | `report.count(name)` | How many times that block started. |
 | `report.stopped(name)` | How many runs stopped at that block itself. |
 | `report.completed()` | How many runs got to the end. |
@@ -71,6 +72,54 @@ Asking about a name that isn't in the tree panics, so test one from outside with
 **With an ordinary plan, only read the counters between completed runs.** A run that crashed or is still going makes the derived counts wrong, and that can't always be noticed. If you may have such runs, allow stops.
 
 A tree of 400,000 blocks takes about a second to plan and report on, with or without stops, even when it's 100,000 deep. But its printed text grows with its size times its depth, so walk `tree()` instead of printing one that's thousands deep.
+
+## Saving readings
+Changing a guess can move the counters, so save each reading with the name of its counter's block. To get their report later, bring those counters back, by expecting 0 for the saved names and 1 for every other block.
+```stet
+import json { Json }
+import local/fewcounters { Block, Plan, Reading, arm, choice, reading, sequence, step }
+
+fn flow(a_weight: F64, c_weight: F64) -> Block {
+  sequence("flow", [
+    choice("first", [arm(a_weight, step("a")), arm(1.0, step("b"))]),
+    choice("second", [arm(c_weight, step("c")), arm(1.0, step("d"))]),
+  ])
+}
+
+data Saved { readings: List<Reading> }
+
+Saved is Json
+
+fn main() {
+  names = Plan.new(flow(9.0, 2.0)).counters()  // They're b, c and d.
+  counts = [10, 70, 30]
+  readings = List.filled_by(names.size, counter => reading(names[counter], counts[counter]))
+  text = json.encode(Saved { readings })
+
+  // Later, the guesses have changed, and `Plan.new` would count a, b and d.
+  retuned = flow(2.0, 9.0)
+  saved = json.decode<Saved>(text)
+  saved_names = Set.of(saved.readings.map(given => given.name))
+  plan = Plan.from_expected(retuned, name => if saved_names.has(name) { 0.0 } else { 1.0 })
+  Console.print("{plan.report_named(saved.readings)}")
+}
+```
+```text
+100  flow
+100    first
+ 90      a
+ 10      b
+100    second
+ 70      c
+ 30      d
+```
+If the readings were taken with [stops](#runs-that-stopped-part-way), save those too, pass `allow_stops: true`, and give them to `report_named`.
+
+The names have to be just the plan's counters, each once, so `Plan.new(retuned)` would reject these for c. The `BadReadings` names the first reading that repeats a name (`:repeated_reading`) or isn't a counter's (`:not_a_counter`), and failing that, the first counter with no reading (`:missing_reading`).
+
+There are two limits:
+- **Bare readings aren't checked.** `Plan.new(retuned).report([10, 70, 30])` is accepted, and says 80 runs.
+- **Names don't show that the program was edited.** If its blocks have changed and the counters have the same names, old readings are accepted and can give wrong counts. Keep the tree that they were taken on.
 
 ## Runs that stopped part-way
 Make the plan with `allow_stops: true`, and give the report a `stop(name, runs)` for the runs that crashed or are still going. Each is stopped at the innermost block that it has started and not ended:
@@ -170,7 +219,7 @@ A period of a tree of 400,000 blocks takes about a tenth of a second.
 The proofs are about your own tree and its runs. src/runs.stet says in a page what a run is, and lets every choice and every loop's test go either way. Below, runs are completed ones for an ordinary plan, and completed or stopped ones for a plan that allows stops.
 
 The proofs have these limits:
-- **They can't tell whether your readings are true.** Your program has to behave as its tree says, and add 1 to a counter each time that its block starts. Give the readings to the plan that they were taken under, since changing a guess can move the counters. The stops have to list every unfinished run since counting began.
+- **They can't tell whether your readings are true.** Your program has to behave as its tree says, and add 1 to a counter each time that its block starts. Bare readings have to go to the plan that they were taken under, and named ones to a plan of the same program. The stops have to list every unfinished run since counting began.
 - **They only cover calls that return.** That `Plan.new`, `plan.report`, `Period.between` and the rest finish without a panic is only tested.
 - They leave out a run that's stuck in an endless loop with nowhere to stop, such as a `forever` of an empty sequence. That loop is called `:impossible` and listed as never reached, so put a `step` in it.
 - They rely on the claims of Stet's `graph` and `big` packages.
@@ -185,6 +234,8 @@ The proofs have these limits:
 
 **Proved of reports:**
 - True readings and stops are accepted, as long as each count fits in an Int. Every block's count is what a counter on it would have shown, and the numbers of stopped and completed runs are exact.
+- True named readings and stops are rejected or give the true counts, whichever of the tree's plans they were taken under.
+- If the names are just the plan's counters, each once, the report or the failure is the one that the bare readings give. If not, and no stop is bad, the first fault in the names is given.
 - Even if the readings or stops are false, a report's counts are the ones that the formulas give. No block has a negative count or more stops than starts, or ran inside one that didn't.
 - The first stop with an unknown name, a negative number or a block of a kind where no run stops is rejected by name, before any other fault. An ordinary plan rejects every stop.
 - If there's no such stop, readings that imply a negative count are rejected, with the name and count of such a block, however large the other counts are. A count is only called too large if it doesn't fit in an Int.
@@ -203,6 +254,7 @@ It's also proved that the `tree()` of a plan, a report or a period has just your
 - That the estimates follow from your guesses. They're compared with a separate model, on random trees with very lopsided guesses. They lose their order beyond the range of a float, as NOTES.md says.
 - That a block is always called `:impossible` if no run includes it, for every tree of up to five blocks and random larger ones.
 - That allowing stops leaves the counters where they were, if it makes no more blocks possible, on the same trees.
+- That expecting 0 for the names of a plan's counters and 1 for the rest brings just those counters back, on random trees.
 - That readings which no completed runs could have given are always rejected, for every tree of up to five blocks and counts of up to three, and for random trees of up to twelve and counts of up to two.
 - That the same goes for readings with stops, for every tree of up to five blocks and random trees of up to eight, with counts of up to two and up to three stopped runs. Huge readings and stops are tested not to panic, on random trees.
 - Which block is named when readings are rejected for a loop, for too many stops or for a stop that no run can reach, or when several counts are out of range.

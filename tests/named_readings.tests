@@ -1,5 +1,6 @@
 // Readings that carry the names of their counters' blocks.
 
+import json { Json }
 import random { Rng }
 import ../fewcounters { Block, Plan, Reading, Stop, arm, choice, reading, sequence, step, stop }
 import ./interpreter { random_run_or_stop }
@@ -38,9 +39,14 @@ fn plan_for(tree: Block, readings: [Reading], allow_stops: Bool = false) -> Plan
   Plan.from_expected(tree, name => if names.has(name) { 0.0 } else { 1.0 }, allow_stops)
 }
 
+data Saved { readings: List<Reading> }
+
+Saved is Json
+
 test "the saved names bring their counters back" {
-  plan = plan_for(retuned(), saved())
-  report = plan.report_named(saved())
+  loaded = json.decode<Saved>(json.encode(Saved { readings: saved() }))
+  plan = plan_for(retuned(), loaded.readings)
+  report = plan.report_named(loaded.readings)
   expect plan.counters() == ["b", "c", "d"]
   expect report.completed() == 100 and report.count("a") == 90
 }
