@@ -20,5 +20,5 @@ import ./src/run_counts {
   are_possible, counts_of, edge_counts_of, history_balances, history_is_possible, stops_of,
 }
 import ./src/run_walks { number }
-import ./src/runs { History, cannot_be_deduced }
+import ./src/runs { History, can_start, cannot_be_deduced }
 import ./src/solver { Equation, Solver, is_known }

@@ -77,6 +77,20 @@ pub spec fn has_right_length(run: Run, block: Block) -> Bool {
   }
 }
 
+// Whether a run that has started this block can go on to start the one with this name. It needn't
+// ever end, or come to a place where it could stop.
+pub spec fn can_start(block: Block, name: Text) -> Bool {
+  block.name == name or any place, child in block.children {
+    can_start(child, name)
+      and (block.kind is not :sequence
+        or every earlier in 0..place { can_carry_on(block.children[earlier]) })
+  }
+}
+
+pub spec fn can_carry_on(block: Block) -> Bool {
+  any run: Run { is_run_of(run, block) and carries_on(run) }
+}
+
 // Whether these are all runs of the tree, which completed unless stops are allowed.
 pub spec fn History.is_of(self, tree: Block, allow_stops: Bool) -> Bool {
   every run in @runs {
