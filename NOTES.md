@@ -12,10 +12,11 @@
 6. If two reports are true and the counters weren't reset, I get the period between them, and every block's count is what a counter on it would have gained.
 7. No period has a negative count.
 8. True readings that I give with their names are rejected or give the true counts, whichever of that tree's plans they were taken under.
+9. If my tree is accepted, an ordinary plan only calls a block impossible if no run can ever start it, even one that never ends.
 
 ## Other rules
 - The user says what's cold by a weight on each arm and the expected passes of each loop, or by an expected count for every block.
-- An ordinary plan only covers completed runs. So a block that only leads into a loop with no way out gets no counter, has a count of 0, and is listed as never reached.
+- An ordinary plan only covers completed runs, so it refuses a tree if a run can enter a loop with no test that no run can leave. The first such loop that's written is named, after any other fault in the tree. An exit that no run gets to is no way out, and a loop that can be left isn't named just because an endless one follows it.
 - Readings that are impossible are rejected even if they imply no negative count. The loop is named if exits left it more often than it was entered, if a `do_while` was entered more often than its body ran, or if its body ran though it was never entered.
 - Readings are rejected if there isn't exactly one for each counter, or if a count wouldn't fit in an Int.
 - Named readings give the bare readings' answer if their names are just the plan's counters, each once. Otherwise the first in the list that repeats a name or isn't a counter's is named, and failing that, the first counter with no reading.
@@ -33,7 +34,7 @@
 ## Other rules on stopped runs
 - A run is stopped at the innermost block that it has started and not ended: inside a step, at an exit before it jumps, in a choice before any arm starts, or in the test of a `while_loop` or a `do_while`.
 - In a plan that allows stops, a block is impossible only if no run includes it, completed or stopped. No run stops at a sequence or a `forever`, so an endless loop that holds nothing else is still impossible, and so is a sequence that only leads into it.
-- Stops cost no counters, and the guesses inside an endless loop say what's coldest there. If completed runs can include every block that stopped runs can, the counters are the ordinary plan's.
+- Stops cost no counters, and the guesses inside an endless loop say what's coldest there. If an ordinary plan accepts the tree too, it has the same counters.
 - The order of the stops doesn't change the counts, and a repeated name adds up.
 - A formula may name every block where a run can stop, since each stopped run is one that didn't get to the end.
 - Faults are looked for in this order:

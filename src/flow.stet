@@ -16,8 +16,13 @@ pub data Edge { source: Size, target: Size }
 // The edges run between junctions. A junction is a group of points in the program that control
 // moves between without starting a block. The blocks' edges come first, and then any stops, in the
 // same order. An edge is none if no run can take it.
-pub data Flow { edges: List<Edge?>, block_count: Size, junction_count: Size }
-  where edges.size == block_count or edges.size == 2 * block_count
+pub data Flow {
+  edges: List<Edge?>,
+  block_count: Size,
+  junction_count: Size,
+  // For each point, whether a run can get there, even one that never ends.
+  is_reachable: List<Bool>,
+} where edges.size == block_count or edges.size == 2 * block_count
 
 pub fn Flow.of(outline: Outline, allow_stops: Bool = false) -> Flow {
   claim result.block_count == outline.nodes.size and result.allows_stops() == allow_stops
@@ -46,7 +51,7 @@ pub fn Flow.of(outline: Outline, allow_stops: Bool = false) -> Flow {
     if is_live[source] { some(edge) } else { none }
   })
 
-  flow = Flow { edges, block_count, junction_count: junctions.count }
+  flow = Flow { edges, block_count, junction_count: junctions.count, is_reachable }
   proof runs_are_round_trips(flow, outline, links, junctions.labels)
   proof detours_free_counts(flow, outline, links, live_moves, junctions.labels)
   flow
@@ -64,6 +69,32 @@ pub fn Flow.stops(self) -> List<Size> {
   }
 
   stops
+}
+
+// The first loop that a run can enter and never leave. While there is one, some blocks that can
+// start have no edge, and would pass for dead code.
+pub fn Flow.first_trap(self, outline: Outline) -> Size? {
+  for block in 0..@block_count {
+    if @is_reachable[before(block)] and @edges[block] is none {
+      return @closed_loops(outline).min() else panic("only a loop can keep a run from its end")
+    }
+  }
+
+  none
+}
+
+// A loop that a run can leave isn't listed, even if it's then sure to be trapped by another.
+fn Flow.closed_loops(self, outline: Outline) -> List<Size> {
+  // For each block, the outermost one whose end a run can jump to from within it.
+  var outermost: List<Size> = List.filled(@block_count, @block_count), closed = List<Size>()
+  for block, node in reverse outline.nodes {
+    if not @is_reachable[before(block)] { continue }
+    if node.kind is :exit(target) { outermost[block] = outline.number_of(target) }
+    if node.kind is :forever and outermost[block] > block { closed.push(block) }
+    if node.parent is some(parent) { outermost[parent] = min(outermost[parent], outermost[block]) }
+  }
+
+  closed
 }
 
 // Control is at one of these points just before a block starts, just after it starts, and when it

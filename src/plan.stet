@@ -23,7 +23,7 @@ Formula is Shown {
 pub type Source =
   | counter(Size)     // The counter's position among the readings.
   | derived(Formula)  // Following formulas always ends at counters and stops.
-  | impossible        // No run that the plan allows includes the block, so its count is 0.
+  | impossible        // No run can start the block, so its count is 0.
 
 pub type Plan {
   outline: Frozen<Outline>,
@@ -44,7 +44,8 @@ pub type Plan {
 
 // Places the counters where the tree's weights and passes say that they'll be hit least often. With
 // `allow_stops`, the plan also covers runs that crashed or are still going, so long as its report
-// is told where they stopped.
+// is told where they stopped. Without it, a tree is refused if a run can enter a loop that none can
+// leave.
 pub fn Plan.new(tree: Block, allow_stops: Bool = false) -> Plan fails BadTree {
   claim if succeeds { result.is_for(tree, allow_stops) }
 
@@ -84,10 +85,15 @@ pub fn Plan.from_expected(
   Plan.place(outline, flow, expected_counts)
 }
 
-fn Plan.place(take outline: Outline, take flow: Flow, expected_counts: [F64]) -> Plan {
+fn Plan.place(take outline: Outline, take flow: Flow, expected_counts: [F64]) -> Plan
+    fails BadTree {
   proved require flow.block_count == outline.nodes.size
   proved require has_every_run(flow, outline) and has_no_other_rules(flow, outline)
-  claim result.is_coldest(expected_counts)
+  claim if succeeds { result.is_coldest(expected_counts) }
+
+  if not flow.allows_stops() and flow.first_trap(outline) is some(trap) {
+    fail :endless_loop(outline.nodes[trap].name)
+  }
 
   counted = placement.coldest_blocks(flow, expected_counts)
   prove every block in counted {

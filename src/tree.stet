@@ -77,11 +77,12 @@ pub fn forever(name: Str, take body: Block) -> Block {
 // loop for a `break`, and a loop's body for a `continue`.
 pub fn exit(name: Str, target: Str) -> Block { Block { name, kind: :exit(target) } }
 
-// Why a tree doesn't describe a program.
+// Why a tree doesn't describe a program, or describes one that the plan couldn't measure.
 pub type BadTree =
   | duplicate_name(Text)
   | choice_without_arms(Text)
   | stray_exit(Text, Text)  // The exit, and a target that doesn't enclose it.
+  | endless_loop(Text)      // A run can enter it and none can leave, and stops aren't allowed.
 
 BadTree is Shown {
   fn text(self) -> Text {
@@ -89,6 +90,7 @@ BadTree is Shown {
       :duplicate_name(name) => "more than one block is named \"{name}\""
       :choice_without_arms(name) => "the choice \"{name}\" has no arms"
       :stray_exit(name, target) => "the exit \"{name}\" isn't inside a block named \"{target}\""
+      :endless_loop(name) => "no run can leave the loop \"{name}\", so allow stops"
     }
   }
 }

@@ -1,7 +1,7 @@
 import random
 import ../fewcounters { Annotated, Block, Plan, arm, choice, exit, sequence, step }
 import ./interpreter { random_run }
-import ./trees { TreeSize, random_tree }
+import ./trees { TreeSize, measurable_tree }
 
 fn sign_in() -> Block {
   refuse = sequence("refuse", [exit("return", "sign_in"), step("log")])
@@ -51,8 +51,9 @@ test "an annotated tree is the user's own, with the right note on each block" (
   size: TreeSize,
 ) {
   var rng = random.new(seed)
-  tree = random_tree(size, edit rng)
-  plan = Plan.new(tree)
+  allow_stops = each(false, true)
+  tree = measurable_tree(size, edit rng, allow_stops: allow_stops)
+  plan = Plan.new(tree, allow_stops)
   check_same_shape(plan.tree(), tree, name => plan.source(name))
 
   started = random_run(tree, edit rng) else []

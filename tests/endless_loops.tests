@@ -1,8 +1,8 @@
 // Trees with a loop that a run can enter and never leave.
 
 import random
-import ../fewcounters { Block, Plan, arm, choice, step }
-import ./reach { reach_of }
+import ../fewcounters { BadTree, Block, Plan, arm, choice, exit, forever, sequence, step, stop }
+import ./reach { loop_fault, reach_of }
 import ./stop_plans { server }
 import ./trees { TreeSize, all_trees, names_in, random_tree }
 
@@ -10,12 +10,59 @@ fn mode() -> Block {
   choice("mode", [arm(1.0, step("help")), arm(99.0, server())])
 }
 
-fn never_reached(tree: Block, readings: [Int]) -> List<Text> {
-  Plan.new(tree).report(readings).never_reached()
+// What's wrong with a tree, which can't depend on how the counters are placed.
+fn fault(tree: Block, allow_stops: Bool = false) -> BadTree? {
+  _ = Plan.new(tree, allow_stops) catch problem {
+    expect Plan.from_expected(tree, _ => 1.0, allow_stops) fails same and same == problem
+    return problem
+  }
+
+  expect Plan.from_expected(tree, _ => 1.0, allow_stops) succeeds
+  none
 }
 
 test "a server that may be running isn't listed as never reached" {
-  expect never_reached(mode(), [2]) fails _
+  expect fault(each(mode(), server())) is some(problem)
+    and "{problem}" == `no run can leave the loop "serve", so allow stops`
+
+  plan = Plan.new(mode(), allow_stops: true)
+  report = plan.report([2, 90, 10], [stop("wait", 1)])
+  expect plan.counters() == ["help", "get", "put"] and report.never_reached().is_empty()
+  expect ["mode", "main", "turn"].map(name => report.count(name)) == [3, 1, 101]
+}
+
+fn halt() -> Block { forever("halt", sequence("spin", [])) }
+
+test "of nested endless loops the outer is named, after any other fault" {
+  expect fault(forever("serve", sequence("turn", [step("wait"), halt()]))) == :endless_loop("serve")
+  expect fault(forever("serve", sequence("turn", [step("spin"), halt()])), each(false, true))
+    == :duplicate_name("spin")
+}
+
+test "a loop that a run can leave isn't named, even if the run is trapped afterward" {
+  first = forever("first", exit("leave", "first"))
+  expect fault(sequence("main", [first, halt()])) == :endless_loop("halt")
+}
+
+test "an exit that no run gets to, or that stays in the loop, is no way out" {
+  body = each(
+    sequence("turn", [halt(), exit("leave", "serve")]),
+    sequence("turn", [exit("again", "turn")]),
+  )
+  expect fault(forever("serve", body)) == :endless_loop("serve")
+}
+
+test "a loop that no run can enter is no reason to refuse" {
+  plan = Plan.new(sequence("main", [step("work"), exit("done", "main"), halt()]), each(false, true))
+  expect plan.counters().size == 1 and plan.report([3]).never_reached() == ["halt"]
+}
+
+test "nor is a loop with no test that has a way out" {
+  ready = choice("ready", [arm(9.0, step("sleep")), arm(1.0, exit("leave", "poll"))])
+  plan = Plan.new(forever("poll", ready), each(false, true))
+  report = plan.report([18, 2])
+  expect plan.counters() == ["sleep", "leave"]
+  expect report.count("poll") == 2 and report.count("ready") == 20
 }
 
 fn check_impossible_blocks(tree: Block) {
@@ -31,4 +78,19 @@ test "in every small tree that's accepted, a block is impossible just when no ru
 test "the same holds in larger trees" (seed: u32, size: TreeSize) {
   var rng = random.new(seed)
   for _ in 0..20 { check_impossible_blocks(random_tree(size, edit rng)) }
+}
+
+test "every small tree is refused just when a loop can trap a run, and the first is named" {
+  allow_stops = each(false, true)
+  for tree in all_trees(5) {
+    expect fault(tree, allow_stops) == loop_fault(tree, allow_stops)
+  }
+}
+
+test "so are larger trees" (seed: u32, size: TreeSize, allow_stops: Bool) {
+  var rng = random.new(seed)
+  for _ in 0..20 {
+    tree = random_tree(size, edit rng)
+    expect fault(tree, allow_stops) == loop_fault(tree, allow_stops)
+  }
 }

@@ -4,8 +4,9 @@ import json { Json }
 import random { Rng }
 import ../fewcounters { Block, Plan, Reading, Stop, arm, choice, reading, sequence, step, stop }
 import ./interpreter { random_run_or_stop }
+import ./reach { loop_fault }
 import ./report { times_started }
-import ./trees { TreeSize, names_in, random_tree }
+import ./trees { TreeSize, measurable_tree, names_in, random_tree }
 
 // The weights of "a" and "c" are given, and the others are 1.
 fn two_choices(a_weight: F64, c_weight: F64) -> Block {
@@ -82,9 +83,10 @@ test "a fault in the names comes after a bad stop, and before any in the counts"
   expect refusal([reading("b", -1)], [most, most]) == `there's no reading for the counter on "c"`
 }
 
+// It allows stops if it's told to, or if the tree needs them.
 fn random_plan(tree: Block, allow_stops: Bool, edit rng: Rng) -> Plan {
   costs = Map.of(names_in(tree), name => (name, rng.float()))
-  Plan.from_expected(tree, name => costs[name], allow_stops)
+  Plan.from_expected(tree, name => costs[name], allow_stops or loop_fault(tree, false) is not none)
 }
 
 test "true readings are rejected or give the true counts, whichever plan they were taken under" (
@@ -112,8 +114,8 @@ test "true readings are rejected or give the true counts, whichever plan they we
 
 test "the names of any plan's counters bring just those counters back" (seed: u32, size: TreeSize) {
   var rng = random.new(seed)
-  tree = random_tree(size, edit rng)
   allow_stops = rng.chance(0.5)
+  tree = measurable_tree(size, edit rng, allow_stops: allow_stops)
   counters = random_plan(tree, allow_stops, edit rng).counters()
   expect plan_for(tree, counters.map(name => reading(name, 0)), allow_stops).counters() == counters
 }

@@ -5,6 +5,7 @@ import ../fewcounters {
   Block, Period, Plan, Report, arm, choice, do_while, exit, sequence, step, stop, while_loop,
 }
 import ./periods { gains_in, requests }
+import ./reach { loop_fault }
 import ./stop_plans { request }
 import ./stop_reports { report_on }
 import ./trees { TreeSize, all_trees, names_in, random_tree }
@@ -20,7 +21,7 @@ fn request_with(hit_weight: F64 = 9.0, target: Str = "request", last: Str = "rep
 
 // The report from before anything has run.
 fn blank_report(tree: Block) -> Report {
-  plan = Plan.new(tree)
+  plan = Plan.new(tree, allow_stops: loop_fault(tree, false) is not none)
   plan.report(plan.counters().map(_ => 0))
 }
 

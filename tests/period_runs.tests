@@ -4,15 +4,17 @@ import random { Rng }
 import ../fewcounters { Block, Period, Plan, Report, stop }
 import ./annotated { check_same_shape }
 import ./interpreter { Trace, run_for }
+import ./reach { loop_fault }
 import ./report { times_started }
 import ./trees { TreeSize, names_in, random_tree }
 
 // A true report on these runs. Its plan has random counters, and may be an ordinary one if they
-// all completed.
+// all completed and the tree has no endless loop.
 fn true_report(tree: Block, traces: [Trace], edit rng: Rng) -> Report {
   stops = traces.filter_map(trace => trace.stopped_at).map(name => stop(name, 1))
   guesses = Map.of(names_in(tree), name => (name, rng.float()))
-  plan = Plan.from_expected(tree, name => guesses[name], stops.size > 0 or rng.chance(0.5))
+  needs_stops = stops.size > 0 or loop_fault(tree, false) is not none
+  plan = Plan.from_expected(tree, name => guesses[name], needs_stops or rng.chance(0.5))
   started = traces.flat_map(trace => trace.started)
   plan.report(plan.counters().map(name => times_started([name], started)), stops)
 }

@@ -6,7 +6,7 @@ import ../fewcounters {
 }
 import ./deduction { RunSpace }
 import ./expectation { expected_starts }
-import ./trees { Spread, TreeSize, all_trees, names_in, random_tree }
+import ./trees { Spread, TreeSize, measurable_trees, names_in, measurable_tree }
 
 fn either(name: Str, take first: Block, take second: Block) -> Block {
   choice(name, [arm(1.0, first), arm(1.0, second)])
@@ -61,8 +61,8 @@ test "a loop whose only exit has a weight of 0 is still left by that exit" {
 }
 
 test "a run that enters a loop with no way out doesn't warm what comes after it" {
-  plan = Plan.new(rarely_skipping(forever("spin", step("wait"))))
-  expect plan.counters() == ["heads", "tails"]
+  plan = Plan.new(rarely_skipping(forever("spin", step("wait"))), allow_stops: true)
+  expect plan.counters() == ["wait", "heads", "tails"]
 }
 
 test "a loop with no test needs one counter less than a while loop" {
@@ -75,11 +75,14 @@ test "a loop that can never repeat needs no counter of its own" {
   expect counters_needed(do_while("once", exit("stop", "once"))) == 1
 }
 
-test "a block that no completed run includes has no counter" {
+test "a block that no run includes has no counter" {
   tree = sequence("main", [exit("return", "main"), either("late", step("a"), step("b"))])
   plan = Plan.from_expected(tree, _ => 1.0)
   expect plan.counters() == ["main"] and plan.source("late") == :impossible
-  expect counters_needed(forever("spin", step("wait"))) == 0
+
+  spinning = forever("spin", sequence("turn", [exit("again", "turn"), step("late")]))
+  stoppable = Plan.from_expected(spinning, _ => 1.0, allow_stops: true)
+  expect stoppable.counters() == ["turn"] and stoppable.source("late") == :impossible
 }
 
 fn check_impossible_blocks(tree: Block) {
@@ -92,12 +95,12 @@ fn check_impossible_blocks(tree: Block) {
 }
 
 test "in every small tree, a block is called impossible just when no completed run includes it" {
-  for tree in all_trees(5) { check_impossible_blocks(tree) }
+  for tree in measurable_trees(5) { check_impossible_blocks(tree) }
 }
 
 test "the same blocks are called impossible in larger trees" (seed: u32, size: TreeSize) {
   var rng = random.new(seed)
-  check_impossible_blocks(random_tree(size, edit rng))
+  check_impossible_blocks(measurable_tree(size, edit rng))
 }
 
 // Costs that are within `rounding` of each other, as a fraction, count as equal.
@@ -129,12 +132,12 @@ fn check_placement(tree: Block, edit rng: Rng) {
 
 test "in every small tree, the counters are enough, none is spare, and no others are colder" {
   var rng = random.new(1)
-  for tree in all_trees(5) { check_placement(tree, edit rng) }
+  for tree in measurable_trees(5) { check_placement(tree, edit rng) }
 }
 
 test "the same holds in larger trees" (seed: u32, size: TreeSize) {
   var rng = random.new(seed)
-  check_placement(random_tree(size, edit rng), edit rng)
+  check_placement(measurable_tree(size, edit rng), edit rng)
 }
 
 fn check_guessed_placement(tree: Block) {
@@ -142,7 +145,7 @@ fn check_guessed_placement(tree: Block) {
 }
 
 test "in every small tree, no others are colder by the guesses in the tree" {
-  for tree in all_trees(5) { check_guessed_placement(tree) }
+  for tree in measurable_trees(5) { check_guessed_placement(tree) }
 }
 
 test "nor in larger trees, however lopsided the guesses are" (
@@ -151,7 +154,7 @@ test "nor in larger trees, however lopsided the guesses are" (
   spread: Spread,
 ) {
   var rng = random.new(seed)
-  check_guessed_placement(random_tree(size, edit rng, spread))
+  check_guessed_placement(measurable_tree(size, edit rng, spread))
 }
 
 test "of blocks that tie exactly, the earlier gets the counter" {

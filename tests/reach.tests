@@ -1,12 +1,13 @@
 // Says what a run can get to, even one that never ends. It knows nothing of graphs.
 
-import ../fewcounters { Block }
+import ../fewcounters { BadTree, Block }
 
 // What can happen once a block has started.
 pub data Reach {
   started: List<Text>,
   left: List<Text> = [],  // The blocks further out that an exit can leave.
   carries_on: Bool = false,
+  endless: List<Text> = [],  // The loops that it can enter and never leave, as they're written.
 }
 
 pub fn reach_of(block: Block) -> Reach {
@@ -18,11 +19,19 @@ pub fn reach_of(block: Block) -> Reach {
     inner = reach_of(child)
     reach.started += inner.started
     reach.left += inner.left
+    reach.endless += inner.endless
     if block.kind is :sequence | :do_while(_) { reach.carries_on = inner.carries_on }
     if block.kind is :choice(_) and inner.carries_on { reach.carries_on = true }
   }
 
+  if block.kind is :forever and reach.left.is_empty() { reach.endless.insert(0, block.name) }
   if reach.left.has(block.name) { reach.carries_on = true }
   reach.left.retain(target => target != block.name)
   reach
+}
+
+// Why a plan should refuse a tree that has no other fault.
+pub fn loop_fault(tree: Block, allow_stops: Bool) -> BadTree? {
+  if allow_stops { return none }
+  :endless_loop(try reach_of(tree).endless.first())
 }

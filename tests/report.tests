@@ -2,7 +2,7 @@ import random
 import ../fewcounters { Block, Plan, arm, choice, do_while, exit, sequence, step, while_loop }
 import ./interpreter { random_run }
 import ./possible { possible_counts }
-import ./trees { TreeSize, all_trees, names_in, random_tree }
+import ./trees { TreeSize, measurable_trees, names_in, measurable_tree }
 
 // A plan that has counters on just these blocks.
 fn counting(tree: Block, blocks: [Str]) -> Plan {
@@ -78,7 +78,7 @@ test "a negative count is exact, even if it comes from counts that are too large
     and count == -3 * i128(most)
 }
 
-// What following the plan's formulas gives for a block.
+// What following the plan's formulas gives for a block, if no run stopped.
 fn implied_count(plan: Plan, readings: [Int], name: Str) -> i128 {
   match plan.source(name) {
     :counter(counter) => readings[counter]
@@ -90,8 +90,9 @@ fn implied_count(plan: Plan, readings: [Int], name: Str) -> i128 {
 
 test "huge readings are rejected for a count that's out of range" (seed: u32, size: TreeSize) {
   var rng = random.new(seed)
-  tree = random_tree(size, edit rng)
-  plan = Plan.new(tree)
+  allow_stops = each(false, true)
+  tree = measurable_tree(size, edit rng, allow_stops: allow_stops)
+  plan = Plan.new(tree, allow_stops)
   readings = plan.counters().map(_ => [0, 1, Int.max_value()][rng.below(3)])
   implied = Map.of(names_in(tree), name => (name, implied_count(plan, readings, name)))
   if implied.any((_, count) => count < 0) {
@@ -136,7 +137,7 @@ pub fn times_started(names: [Text], started: [Text]) -> Int {
 
 test "every count and formula agrees with a counter on each block" (seed: u32, size: TreeSize) {
   var rng = random.new(seed), started = List<Text>()
-  tree = random_tree(size, edit rng)
+  tree = measurable_tree(size, edit rng)
   for _ in 0..rng.below(12) {
     if random_run(tree, edit rng) is some(completed) { started += completed }
   }
@@ -182,10 +183,10 @@ fn check_accepted_readings(tree: Block, limit: Int) {
 }
 
 test "in every small tree, readings are accepted just when completed runs could give them" {
-  for tree in all_trees(5) { check_accepted_readings(tree, 3) }
+  for tree in measurable_trees(5) { check_accepted_readings(tree, 3) }
 }
 
 test "the same holds in larger trees" (seed: u32) {
   var rng = random.new(seed)
-  check_accepted_readings(random_tree(6 + rng.below(7), edit rng), 2)
+  check_accepted_readings(measurable_tree(6 + rng.below(7), edit rng), 2)
 }

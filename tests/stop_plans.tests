@@ -7,6 +7,7 @@ import ../fewcounters {
 import ./deduction { RunSpace }
 import ./expectation { expected_starts }
 import ./plan { check_counters }
+import ./reach { loop_fault }
 import ./trees { Spread, TreeSize, all_trees, names_in, random_tree }
 
 pub fn request() -> Block {
@@ -45,7 +46,6 @@ test "stops cost no counters" {
 }
 
 test "an endless loop gets counters, but none that the stops would give" {
-  expect Plan.new(server()).counters().is_empty()
   expect counters(server()) == ["get", "put"]
   expect counters(watcher()) == ["once", "poll"]
 }
@@ -93,8 +93,7 @@ fn check_plans(tree: Block, edit rng: Rng) {
     expect (guessed.source(name) is :impossible) == not space.includes(name)
   }
 
-  completed = RunSpace.of(tree)
-  if names.all(name => completed.includes(name) == space.includes(name)) {
+  if loop_fault(tree, false) is none {
     expect guessed.counters() == Plan.new(tree).counters()
     expect told.counters() == Plan.from_expected(tree, name => costs[name]).counters()
   }

@@ -2,6 +2,7 @@
 
 import random { Rng }
 import ../fewcounters { Block, arm, choice, do_while, exit, forever, sequence, step, while_loop }
+import ./reach { loop_fault }
 
 pub type TreeSize = Int where 1 <= it <= 30
 
@@ -10,6 +11,24 @@ pub type Spread = Int where 0 <= it <= 9
 
 pub fn random_tree(size: Int, edit rng: Rng, spread: Spread = 0) -> Block {
   grow("b", size, spread, [], edit rng, (options, edit dice) => dice.below(options))
+}
+
+// A random tree that a plan should accept.
+pub fn measurable_tree(
+  size: Int,
+  edit rng: Rng,
+  spread: Spread = 0,
+  allow_stops: Bool = false,
+) -> Block {
+  loop {
+    tree = random_tree(size, edit rng, spread)
+    if loop_fault(tree, allow_stops) is none { return tree }
+  }
+}
+
+// Those of `all_trees` that a plan should accept.
+pub fn measurable_trees(max_size: Int, allow_stops: Bool = false) -> List<Block> {
+  all_trees(max_size).filter(tree => loop_fault(tree, allow_stops) is none)
 }
 
 // Every shape of tree that has at most this many blocks, with every target for each exit.
