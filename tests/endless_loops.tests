@@ -94,3 +94,10 @@ test "so are larger trees" (seed: u32, size: TreeSize, allow_stops: Bool) {
     expect fault(tree, allow_stops) == loop_fault(tree, allow_stops)
   }
 }
+
+fn go(take halting: Block) -> Block { choice("go", [arm(9.0, step("work")), arm(1.0, halting)]) }
+
+test "a tree is refused if a run could be stuck where it can't be reported" {
+  expect fault(go(halt())) == :endless_loop("halt")
+  expect fault(go(halt()), allow_stops: true) is not none
+}
