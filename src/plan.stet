@@ -222,9 +222,7 @@ pub fn Plan.source(self, name: Str) -> read Source {
   }
 
   // Nor can any other run start it, even one that never ends.
-  claim if result is :impossible and not @solver.flow.allows_stops() {
-    not can_start(@outline.blocks[root], name)
-  }
+  claim if result is :impossible { not can_start(@outline.blocks[root], name) }
 
   prove every history: History {
     if @allows(history) { @is_true_of(history) }

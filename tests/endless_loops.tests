@@ -65,19 +65,22 @@ test "nor is a loop with no test that has a way out" {
   expect report.count("poll") == 2 and report.count("ready") == 20
 }
 
-fn check_impossible_blocks(tree: Block) {
-  plan = Plan.new(tree) catch _ { return }
+fn check_impossible_blocks(tree: Block, allow_stops: Bool) {
+  plan = Plan.new(tree, allow_stops) catch _ { return }
   expect names_in(tree).filter(name => plan.source(name) is not :impossible)
     == reach_of(tree).started
 }
 
 test "in every small tree that's accepted, a block is impossible just when no run can start it" {
-  for tree in all_trees(5) { check_impossible_blocks(tree) }
+  allow_stops = each(false, true)
+  for tree in all_trees(5) { check_impossible_blocks(tree, allow_stops) }
 }
 
-test "the same holds in larger trees" (seed: u32, size: TreeSize) {
+test "the same holds in larger trees" (seed: u32, size: TreeSize, allow_stops: Bool) {
   var rng = random.new(seed)
-  for _ in 0..20 { check_impossible_blocks(random_tree(size, edit rng)) }
+  for _ in 0..20 {
+    check_impossible_blocks(random_tree(size, edit rng), allow_stops)
+  }
 }
 
 test "every small tree is refused just when a loop can trap a run, and the first is named" {
