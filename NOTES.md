@@ -12,7 +12,7 @@
 6. If two reports are true and the counters weren't reset, I get the period between them, and every block's count is what a counter on it would have gained.
 7. No period has a negative count.
 8. True readings that I give with their names are rejected or give the true counts, whichever of that tree's plans they were taken under.
-9. If my tree is accepted, an ordinary plan only calls a block impossible if no run can ever start it, even one that never ends.
+9. If my tree is accepted, the plan only calls a block impossible if no run can ever start it, even one that never ends.
 
 ## Other rules
 - The user says what's cold by a weight on each arm and the expected passes of each loop, or by an expected count for every block.
@@ -33,7 +33,7 @@
 
 ## Other rules on stopped runs
 - A run is stopped at the innermost block that it has started and not ended: inside a step, at an exit before it jumps, in a choice before any arm starts, or in the test of a `while_loop` or a `do_while`.
-- In a plan that allows stops, a block is impossible only if no run includes it, completed or stopped. No run stops at a sequence or a `forever`, so an endless loop that holds nothing else is still impossible, and so is a sequence that only leads into it.
+- A plan that allows stops refuses a tree if a run can enter a loop with no test in which no run can be stopped, at any depth. The first such loop that's written is named, after any other fault in the tree. A place to stop only counts if a run can get to it.
 - Stops cost no counters, and the guesses inside an endless loop say what's coldest there. If an ordinary plan accepts the tree too, it has the same counters.
 - The order of the stops doesn't change the counts, and a repeated name adds up.
 - A formula may name every block where a run can stop, since each stopped run is one that didn't get to the end.

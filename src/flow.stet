@@ -71,8 +71,8 @@ pub fn Flow.stops(self) -> List<Size> {
   stops
 }
 
-// The first loop that a run can enter and never leave. While there is one, some blocks that can
-// start have no edge, and would pass for dead code.
+// The first loop that a run can enter and never leave, even by a stop. While there is one, some
+// blocks that can start have no edge, and would pass for dead code.
 pub fn Flow.first_trap(self, outline: Outline) -> Size? {
   for block in 0..@block_count {
     if @is_reachable[before(block)] and @edges[block] is none {
@@ -90,6 +90,10 @@ fn Flow.closed_loops(self, outline: Outline) -> List<Size> {
   for block, node in reverse outline.nodes {
     if not @is_reachable[before(block)] { continue }
     if node.kind is :exit(target) { outermost[block] = outline.number_of(target) }
+    if @allows_stops() and stopping_point(block, node) is some(point) and @is_reachable[point] {
+      outermost[block] = root
+    }
+
     if node.kind is :forever and outermost[block] > block { closed.push(block) }
     if node.parent is some(parent) { outermost[parent] = min(outermost[parent], outermost[block]) }
   }

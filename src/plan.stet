@@ -44,8 +44,8 @@ pub type Plan {
 
 // Places the counters where the tree's weights and passes say that they'll be hit least often. With
 // `allow_stops`, the plan also covers runs that crashed or are still going, so long as its report
-// is told where they stopped. Without it, a tree is refused if a run can enter a loop that none can
-// leave.
+// is told where they stopped. A tree is refused if a run can enter a loop that none can leave, or
+// with `allow_stops`, one in which none can be stopped.
 pub fn Plan.new(tree: Block, allow_stops: Bool = false) -> Plan fails BadTree {
   claim if succeeds { result.is_for(tree, allow_stops) }
 
@@ -91,8 +91,9 @@ fn Plan.place(take outline: Outline, take flow: Flow, expected_counts: [F64]) ->
   proved require has_every_run(flow, outline) and has_no_other_rules(flow, outline)
   claim if succeeds { result.is_coldest(expected_counts) }
 
-  if not flow.allows_stops() and flow.first_trap(outline) is some(trap) {
-    fail :endless_loop(outline.nodes[trap].name)
+  if flow.first_trap(outline) is some(trap) {
+    name = outline.nodes[trap].name
+    fail if flow.allows_stops() { BadTree.nowhere_to_stop(name) } else { :endless_loop(name) }
   }
 
   counted = placement.coldest_blocks(flow, expected_counts)

@@ -83,6 +83,7 @@ pub type BadTree =
   | choice_without_arms(Text)
   | stray_exit(Text, Text)  // The exit, and a target that doesn't enclose it.
   | endless_loop(Text)      // A run can enter it and none can leave, and stops aren't allowed.
+  | nowhere_to_stop(Text)   // A run can enter this loop, and none can be stopped in it.
 
 BadTree is Shown {
   fn text(self) -> Text {
@@ -91,6 +92,7 @@ BadTree is Shown {
       :choice_without_arms(name) => "the choice \"{name}\" has no arms"
       :stray_exit(name, target) => "the exit \"{name}\" isn't inside a block named \"{target}\""
       :endless_loop(name) => "no run can leave the loop \"{name}\", so allow stops"
+      :nowhere_to_stop(name) => "no run can be stopped in the loop \"{name}\", so put a step in it"
     }
   }
 }

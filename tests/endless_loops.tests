@@ -1,7 +1,9 @@
 // Trees with a loop that a run can enter and never leave.
 
 import random
-import ../fewcounters { BadTree, Block, Plan, arm, choice, exit, forever, sequence, step, stop }
+import ../fewcounters {
+  BadTree, Block, Plan, arm, choice, do_while, exit, forever, sequence, step, stop,
+}
 import ./reach { loop_fault, reach_of }
 import ./stop_plans { server }
 import ./trees { TreeSize, all_trees, names_in, random_tree }
@@ -65,6 +67,33 @@ test "nor is a loop with no test that has a way out" {
   expect report.count("poll") == 2 and report.count("ready") == 20
 }
 
+fn go(take halting: Block) -> Block { choice("go", [arm(9.0, step("work")), arm(1.0, halting)]) }
+
+test "a tree is refused if a run could be stuck where it can't be reported" {
+  expect fault(go(halt())) == :endless_loop("halt")
+  expect fault(go(halt()), allow_stops: true) is some(problem)
+    and "{problem}" == `no run can be stopped in the loop "halt", so put a step in it`
+}
+
+test "with a step in the loop, such a run can be reported" {
+  tree = go(forever("halt", step("spin")))
+  expect fault(tree) == :endless_loop("halt")
+
+  plan = Plan.new(tree, allow_stops: true)
+  report = plan.report([9, 50], [stop("spin", 1)])
+  expect plan.counters() == ["work", "spin"]
+  expect report.count("go") == 10 and report.count("halt") == 1
+}
+
+test "a place to stop only counts if a run can get to it" {
+  expect fault(forever("serve", sequence("turn", [step("wait"), halt()])), true)
+    == :nowhere_to_stop("halt")
+
+  body = each(sequence("turn", [halt(), step("late")]), do_while("retry", halt()))
+  expect fault(forever("serve", body), true) == :nowhere_to_stop("serve")
+  expect fault(forever("serve", do_while("retry", sequence("nothing", []))), true) is none
+}
+
 fn check_impossible_blocks(tree: Block, allow_stops: Bool) {
   plan = Plan.new(tree, allow_stops) catch _ { return }
   expect names_in(tree).filter(name => plan.source(name) is not :impossible)
@@ -96,11 +125,4 @@ test "so are larger trees" (seed: u32, size: TreeSize, allow_stops: Bool) {
     tree = random_tree(size, edit rng)
     expect fault(tree, allow_stops) == loop_fault(tree, allow_stops)
   }
-}
-
-fn go(take halting: Block) -> Block { choice("go", [arm(9.0, step("work")), arm(1.0, halting)]) }
-
-test "a tree is refused if a run could be stuck where it can't be reported" {
-  expect fault(go(halt())) == :endless_loop("halt")
-  expect fault(go(halt()), allow_stops: true) is not none
 }

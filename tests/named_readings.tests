@@ -6,7 +6,7 @@ import ../fewcounters { Block, Plan, Reading, Stop, arm, choice, reading, sequen
 import ./interpreter { random_run_or_stop }
 import ./reach { loop_fault }
 import ./report { times_started }
-import ./trees { TreeSize, measurable_tree, names_in, random_tree }
+import ./trees { TreeSize, measurable_tree, names_in }
 
 // The weights of "a" and "c" are given, and the others are 1.
 fn two_choices(a_weight: F64, c_weight: F64) -> Block {
@@ -94,7 +94,7 @@ test "true readings are rejected or give the true counts, whichever plan they we
   size: TreeSize,
 ) {
   var rng = random.new(seed)
-  tree = random_tree(size, edit rng)
+  tree = measurable_tree(size, edit rng, allow_stops: true)
   for _ in 0..10 {
     traces = List
       .filled_by(rng.below(8), _ => random_run_or_stop(tree, edit rng))

@@ -8,7 +8,7 @@ import ./periods { gains_in, requests }
 import ./reach { loop_fault }
 import ./stop_plans { request }
 import ./stop_reports { report_on }
-import ./trees { TreeSize, all_trees, names_in, random_tree }
+import ./trees { TreeSize, measurable_trees, names_in, measurable_tree }
 
 // The tree `request`, with any of these changed.
 fn request_with(hit_weight: F64 = 9.0, target: Str = "request", last: Str = "reply") -> Block {
@@ -104,7 +104,7 @@ test "a loop's guess may differ too" {
 }
 
 test "no two small trees pass for each other" {
-  reports = all_trees(3).map(blank_report)
+  reports = measurable_trees(3, allow_stops: true).map(blank_report)
   for first, earlier in reports {
     for second, later in reports {
       expect refusal(earlier, later)
@@ -118,7 +118,7 @@ test "any two reports on a tree give a period or the first fault, however large 
   size: TreeSize,
 ) {
   var rng = random.new(seed), reports = List<Report>()
-  tree = random_tree(size, edit rng)
+  tree = measurable_tree(size, edit rng, allow_stops: true)
   names = names_in(tree)
   plan = Plan.new(tree, allow_stops: true)
   numbers = [0, 0, 1, 2, Int.max_value()]

@@ -6,7 +6,7 @@ import ./annotated { check_same_shape }
 import ./interpreter { Trace, run_for }
 import ./reach { loop_fault }
 import ./report { times_started }
-import ./trees { TreeSize, names_in, random_tree }
+import ./trees { TreeSize, names_in, measurable_tree }
 
 // A true report on these runs. Its plan has random counters, and may be an ordinary one if they
 // all completed and the tree has no endless loop.
@@ -27,7 +27,7 @@ fn outermost_idle(block: Block, started: [Text]) -> List<Text> {
 
 test "a period shows just what happened between two true reports" (seed: u32, size: TreeSize) {
   var rng = random.new(seed)
-  tree = random_tree(size, edit rng)
+  tree = measurable_tree(size, edit rng, allow_stops: true)
   for _ in 0..10 {
     var earlier = List<Trace>(), later = List<Trace>(), started = List<Text>(), completed = 0
     for _ in 0..rng.below(5) {

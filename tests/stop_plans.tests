@@ -8,7 +8,7 @@ import ./deduction { RunSpace }
 import ./expectation { expected_starts }
 import ./plan { check_counters }
 import ./reach { loop_fault }
-import ./trees { Spread, TreeSize, all_trees, names_in, random_tree }
+import ./trees { Spread, TreeSize, measurable_trees, names_in, measurable_tree }
 
 pub fn request() -> Block {
   sequence("request", [
@@ -101,7 +101,7 @@ fn check_plans(tree: Block, edit rng: Rng) {
 
 test "in every small tree, the counters are the coldest that give every count with the stops" {
   var rng = random.new(1)
-  for tree in all_trees(5) { check_plans(tree, edit rng) }
+  for tree in measurable_trees(5, allow_stops: true) { check_plans(tree, edit rng) }
 }
 
 test "the same holds in larger trees, however lopsided the guesses are" (
@@ -110,5 +110,5 @@ test "the same holds in larger trees, however lopsided the guesses are" (
   spread: Spread,
 ) {
   var rng = random.new(seed)
-  check_plans(random_tree(size, edit rng, spread), edit rng)
+  check_plans(measurable_tree(size, edit rng, spread, allow_stops: true), edit rng)
 }

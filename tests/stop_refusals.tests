@@ -6,7 +6,7 @@ import ./possible { possible_counts }
 import ./report { all_readings }
 import ./stop_plans { job, leaving_at_once, request, retry, server }
 import ./stop_reports { report_on }
-import ./trees { TreeSize, all_trees, names_in, random_tree }
+import ./trees { TreeSize, measurable_trees, names_in, measurable_tree }
 
 // The readings are of "deny", "hit" and "miss".
 fn stops_refusal(stops: [Stop]) -> Text {
@@ -104,13 +104,13 @@ fn check_accepted_stops(tree: Block, limit: Int) {
 
 test "in every small tree, readings and stops are accepted just when runs could give them" {
   set_time_limit(120s)
-  for tree in all_trees(5) { check_accepted_stops(tree, 2) }
+  for tree in measurable_trees(5, allow_stops: true) { check_accepted_stops(tree, 2) }
 }
 
 test "the same holds in larger trees" (seed: u32) {
   set_time_limit(120s)
   var rng = random.new(seed)
-  check_accepted_stops(random_tree(6 + rng.below(3), edit rng), 2)
+  check_accepted_stops(measurable_tree(6 + rng.below(3), edit rng, allow_stops: true), 2)
 }
 
 test "huge readings and stops never panic, and any report on them adds up" (
@@ -118,7 +118,7 @@ test "huge readings and stops never panic, and any report on them adds up" (
   size: TreeSize,
 ) {
   var rng = random.new(seed)
-  tree = random_tree(size, edit rng)
+  tree = measurable_tree(size, edit rng, allow_stops: true)
   plan = Plan.new(tree, allow_stops: true)
   names = names_in(tree)
   numbers = [0, 0, 1, most - 1, most]

@@ -5,7 +5,7 @@ import ../fewcounters { Block, Plan, Report, Stop, stop }
 import ./interpreter { random_run_or_stop }
 import ./report { outermost_missing, times_started }
 import ./stop_plans { job, leaving_at_once, request, retry, server, watcher }
-import ./trees { TreeSize, names_in, random_tree }
+import ./trees { TreeSize, names_in, measurable_tree }
 
 pub fn report_on(tree: Block, readings: [Int], stops: [Stop]) -> Report {
   Plan.new(tree, allow_stops: true).report(readings, stops)
@@ -78,7 +78,7 @@ test "with true stops, every count and formula agrees with a counter on each blo
   size: TreeSize,
 ) {
   var rng = random.new(seed), started = List<Text>(), stopped = List<Text>(), completed = 0
-  tree = random_tree(size, edit rng)
+  tree = measurable_tree(size, edit rng, allow_stops: true)
   for _ in 0..rng.below(12) {
     trace = random_run_or_stop(tree, edit rng) else continue
     started += trace.started
