@@ -22,3 +22,4 @@ import ./src/run_counts {
 import ./src/run_walks { number }
 import ./src/runs { History, can_start, cannot_be_deduced }
 import ./src/solver { Equation, Solver, is_known }
+import ./src/starts { has_every_start, marks_every_start }

@@ -10,6 +10,8 @@ import ./control { is_move, is_move_within, is_stop_move, links_are_complete, po
 import ./flow_proofs { has_every_run, runs_are_round_trips }
 import ./independence { detours_free_counts, has_no_other_rules }
 import ./outline { Node, Outline, root }
+import ./runs { can_start }
+import ./starts { has_every_start, marks_every_start, start_is_reached }
 
 pub data Edge { source: Size, target: Size }
 
@@ -28,6 +30,7 @@ pub fn Flow.of(outline: Outline, allow_stops: Bool = false) -> Flow {
   claim result.block_count == outline.nodes.size and result.allows_stops() == allow_stops
   claim has_every_run(result, outline)
   claim has_no_other_rules(result, outline)
+  claim marks_every_start(result, outline)
 
   block_count = outline.nodes.size
   edge_count = if allow_stops { 2 * block_count } else { block_count }
@@ -41,6 +44,12 @@ pub fn Flow.of(outline: Outline, allow_stops: Bool = false) -> Flow {
   links = starts + moves
   proof links_are_complete(outline, allow_stops, starts, moves)
   is_reachable = reached_from(before(root), point_count, links)
+  prove every block, node in outline.nodes {
+    if can_start(outline.blocks[root], node.name) { is_reachable[before(block)] }
+  } by {
+    start_is_reached(outline, links, root, node.name)
+  }
+
   can_end = leading_to(after(root), point_count, links)
   is_live = List.filled_by(point_count, point => is_reachable[point] and can_end[point])
 
@@ -74,6 +83,9 @@ pub fn Flow.stops(self) -> List<Size> {
 // The first loop that a run can enter and never leave, even by a stop. While there is one, some
 // blocks that can start have no edge, and would pass for dead code.
 pub fn Flow.first_trap(self, outline: Outline) -> Size? {
+  proved require @block_count == outline.nodes.size and marks_every_start(self, outline)
+  claim if result is none { has_every_start(self, outline) }
+
   for block in 0..@block_count {
     if @is_reachable[before(block)] and @edges[block] is none {
       return @closed_loops(outline).min() else panic("only a loop can keep a run from its end")

@@ -32,6 +32,7 @@ pub type Plan {
   sources: List<Source>,
 }
   claim @solver.flow.block_count == @outline.nodes.size and has_every_run(@solver.flow, @outline)
+  claim has_every_start(@solver.flow, @outline)
   claim @solver.counted == and_stops(@solver.flow, @counted)
   claim every block in @counted { block < @outline.nodes.size }
   // The sources say just what the solver does.
@@ -89,6 +90,7 @@ fn Plan.place(take outline: Outline, take flow: Flow, expected_counts: [F64]) ->
     fails BadTree {
   proved require flow.block_count == outline.nodes.size
   proved require has_every_run(flow, outline) and has_no_other_rules(flow, outline)
+  proved require marks_every_start(flow, outline)
   claim if succeeds { result.is_coldest(expected_counts) }
 
   if flow.first_trap(outline) is some(trap) {

@@ -97,7 +97,7 @@ pub proof fn history_walks(outline: Outline, links: [(Int, Int)], runs: [Run]) {
   }
 }
 
-proof fn run_walks(outline: Outline, links: [(Int, Int)], run: Run) {
+pub proof fn run_walks(outline: Outline, links: [(Int, Int)], run: Run) {
   require are_links_of(outline, links), is_run_in(outline, run)
   require has_stops(outline, links) or not run.is_stopped
 
