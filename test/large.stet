@@ -2,7 +2,7 @@
 // their size wouldn't finish, and a recursion would run out of stack.
 
 import fewcounters {
-  Block, Period, Plan, arm, choice, exit, forever, sequence, step, stop, while_loop,
+  Block, Period, Plan, arm, choice, exit, forever, reading, sequence, step, stop, while_loop,
 }
 
 const levels = 100_000
@@ -88,6 +88,38 @@ fn check_period(tree: Block) {
   Console.print("{tree.name}, a period: {Clock.monotonic() - began}")
 }
 
+// Checks that the readings of a run give the same report when they're named, in the opposite order.
+fn check_named(tree: Block) {
+  plan = Plan.new(tree)
+  readings = plan.counters().map(name => reading(name, Int(not name.starts_with("leave"))))
+  bare = plan.report(readings.map(given => given.count))
+
+  began = Clock.monotonic()
+  report = plan.report_named(readings.reversed())
+  Console.print("{tree.name}, named readings: {Clock.monotonic() - began}")
+  if report.never_reached() != bare.never_reached() or report.completed() != 1 {
+    panic("the named readings give another report")
+  }
+}
+
+// Each of the nested loops can be left, but a run that leaves them all is trapped in the last loop.
+fn check_refused(allow_stops: Bool) {
+  var tree = sequence("body", List.filled_by(levels, level => guard(level, "loop {level}")))
+  for level in 0..levels { tree = forever("loop {level}", tree) }
+  tree = sequence("main", [tree, forever("halt", sequence("spin", []))])
+
+  began = Clock.monotonic()
+  _ = Plan.new(tree, allow_stops) catch problem {
+    if problem is not :endless_loop("halt") | :nowhere_to_stop("halt") {
+      panic("the fault is wrong")
+    }
+
+    return Console.print("{problem}: {Clock.monotonic() - began}")
+  }
+
+  panic("an endless loop was accepted")
+}
+
 fn main() {
   check(guards_in_a_row(), levels + 1)
   check(nested_loops(), 2 * levels + 1)
@@ -96,4 +128,7 @@ fn main() {
   check_stopped(forever("serve", guards_in_a_row()), levels + 1)
   check_period(nested_loops())
   check_period(forever("serve", guards_in_a_row()))
+  check_named(nested_loops())
+  check_refused(false)
+  check_refused(true)
 }
