@@ -8,7 +8,7 @@
 2. I never pay for a counter whose reading could be worked out from the other counters and my stops.
 3. The counters are on the paths that I expect to be coldest: no other set that gives every count is expected to be hit less often.
 4. No report has a negative count. Readings and stops that imply one are rejected, and I'm told which block it is.
-5. The parts that are listed as never reached hold every block that didn't run and none that did, and none of them is inside another. In a period, a block ran if its count rose, or that of a block inside it did.
+5. Unless I leave out an unfinished run, the parts that are listed as never reached hold every block that didn't run and none that did, and none of them is inside another. In a period, a block ran if its count rose, or that of a block inside it did.
 6. If two reports are true and the counters weren't reset, I get the period between them, and every block's count is what a counter on it would have gained.
 7. No period has a negative count.
 8. True readings that I give with their names are rejected or give the true counts, whichever of that tree's plans they were taken under.

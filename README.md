@@ -1,6 +1,6 @@
 # fewcounters
 
-A Stet package that counts how often every block of a script or decision flow runs, with counters on only a few of them. Describe the program as a tree, and it puts counters on the paths that you expect to be coldest. It then works out the other counts by adding and subtracting, and lists the parts that were never reached.
+A Stet package that counts how often every block of a script or decision flow runs, with counters on only a few of them. Describe the program as a tree, and it puts counters on the paths that you expect to be coldest. It then works out the other counts by adding and subtracting, and lists the parts that were never reached. Code that ran can be on that list if you leave out runs that crashed or are still going, so [give those as stops](#runs-that-stopped-part-way).
 
 Add it to your project with `stet add PATH_TO_THIS_FOLDER local/fewcounters`.
 
@@ -64,12 +64,12 @@ Weights, passes and repeats are your guesses. They only decide where the counter
 | `report.count(name)` | How many times that block started. |
 | `report.stopped(name)` | How many runs stopped at that block itself. |
 | `report.completed()` | How many runs got to the end. |
-| `report.never_reached()` | The names of the outermost blocks that never started. |
+| `report.never_reached()` | The names of the outermost blocks that never started. **Code that ran can be on this list if unfinished runs are left out.** |
 | `plan.tree()`, `report.tree()` | The tree, with each block's source or count as its `note`. A plan or a report also prints as an indented tree. |
 
 Asking about a name that isn't in the tree panics, so test one from outside with `has(name)` first.
 
-**With an ordinary plan, only read the counters between completed runs.** A run that crashed or is still going makes the derived counts wrong, and that can't always be noticed. If you may have such runs, allow stops.
+**With an ordinary plan, only read the counters between completed runs.** A run that crashed or is still going makes the derived counts wrong, and that can't always be noticed. If every run crashes in a first step, before it gets to a counter, the readings are all 0 and the whole program is listed as never reached. If you may have such runs, allow stops and give them all.
 
 A tree of 400,000 blocks takes about a second to plan and report on, with or without stops, even when it's 100,000 deep. But its printed text grows with its size times its depth, so walk `tree()` instead of printing one that's thousands deep.
 

@@ -200,7 +200,8 @@ pub fn Report.completed(self) -> Int {
   @counts[root] - @stops.sum()
 }
 
-// The outermost blocks that never started, in the order that they're written.
+// The outermost blocks that never started, in the order that they're written. Code that ran can be
+// among them if unfinished runs were left out.
 pub fn Report.never_reached(self) -> List<Text> {
   claim result == @unreached_parts(@counts.size).map(block => @name_of(block))
 

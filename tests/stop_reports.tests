@@ -1,7 +1,7 @@
 // Reports on runs of which some stopped.
 
 import random
-import ../fewcounters { Block, Plan, Report, Stop, stop }
+import ../fewcounters { Block, Plan, Report, Stop, arm, choice, sequence, step, stop }
 import ./interpreter { random_run_or_stop }
 import ./report { outermost_missing, times_started }
 import ./stop_plans { job, leaving_at_once, request, retry, server, watcher }
@@ -37,6 +37,13 @@ test "a block where a run stopped was reached, and what follows it wasn't" {
   report = report_on(request(), [0, 0, 0], [stop("allow", 1)])
   expect counts_in(report, request()) == [1, 1, 1, 0, 0, 0, 0, 0]
   expect report.never_reached() == ["deny", "cache", "reply"] and report.completed() == 0
+}
+
+test "a step that crashes every run is only seen if the crashes are given as stops" {
+  valid = choice("valid", [arm(9.0, step("save")), arm(1.0, step("skip"))])
+  tree = sequence("job", [step("load"), valid])
+  expect Plan.new(tree, each(false, true)).report([0, 0]).never_reached() == ["job"]
+  expect report_on(tree, [0, 0], [stop("load", 5)]).never_reached() == ["valid"]
 }
 
 test "a run can stop at an exit, or in a choice before any arm" {
