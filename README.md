@@ -52,12 +52,12 @@ Weights, passes and repeats are your guesses. They only decide where the counter
 ## Plans and reports
 | Call | What it gives |
 |-|-|
-| `Plan.new(tree)` | A plan, or the failure `BadTree` for a repeated name, a choice with no arms, or an exit that isn't inside its target. |
+| `Plan.new(tree)` | A plan, or the failure `BadTree` for a repeated name, a choice with no arms, an exit that isn't inside its target, or an [endless loop](#a-servers-loop) that it couldn't measure. |
 | `Plan.from_expected(tree, name => …)` | The same, placed by your own expected count for each block, such as `F64(last_report.count(name))`. |
 | `Plan.new(tree, allow_stops: true)` | A plan that also covers [stopped runs](#runs-that-stopped-part-way). `from_expected` takes this too. |
 | `plan.counters()` | The names of the blocks that have counters, in the order of their readings. |
 | `plan.counter_on(name)` | The number of that block's counter, if it has one. |
-| `plan.source(name)` | Its counter, its formula (such as `cache - miss`), or `:impossible` if no run that the plan allows includes it. |
+| `plan.source(name)` | Its counter, its formula (such as `cache - miss`), or `:impossible` if no run can ever start it. |
 | `plan.report(readings)` | A report, or the failure `BadReadings`, which names the block whose count is impossible. |
 | `plan.report(readings, stops)` | The same, for a plan that allows stops. A bad stop gives a `BadReadings` too. |
 | `plan.report_named(readings)` | The same, from a `reading(name, count)` for each counter, in any order. It takes stops too. Use it for [saved readings](#saving-readings). |
@@ -152,10 +152,10 @@ Console.print("{report}\n{report.completed()} completed")
  985    reply
 995 completed
 ```
-A count is still how often the block started, so a block where a run stopped was reached. Stops cost no counters. If completed runs can include every block that stopped ones can, as here, the counters are the ordinary plan's, so you can use readings that you've already taken.
+A count is still how often the block started, so a block where a run stopped was reached. Stops cost no counters. If an ordinary plan accepts the tree, as here, the counters are that plan's, so you can use readings that you've already taken.
 
 ### A server's loop
-No run of a server completes, so its ordinary plan has no counters. Allow stops, and say where it is now.
+No run of a server completes, so an ordinary plan can't measure it. If a run can enter a `forever` that no run can leave, the tree is refused with `:endless_loop`. Allow stops, and say where the server is now.
 ```stet
 kind = choice("kind", [arm(9.0, step("get")), arm(1.0, step("put"))])
 server = sequence("main", [step("boot"), forever("serve", sequence("turn", [step("wait"), kind]))])
@@ -175,6 +175,8 @@ Console.print("{plan.report([90, 10], [stop("wait", 1)])}")
  10          put
 ```
 Such a plan's formulas may add or subtract the runs that stopped at a block, as in `kind = get + put + stopped(kind)`. A `Formula` has those names in `plus_stopped` and `minus_stopped`, apart from the counts in `plus` and `minus`.
+
+With stops allowed, a tree is refused with `:nowhere_to_stop` if a run can enter a `forever` in which no run can be stopped, such as one of an empty sequence. Put a `step` in it. Both refusals name the first such loop that's written, and come after any other fault in the tree. A loop that no run can enter is no reason to refuse.
 
 ## The period between two reports
 A report covers everything since counting began, so a branch that ran once in spring still looks alive in autumn. To see what ran this week, take the period between last week's report and this week's. Say that `plan` is the first example's.
@@ -221,7 +223,6 @@ The proofs are about your own tree and its runs. src/runs.stet says in a page wh
 The proofs have these limits:
 - **They can't tell whether your readings are true.** Your program has to behave as its tree says, and add 1 to a counter each time that its block starts. Bare readings have to go to the plan that they were taken under, and named ones to a plan of the same program. The stops have to list every unfinished run since counting began.
 - **They only cover calls that return.** That `Plan.new`, `plan.report`, `Period.between` and the rest finish without a panic is only tested.
-- They leave out a run that's stuck in an endless loop with nowhere to stop, such as a `forever` of an empty sequence. That loop is called `:impossible` and listed as never reached, so put a `step` in it.
 - They rely on the claims of Stet's `graph` and `big` packages.
 
 **Proved of plans,** for any tree that's accepted:
@@ -230,7 +231,7 @@ The proofs have these limits:
 - No counter could be moved to a colder block. Its reading couldn't be worked out even if every colder block had a counter too. For `Plan.new`, colder means by the package's estimates, which are only tested.
 - `counters`, `counter_on` and `source` agree on which blocks have counters, and on their numbers.
 - Every formula is true of any runs whose counts fit in an Int, and following formulas never leads in a circle. An ordinary plan's formulas have no stops.
-- No run includes a block that's called `:impossible`.
+- No run can start a block that's called `:impossible`, even one that never ends. This is checked as each plan is made, and a tree that would break it is refused. That the right trees are refused is only tested.
 
 **Proved of reports:**
 - True readings and stops are accepted, as long as each count fits in an Int. Every block's count is what a counter on it would have shown, and the numbers of stopped and completed runs are exact.
@@ -250,16 +251,16 @@ The proofs have these limits:
 It's also proved that the `tree()` of a plan, a report or a period has just your tree's blocks, in its shape, each with the note that `source` or `count` gives.
 
 **Only tested:**
-- That a tree is refused just when it has a fault, and that the first fault is named, on random trees.
+- That a tree is refused just when it has a fault, and that the first fault is named, on random trees. Endless loops are also tried in every tree of up to five blocks.
 - That the estimates follow from your guesses. They're compared with a separate model, on random trees with very lopsided guesses. They lose their order beyond the range of a float, as NOTES.md says.
-- That a block is always called `:impossible` if no run includes it, for every tree of up to five blocks and random larger ones.
-- That allowing stops leaves the counters where they were, if it makes no more blocks possible, on the same trees.
+- That a block is always called `:impossible` if no run can start it, for every tree of up to five blocks and random larger ones.
+- That allowing stops leaves the counters where they were, if an ordinary plan accepts the tree, on the same trees.
 - That expecting 0 for the names of a plan's counters and 1 for the rest brings just those counters back, on random trees.
 - That readings which no completed runs could have given are always rejected, for every tree of up to five blocks and counts of up to three, and for random trees of up to twelve and counts of up to two.
 - That the same goes for readings with stops, for every tree of up to five blocks and random trees of up to eight, with counts of up to two and up to three stopped runs. Huge readings and stops are tested not to panic, on random trees.
 - Which block is named when readings are rejected for a loop, for too many stops or for a stop that no run can reach, or when several counts are out of range.
 - That no pair of reports makes `Period.between` panic, on random trees with huge readings and stops, and on every pair of trees of up to three blocks.
 - The printed plans, reports and periods, and the message of each failure.
-- That planning, reporting and taking a period finish, and don't run out of stack, on trees of 400,000 blocks.
+- That planning, refusing, reporting and taking a period finish, and don't run out of stack, on trees of 400,000 blocks.
 
 The tests also check the proofs' idea of a run from outside. Counts and formulas are compared with an interpreter that counts each block and can stop a run, on random trees of up to 30 blocks. So are periods, with runs that carry on from one report to the next. Linear algebra on real runs shows that the counters are enough, that none is spare, and that no other set has a smaller total of expected hits, with and without stops, for every tree of up to five blocks and random larger ones.
