@@ -1,7 +1,7 @@
 # Notes
 
 ## Open questions about the spec
-- **Should a period list a block as never reached if its count didn't rise, but a count inside it did?** That happens when a run is still going at the earlier report. In a server's week, `main` and its loop start 0 times, while they serve every request. The ticket on periods asks for "the outermost blocks whose counts didn't rise", which would list `main`, and so call the whole server dead. That breaks rule 5, so the rule is kept: such a block has a count of 0 but isn't listed, and the outermost parts inside it in which no count rose are. Every other block is listed as the ticket says.
+None.
 
 ## Rules that must always hold
 1. If all my runs completed, or my plan allows stops and I say truly where the others stopped, my readings are accepted, and every block's count is what a counter on that block would have shown.
@@ -49,6 +49,7 @@
 ## Other rules on periods
 - A period counts the starts and the completions that happened in it. So a run that was still going at the earlier report can give a block more starts than the one around it, or the period more completed runs than its root has starts.
 - A block that such a run only stayed in or finished is never reached, if no count in it rose.
+- A block whose count didn't rise isn't listed as never reached if a count inside it did, as with `main` in a server's week. The outermost parts inside it in which no count rose are. The owner has settled this.
 - Faults in a pair of reports are looked for in this order, and no other pair is rejected, even if only a reset could explain it:
   1. The trees differ in a name, a kind of block, an exit's target or their shape, which includes the order of parts and arms.
   2. A count fell. The first such block that's written is named.
