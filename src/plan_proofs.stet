@@ -27,7 +27,6 @@ proof fn solver_is_true(plan: Plan, history: History) {
   claim plan.is_true_of(history)
 
   history_balances(plan.solver.flow, plan.outline, history)
-  history_is_possible(plan.outline, history)
   counts = edge_counts_of(plan.solver.flow, plan.outline, history)
   prove every equation in plan.solver.equations {
     if plan.covers(history) {
@@ -38,7 +37,7 @@ proof fn solver_is_true(plan: Plan, history: History) {
   } by {
     prove equation.block < plan.outline.nodes.size
     totals_by_name(plan, history, equation.plus)
-    totals_by_name(plan, history, equation.minus)
+    totals_by_name(plan, history, equation.minus)  // The same goes for what's subtracted.
     prove equation.holds_for(counts)
   }
 }
@@ -167,8 +166,6 @@ proof fn truth_is_implied(plan: Plan, readings: [Int], stops: [Stop], history: H
   history_is_possible(plan.outline, history)
   edge_counts = edge_counts_of(plan.solver.flow, plan.outline, history)
   prove edge_counts == plan.edge_counts(counts, stops)
-  prove is_balanced(plan.solver.flow, Unbounded { counts: edge_counts }.counts)
-  prove every equation in plan.solver.equations { equation.holds_for(edge_counts) }
   prove plan.solver.explains(edge_counts, plan.given(readings, stops))
   sources_are_equations(plan, readings, stops, counts)
 }
@@ -179,11 +176,6 @@ proof fn true_stops_are_allowed(plan: Plan, stops: [Stop], history: History) {
   claim plan.allows(history)
 
   if not plan.solver.flow.allows_stops() {
-    prove stops.size == 0 by {
-      if stops.size > 0 { prove plan.takes(stops[0]) }
-    }
-
-    prove every runs in stops_of(plan.outline, history) { runs == 0 }
     others_completed(plan.outline, history)
     prove history.runs.count(run => run.is_stopped) == 0
   }

@@ -23,7 +23,6 @@ pub fn Plan.report_named(self, readings: [Reading], stops: [Stop] = []) -> Repor
     }
   } by {
     true_stops_are_allowed(self, stops, history)
-    prove @would_read(@bare(readings), history)
   }
 
   // If the names are right, the answer is the one that the bare readings give.

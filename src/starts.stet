@@ -68,12 +68,8 @@ proof fn child_is_reached(outline: Outline, links: [(Int, Int)], block: Int, pla
     link_leads(links, before(block), point)
   }
 
-  prove if outline.nodes[block].kind is :sequence {
-    (point, before(children[place])) == move_after(block, children, place)
-  }
-
   prove is_move_of(block, outline.nodes[block], (point, before(children[place])))
-  link_leads(links, point, before(children[place]))
+  link_leads(links, point, before(children[place]))  // That move finishes the route.
   leads_on(links, before(block), point, before(children[place]))
 }
 
@@ -87,7 +83,6 @@ proof fn end_is_reached(outline: Outline, links: [(Int, Int)], block: Int) {
       leads_to(links, before(block), after(block))
     }
   } by {
-    prove is_run_in(outline, run) by { unfold is_run_in(outline, run) }
     run_walks(outline, links, run)
   }
 }
