@@ -5,7 +5,7 @@ pub module
 part src/tree, src/plan, src/stops, src/report, src/readings, src/period, src/annotated
 part src/plan_proofs, src/unreached_proofs
 
-import ./src/balance { Unbounded, and_stops, is_balanced, source_of, stop_edges, total }
+import ./src/balance { Unbounded, and_stops, source_of, stop_edges, total }
 import ./src/completions { others_completed }
 import ./src/consistency
 import ./src/estimate
