@@ -1,7 +1,7 @@
 import random
 import ../fewcounters { Annotated, Block, Plan, arm, choice, exit, sequence, step }
-import ./interpreter { random_run }
-import ./trees { TreeSize, measurable_tree }
+import ./models/interpreter { random_run }
+import ./helpers/trees { TreeSize, measurable_tree }
 
 fn sign_in() -> Block {
   refuse = sequence("refuse", [exit("return", "sign_in"), step("log")])

@@ -3,10 +3,10 @@
 import json { Json }
 import random { Rng }
 import ../fewcounters { Block, Plan, Reading, Stop, arm, choice, reading, sequence, step, stop }
-import ./interpreter { random_run_or_stop }
-import ./reach { loop_fault }
+import ./models/interpreter { random_run_or_stop }
+import ./models/reach { loop_fault }
 import ./report { times_started }
-import ./trees { TreeSize, measurable_tree, names_in }
+import ./helpers/trees { TreeSize, measurable_tree, names_in }
 
 // The weights of "a" and "c" are given, and the others are 1.
 fn two_choices(a_weight: F64, c_weight: F64) -> Block {

@@ -5,10 +5,10 @@ import ../fewcounters {
   Block, Period, Plan, Report, arm, choice, do_while, exit, sequence, step, stop, while_loop,
 }
 import ./periods { gains_in, requests }
-import ./reach { loop_fault }
+import ./models/reach { loop_fault }
 import ./stop_plans { request }
 import ./stop_reports { report_on }
-import ./trees { TreeSize, measurable_trees, names_in, measurable_tree }
+import ./helpers/trees { TreeSize, measurable_trees, names_in, measurable_tree }
 
 // The tree `request`, with any of these changed.
 fn request_with(hit_weight: F64 = 9.0, target: Str = "request", last: Str = "reply") -> Block {

@@ -3,10 +3,10 @@
 import random { Rng }
 import ../fewcounters { Block, Period, Plan, Report, stop }
 import ./annotated { check_same_shape }
-import ./interpreter { Trace, run_for }
-import ./reach { loop_fault }
+import ./models/interpreter { Trace, run_for }
+import ./models/reach { loop_fault }
 import ./report { times_started }
-import ./trees { TreeSize, names_in, measurable_tree }
+import ./helpers/trees { TreeSize, names_in, measurable_tree }
 
 // A true report on these runs. Its plan has random counters, and may be an ordinary one if they
 // all completed and the tree has no endless loop.

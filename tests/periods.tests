@@ -3,7 +3,7 @@
 import ../fewcounters { Block, Period, Plan, Report, stop }
 import ./stop_plans { request, server }
 import ./stop_reports { report_on }
-import ./trees { names_in }
+import ./helpers/trees { names_in }
 
 // An ordinary plan's report on `request`. The readings are of "deny", "hit" and "miss".
 pub fn requests(readings: [Int]) -> Report { Plan.new(request()).report(readings) }

@@ -4,7 +4,7 @@ import random { Rng }
 import ../fewcounters {
   BadTree, Block, Plan, arm, choice, do_while, exit, sequence, step, while_loop,
 }
-import ./trees { TreeSize }
+import ./helpers/trees { TreeSize }
 
 fn tree_refusal(tree: Block) -> Text {
   _ = Plan.new(tree) catch problem { return "{problem}" }

@@ -1,8 +1,8 @@
 import random
 import ../fewcounters { Block, Plan, arm, choice, do_while, exit, sequence, step, while_loop }
-import ./interpreter { random_run }
-import ./possible { possible_counts }
-import ./trees { TreeSize, measurable_trees, names_in, measurable_tree }
+import ./models/interpreter { random_run }
+import ./models/possible { possible_counts }
+import ./helpers/trees { TreeSize, measurable_trees, names_in, measurable_tree }
 
 // A plan that has counters on just these blocks.
 fn counting(tree: Block, blocks: [Str]) -> Plan {

@@ -4,11 +4,11 @@ import random { Rng }
 import ../fewcounters {
   Block, Formula, Plan, arm, choice, do_while, exit, forever, sequence, step, while_loop,
 }
-import ./deduction { RunSpace }
-import ./expectation { expected_starts }
+import ./models/deduction { RunSpace }
+import ./models/expectation { expected_starts }
 import ./plan { check_counters }
-import ./reach { loop_fault }
-import ./trees { Spread, TreeSize, measurable_trees, names_in, measurable_tree }
+import ./models/reach { loop_fault }
+import ./helpers/trees { Spread, TreeSize, measurable_trees, names_in, measurable_tree }
 
 pub fn request() -> Block {
   sequence("request", [

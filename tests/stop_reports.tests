@@ -2,10 +2,10 @@
 
 import random
 import ../fewcounters { Block, Plan, Report, Stop, arm, choice, sequence, step, stop }
-import ./interpreter { random_run_or_stop }
+import ./models/interpreter { random_run_or_stop }
 import ./report { outermost_missing, times_started }
 import ./stop_plans { job, leaving_at_once, request, retry, server, watcher }
-import ./trees { TreeSize, names_in, measurable_tree }
+import ./helpers/trees { TreeSize, names_in, measurable_tree }
 
 pub fn report_on(tree: Block, readings: [Int], stops: [Stop]) -> Report {
   Plan.new(tree, allow_stops: true).report(readings, stops)

@@ -1,6 +1,6 @@
 // Says what a run can get to, even one that never ends. It knows nothing of graphs.
 
-import ../fewcounters { BadTree, Block }
+import ../../fewcounters { BadTree, Block }
 
 // What can happen once a block has started.
 pub data Reach {

@@ -2,7 +2,7 @@
 // package.
 
 import random { Rng }
-import ../fewcounters { Block }
+import ../../fewcounters { Block }
 
 // The names of the blocks that a run starts, in order, or none if it doesn't complete soon.
 pub fn random_run(tree: Block, edit rng: Rng) -> List<Text>? {

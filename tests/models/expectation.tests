@@ -1,7 +1,7 @@
 // Works out how often each block is expected to start, from the chance of each way that it can end.
 // It's slow, but it never subtracts, so even a tiny chance keeps its precision.
 
-import ../fewcounters { Block }
+import ../../fewcounters { Block }
 
 // How often each block starts in one run. What's inside a loop that can't end is left out, unless
 // you say how many passes to count.

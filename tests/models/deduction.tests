@@ -1,8 +1,8 @@
 // Says which counts can be deduced from which, by plain linear algebra on a tree's real runs. It
 // knows nothing of graphs or spanning trees.
 
-import ../fewcounters { Block }
-import ./trees { names_in }
+import ../../fewcounters { Block }
+import ../helpers/trees { names_in }
 
 // Runs, enough that the counts and stops of any other are a linear combination of theirs.
 pub type RunSpace { names: List<Text>, runs: List<Run> }

@@ -1,7 +1,7 @@
 // Lists all the counts that runs can give, up to a limit, by trying every way to run.
 
-import ../fewcounters { Block }
-import ./trees { names_in }
+import ../../fewcounters { Block }
+import ../helpers/trees { names_in }
 
 // Each list has a count for each block, in the order that they're written. If stops are allowed,
 // those are followed by the runs that stopped at each.

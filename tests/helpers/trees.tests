@@ -1,8 +1,8 @@
 // Makes trees for the tests.
 
 import random { Rng }
-import ../fewcounters { Block, arm, choice, do_while, exit, forever, sequence, step, while_loop }
-import ./reach { loop_fault }
+import ../../fewcounters { Block, arm, choice, do_while, exit, forever, sequence, step, while_loop }
+import ../models/reach { loop_fault }
 
 pub type TreeSize = Int where 1 <= it <= 30
 
