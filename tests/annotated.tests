@@ -1,7 +1,8 @@
 import random
-import ../fewcounters { Annotated, Block, Plan, arm, choice, exit, sequence, step }
-import ./models/interpreter { random_run }
+import ../fewcounters { Block, Plan, arm, choice, exit, sequence, step }
+import ./helpers/answers { check_same_shape }
 import ./helpers/trees { TreeSize, measurable_tree }
+import ./models/interpreter { random_run }
 
 fn sign_in() -> Block {
   refuse = sequence("refuse", [exit("return", "sign_in"), step("log")])
@@ -33,17 +34,6 @@ test "a report prints each block's count, and marks the outermost that weren't r
       0        log
     120    greet
     """
-}
-
-pub fn check_same_shape<Note: Owned + Equal>(
-  annotated: Annotated<Note>,
-  block: Block,
-  note_on: fn(Str) -> Note,
-) {
-  expect annotated.name == block.name and annotated.kind == block.kind
-  expect annotated.note == note_on(block.name)
-  expect annotated.children.size == block.children.size
-  for at, child in block.children { check_same_shape(annotated.children[at], child, note_on) }
 }
 
 test "an annotated tree is the user's own, with the right note on each block" (

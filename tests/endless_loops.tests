@@ -4,9 +4,9 @@ import random
 import ../fewcounters {
   BadTree, Block, Plan, arm, choice, do_while, exit, forever, sequence, step, stop,
 }
-import ./models/reach { loop_fault, reach_of }
-import ./stop_plans { server }
+import ./helpers/examples { server }
 import ./helpers/trees { TreeSize, all_trees, names_in, random_tree }
+import ./models/reach { loop_fault, reach_of }
 
 fn mode() -> Block {
   choice("mode", [arm(1.0, step("help")), arm(99.0, server())])

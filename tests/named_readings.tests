@@ -1,23 +1,12 @@
 // Readings that carry the names of their counters' blocks.
 
 import json { Json }
-import random { Rng }
-import ../fewcounters { Block, Plan, Reading, Stop, arm, choice, reading, sequence, step, stop }
-import ./models/interpreter { random_run_or_stop }
-import ./models/reach { loop_fault }
-import ./report { times_started }
+import random
+import ../fewcounters { Plan, Reading, Stop, reading, stop }
+import ./helpers/examples { flow, retuned }
+import ./helpers/plans { counting, random_plan }
 import ./helpers/trees { TreeSize, measurable_tree, names_in }
-
-// The weights of "a" and "c" are given, and the others are 1.
-fn two_choices(a_weight: F64, c_weight: F64) -> Block {
-  sequence("flow", [
-    choice("first", [arm(a_weight, step("a")), arm(1.0, step("b"))]),
-    choice("second", [arm(c_weight, step("c")), arm(1.0, step("d"))]),
-  ])
-}
-
-fn flow() -> Block { two_choices(9.0, 2.0) }
-fn retuned() -> Block { two_choices(2.0, 9.0) }
+import ./models/interpreter { random_run_or_stop, times_started }
 
 // The readings of `flow` after 100 runs, of which 90 went through "a".
 fn saved() -> List<Reading> { [reading("d", 30), reading("b", 10), reading("c", 70)] }
@@ -35,18 +24,13 @@ test "bare readings aren't checked" {
   expect Plan.new(retuned()).report([10, 70, 30]).completed() == 80
 }
 
-fn plan_for(tree: Block, readings: [Reading], allow_stops: Bool = false) -> Plan {
-  names = Set.of(readings.map(given => given.name))
-  Plan.from_expected(tree, name => if names.has(name) { 0.0 } else { 1.0 }, allow_stops)
-}
-
 data Saved { readings: List<Reading> }
 
 Saved is Json
 
 test "the saved names bring their counters back" {
   loaded = json.decode<Saved>(json.encode(Saved { readings: saved() }))
-  plan = plan_for(retuned(), loaded.readings)
+  plan = counting(retuned(), loaded.readings.map(given => given.name).sorted())
   report = plan.report_named(loaded.readings)
   expect plan.counters() == ["b", "c", "d"]
   expect report.completed() == 100 and report.count("a") == 90
@@ -83,12 +67,6 @@ test "a fault in the names comes after a bad stop, and before any in the counts"
   expect refusal([reading("b", -1)], [most, most]) == `there's no reading for the counter on "c"`
 }
 
-// It allows stops if it's told to, or if the tree needs them.
-fn random_plan(tree: Block, allow_stops: Bool, edit rng: Rng) -> Plan {
-  costs = Map.of(names_in(tree), name => (name, rng.float()))
-  Plan.from_expected(tree, name => costs[name], allow_stops or loop_fault(tree, false) is not none)
-}
-
 test "true readings are rejected or give the true counts, whichever plan they were taken under" (
   seed: u32,
   size: TreeSize,
@@ -117,5 +95,5 @@ test "the names of any plan's counters bring just those counters back" (seed: u3
   allow_stops = rng.chance(0.5)
   tree = measurable_tree(size, edit rng, allow_stops: allow_stops)
   counters = random_plan(tree, allow_stops, edit rng).counters()
-  expect plan_for(tree, counters.map(name => reading(name, 0)), allow_stops).counters() == counters
+  expect counting(tree, counters, allow_stops).counters() == counters
 }

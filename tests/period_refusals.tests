@@ -1,23 +1,12 @@
 // Which pairs of reports give a period, and what a user is told about the others.
 
 import random
-import ../fewcounters {
-  Block, Period, Plan, Report, arm, choice, do_while, exit, sequence, step, stop, while_loop,
-}
-import ./periods { gains_in, requests }
+import ../fewcounters { Block, Period, Plan, Report, do_while, sequence, step, stop, while_loop }
+import ./helpers/answers { counts_in }
+import ./helpers/examples { request }
+import ./helpers/plans { report_on, requests }
+import ./helpers/trees { TreeSize, measurable_tree, measurable_trees, names_in }
 import ./models/reach { loop_fault }
-import ./stop_plans { request }
-import ./stop_reports { report_on }
-import ./helpers/trees { TreeSize, measurable_trees, names_in, measurable_tree }
-
-// The tree `request`, with any of these changed.
-fn request_with(hit_weight: F64 = 9.0, target: Str = "request", last: Str = "reply") -> Block {
-  sequence("request", [
-    choice("auth", [arm(99.0, step("allow")), arm(1.0, exit("deny", target))]),
-    choice("cache", [arm(hit_weight, step("hit")), arm(1.0, step("miss"))]),
-    step(last),
-  ])
-}
 
 // The report from before anything has run.
 fn blank_report(tree: Block) -> Report {
@@ -41,9 +30,9 @@ test "the root is named if fewer runs have completed" {
 }
 
 test "the plans may differ in their guesses, and in allowing stops" {
-  later = report_on(request_with(hit_weight: 1.0), [10, 1330, 160], [])
+  later = report_on(request(hit_weight: 1.0), [10, 1330, 160], [])
   period = Period.between(requests([10, 880, 110]), later)
-  expect gains_in(period, request()) == [500, 500, 500, 0, 500, 450, 50, 500]
+  expect counts_in(period, request()) == [500, 500, 500, 0, 500, 450, 50, 500]
   expect period.completed() == 500 and period.never_reached() == ["deny"]
   expect "{period}" == "{Period.between(requests([10, 880, 110]), requests([10, 1330, 160]))}"
   expect period.tree().children[1].kind == :choice([1.0, 1.0])
@@ -54,15 +43,15 @@ test "the plans may have different counters" {
   expect plan.counters() == ["request", "allow", "miss"]
 
   period = Period.between(requests([10, 880, 110]), plan.report([1500, 1490, 160]))
-  expect gains_in(period, request()) == [500, 500, 500, 0, 500, 450, 50, 500]
+  expect counts_in(period, request()) == [500, 500, 500, 0, 500, 450, 50, 500]
 }
 
 test "trees that differ in a name or an exit's target are rejected" {
-  renamed = Plan.new(request_with(last: "answer")).report([10, 1330, 160])
+  renamed = Plan.new(request(last: "answer")).report([10, 1330, 160])
   expect Period.between(requests([10, 880, 110]), renamed) fails :different_trees
   expect Period.between(
     blank_report(request()),
-    blank_report(request_with(target: "auth")),
+    blank_report(request(target: "auth")),
   ) fails :different_trees
 }
 
@@ -86,7 +75,7 @@ fn refusal(earlier: Report, later: Report) -> Text {
 test "different trees are named first, then a count that fell, then the completed runs" {
   // Fewer runs have completed in each of the later reports, and in two there are fewer hits.
   earlier = requests([0, 5, 0])
-  expect refusal(earlier, report_on(request_with(last: "answer"), [0, 4, 1], [stop("miss", 1)]))
+  expect refusal(earlier, report_on(request(last: "answer"), [0, 4, 1], [stop("miss", 1)]))
     == "the reports are for different trees"
   expect refusal(earlier, report_on(request(), [0, 4, 1], [stop("miss", 1)]))
     == `the count of "hit" is lower in the later report`
@@ -137,7 +126,7 @@ test "any two reports on a tree give a period or the first fault, however large 
         expect Period.between(earlier, later) fails :completed_fell(name) and name == tree.name
       } else {
         period = Period.between(earlier, later)
-        expect gains_in(period, tree) == names.map(name => later.count(name) - earlier.count(name))
+        expect counts_in(period, tree) == names.map(name => later.count(name) - earlier.count(name))
         expect period.completed() == later.completed() - earlier.completed()
       }
     }

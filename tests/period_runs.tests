@@ -1,28 +1,19 @@
 // Periods of random runs, some of which are under way at either report.
 
 import random { Rng }
-import ../fewcounters { Block, Period, Plan, Report, stop }
-import ./annotated { check_same_shape }
-import ./models/interpreter { Trace, run_for }
-import ./models/reach { loop_fault }
-import ./report { times_started }
-import ./helpers/trees { TreeSize, names_in, measurable_tree }
+import ../fewcounters { Block, Period, Report, stop }
+import ./helpers/answers { check_same_shape }
+import ./helpers/plans { random_plan }
+import ./helpers/trees { TreeSize, measurable_tree, names_in }
+import ./models/interpreter { Trace, outermost_idle, run_for, times_started }
 
 // A true report on these runs. Its plan has random counters, and may be an ordinary one if they
 // all completed and the tree has no endless loop.
 fn true_report(tree: Block, traces: [Trace], edit rng: Rng) -> Report {
   stops = traces.filter_map(trace => trace.stopped_at).map(name => stop(name, 1))
-  guesses = Map.of(names_in(tree), name => (name, rng.float()))
-  needs_stops = stops.size > 0 or loop_fault(tree, false) is not none
-  plan = Plan.from_expected(tree, name => guesses[name], needs_stops or rng.chance(0.5))
+  plan = random_plan(tree, stops.size > 0 or rng.chance(0.5), edit rng)
   started = traces.flat_map(trace => trace.started)
   plan.report(plan.counters().map(name => times_started([name], started)), stops)
-}
-
-// The outermost blocks that neither are nor hold one of those that started.
-fn outermost_idle(block: Block, started: [Text]) -> List<Text> {
-  if not names_in(block).any(name => started.has(name)) { return [block.name] }
-  block.children.flat_map(child => outermost_idle(child, started))
 }
 
 test "a period shows just what happened between two true reports" (seed: u32, size: TreeSize) {

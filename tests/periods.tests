@@ -1,21 +1,13 @@
 // The period between two reports.
 
-import ../fewcounters { Block, Period, Plan, Report, stop }
-import ./stop_plans { request, server }
-import ./stop_reports { report_on }
-import ./helpers/trees { names_in }
-
-// An ordinary plan's report on `request`. The readings are of "deny", "hit" and "miss".
-pub fn requests(readings: [Int]) -> Report { Plan.new(request()).report(readings) }
-
-// The count of each block, in the order that they're written.
-pub fn gains_in(period: Period, tree: Block) -> List<Int> {
-  names_in(tree).map(name => period.count(name))
-}
+import ../fewcounters { Period, stop }
+import ./helpers/answers { counts_in }
+import ./helpers/examples { request, server }
+import ./helpers/plans { report_on, requests }
 
 test "a period's counts are the later ones less the earlier" {
   period = Period.between(requests([10, 880, 110]), requests([10, 1330, 160]))
-  expect gains_in(period, request()) == [500, 500, 500, 0, 500, 450, 50, 500]
+  expect counts_in(period, request()) == [500, 500, 500, 0, 500, 450, 50, 500]
   expect period.completed() == 500 and period.never_reached() == ["deny"]
   expect period.has("deny") and not period.has("delay")
   expect "{period}" == """
@@ -32,13 +24,13 @@ test "a period's counts are the later ones less the earlier" {
 
 test "a period in which every run took an exit" {
   period = Period.between(requests([10, 880, 110]), requests([13, 880, 110]))
-  expect gains_in(period, request()) == [3, 3, 0, 3, 0, 0, 0, 0] and period.completed() == 3
+  expect counts_in(period, request()) == [3, 3, 0, 3, 0, 0, 0, 0] and period.completed() == 3
   expect period.never_reached() == ["allow", "cache", "reply"]
 }
 
 test "nothing ran between a report and itself" {
   period = Period.between(requests([10, 880, 110]), requests([10, 880, 110]))
-  expect gains_in(period, request()) == [0, 0, 0, 0, 0, 0, 0, 0] and period.completed() == 0
+  expect counts_in(period, request()) == [0, 0, 0, 0, 0, 0, 0, 0] and period.completed() == 0
   expect period.never_reached() == ["request"]
 }
 
@@ -51,7 +43,7 @@ test "the period since counting began looks just like the later report" {
 test "runs that had stopped can complete in a period" {
   earlier = report_on(request(), [10, 880, 107], [stop("allow", 3), stop("miss", 2)])
   period = Period.between(earlier, report_on(request(), [12, 970, 117], [stop("allow", 1)]))
-  expect gains_in(period, request()) == [100, 100, 98, 2, 100, 90, 10, 102]
+  expect counts_in(period, request()) == [100, 100, 98, 2, 100, 90, 10, 102]
   expect period.completed() == 104 and period.never_reached().is_empty()
   expect "{period}" == """
     100  request
@@ -73,7 +65,7 @@ test "a period can hold the largest count" {
 test "a server that began before the period isn't listed as never reached" {
   earlier = report_on(server(), [90, 10], [stop("wait", 1)])
   period = Period.between(earlier, report_on(server(), [140, 10], [stop("wait", 1)]))
-  expect gains_in(period, server()) == [0, 0, 0, 50, 50, 50, 50, 0]
+  expect counts_in(period, server()) == [0, 0, 0, 50, 50, 50, 50, 0]
   expect period.never_reached() == ["boot", "put"]
   expect "{period}" == """
      0  main
@@ -91,7 +83,7 @@ test "a block whose count didn't rise is looked into, even inside one whose coun
   // The run that was choosing in "cache" has a hit, and a new one is denied.
   earlier = report_on(request(), [0, 0, 0], [stop("cache", 1)])
   period = Period.between(earlier, requests([1, 1, 0]))
-  expect gains_in(period, request()) == [1, 1, 0, 1, 0, 1, 0, 1]
+  expect counts_in(period, request()) == [1, 1, 0, 1, 0, 1, 0, 1]
   expect period.never_reached() == ["allow", "miss"]
 }
 

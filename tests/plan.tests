@@ -4,9 +4,9 @@ import tasks
 import ../fewcounters {
   Block, Plan, arm, choice, do_while, exit, forever, sequence, step, while_loop,
 }
+import ./helpers/trees { Spread, TreeSize, measurable_tree, measurable_trees, names_in }
 import ./models/deduction { RunSpace }
 import ./models/expectation { expected_starts }
-import ./helpers/trees { Spread, TreeSize, measurable_trees, names_in, measurable_tree }
 
 fn either(name: Str, take first: Block, take second: Block) -> Block {
   choice(name, [arm(1.0, first), arm(1.0, second)])

@@ -1,20 +1,10 @@
 import random
 import ../fewcounters { Block, Plan, arm, choice, do_while, exit, sequence, step, while_loop }
-import ./models/interpreter { random_run }
+import ./helpers/examples { search }
+import ./helpers/plans { counting }
+import ./helpers/trees { TreeSize, measurable_tree, measurable_trees, names_in }
+import ./models/interpreter { outermost_idle, random_run, times_started }
 import ./models/possible { possible_counts }
-import ./helpers/trees { TreeSize, measurable_trees, names_in, measurable_tree }
-
-// A plan that has counters on just these blocks.
-fn counting(tree: Block, blocks: [Str]) -> Plan {
-  plan = Plan.from_expected(tree, name => if blocks.has(name) { 0.0 } else { 1.0 })
-  expect plan.counters().join(" ") == blocks.join(" ")
-  plan
-}
-
-fn search() -> Block {
-  item = choice("item", [arm(9.0, step("skip")), arm(1.0, exit("found", "search"))])
-  sequence("search", [while_loop("scan", item), step("give up")])
-}
 
 test "readings become a count for every block" {
   report = counting(search(), ["search", "skip", "found"]).report([10, 50, 7])
@@ -126,15 +116,6 @@ test "only the outermost parts are listed as never reached" {
   expect plan.report([2, 0, 2]).never_reached() == ["skip", "give up"]
 }
 
-pub fn outermost_missing(block: Block, started: [Text]) -> List<Text> {
-  if not started.has(block.name) { return [block.name] }
-  block.children.flat_map(child => outermost_missing(child, started))
-}
-
-pub fn times_started(names: [Text], started: [Text]) -> Int {
-  names.sum(name => started.count(each_name => each_name == name))
-}
-
 test "every count and formula agrees with a counter on each block" (seed: u32, size: TreeSize) {
   var rng = random.new(seed), started = List<Text>()
   tree = measurable_tree(size, edit rng)
@@ -149,7 +130,7 @@ test "every count and formula agrees with a counter on each block" (seed: u32, s
   }
 
   report = plan.report(readings)
-  expect report.never_reached() == outermost_missing(tree, started)
+  expect report.never_reached() == outermost_idle(tree, started)
   for name in names_in(tree) {
     expect report.count(name) == times_started([name], started)
     expect report.count(name) == match plan.source(name) {

@@ -1,41 +1,13 @@
 // Plans that allow stopped runs.
 
 import random { Rng }
-import ../fewcounters {
-  Block, Formula, Plan, arm, choice, do_while, exit, forever, sequence, step, while_loop,
-}
+import ../fewcounters { Block, Formula, Plan, arm, choice, forever, sequence, step }
+import ./helpers/examples { job, leaving_at_once, request, retry, server, watcher }
+import ./helpers/trees { Spread, TreeSize, measurable_tree, measurable_trees, names_in }
 import ./models/deduction { RunSpace }
 import ./models/expectation { expected_starts }
 import ./plan { check_counters }
 import ./models/reach { loop_fault }
-import ./helpers/trees { Spread, TreeSize, measurable_trees, names_in, measurable_tree }
-
-pub fn request() -> Block {
-  sequence("request", [
-    choice("auth", [arm(99.0, step("allow")), arm(1.0, exit("deny", "request"))]),
-    choice("cache", [arm(9.0, step("hit")), arm(1.0, step("miss"))]),
-    step("reply"),
-  ])
-}
-
-pub fn server() -> Block {
-  kind = choice("kind", [arm(9.0, step("get")), arm(1.0, step("put"))])
-  sequence("main", [step("boot"), forever("serve", sequence("turn", [step("wait"), kind]))])
-}
-
-pub fn watcher() -> Block {
-  choice("mode", [arm(1.0, step("once")), arm(1.0, forever("watch", step("poll")))])
-}
-
-pub fn job() -> Block {
-  sequence("job", [while_loop("scan", step("row"), 10.0), step("save")])
-}
-
-pub fn retry() -> Block { do_while("retry", step("send"), 1.0) }
-
-pub fn leaving_at_once() -> Block {
-  sequence("main", [do_while("once", exit("leave", "main")), step("dead")])
-}
 
 fn counters(tree: Block) -> List<Text> { Plan.new(tree, allow_stops: true).counters() }
 

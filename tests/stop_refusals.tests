@@ -2,11 +2,11 @@
 
 import random
 import ../fewcounters { Block, Plan, Stop, arm, choice, exit, sequence, step, stop, while_loop }
+import ./helpers/examples { job, leaving_at_once, request, retry, server }
+import ./helpers/plans { report_on }
+import ./helpers/trees { TreeSize, measurable_tree, measurable_trees, names_in }
 import ./models/possible { possible_counts }
 import ./report { all_readings }
-import ./stop_plans { job, leaving_at_once, request, retry, server }
-import ./stop_reports { report_on }
-import ./helpers/trees { TreeSize, measurable_trees, names_in, measurable_tree }
 
 // The readings are of "deny", "hit" and "miss".
 fn stops_refusal(stops: [Stop]) -> Text {

@@ -1,20 +1,12 @@
 // Reports on runs of which some stopped.
 
 import random
-import ../fewcounters { Block, Plan, Report, Stop, arm, choice, sequence, step, stop }
-import ./models/interpreter { random_run_or_stop }
-import ./report { outermost_missing, times_started }
-import ./stop_plans { job, leaving_at_once, request, retry, server, watcher }
-import ./helpers/trees { TreeSize, names_in, measurable_tree }
-
-pub fn report_on(tree: Block, readings: [Int], stops: [Stop]) -> Report {
-  Plan.new(tree, allow_stops: true).report(readings, stops)
-}
-
-// The count of each block, in the order that they're written.
-pub fn counts_in(report: Report, tree: Block) -> List<Int> {
-  names_in(tree).map(name => report.count(name))
-}
+import ../fewcounters { Plan, arm, choice, sequence, step, stop }
+import ./helpers/answers { counts_in }
+import ./helpers/examples { job, leaving_at_once, request, retry, server, watcher }
+import ./helpers/plans { report_on }
+import ./helpers/trees { TreeSize, measurable_tree, names_in }
+import ./models/interpreter { outermost_idle, random_run_or_stop, times_started }
 
 test "a report counts the runs that crashed, and marks where" {
   report =
@@ -95,7 +87,7 @@ test "with true stops, every count and formula agrees with a counter on each blo
   plan = Plan.new(tree, allow_stops: true)
   readings = plan.counters().map(name => times_started([name], started))
   report = plan.report(readings, stopped.map(name => stop(name, 1)))
-  expect report.never_reached() == outermost_missing(tree, started)
+  expect report.never_reached() == outermost_idle(tree, started)
   expect report.completed() == completed
   for name in names_in(tree) {
     expect report.count(name) == times_started([name], started)

@@ -3,6 +3,7 @@
 
 import random { Rng }
 import ../../fewcounters { Block }
+import ../helpers/trees { names_in }
 
 // The names of the blocks that a run starts, in order, or none if it doesn't complete soon.
 pub fn random_run(tree: Block, edit rng: Rng) -> List<Text>? {
@@ -73,4 +74,15 @@ fn Trace.may_stop_at(edit self, block: Block) fails Unfinished {
   }
 
   @patience = patience - 1
+}
+
+// How often these blocks are among those that some runs started.
+pub fn times_started(names: [Text], started: [Text]) -> Int {
+  names.sum(name => started.count(each_name => each_name == name))
+}
+
+// The outermost blocks that neither are nor hold one of those that started.
+pub fn outermost_idle(block: Block, started: [Text]) -> List<Text> {
+  if not names_in(block).any(name => started.has(name)) { return [block.name] }
+  block.children.flat_map(child => outermost_idle(child, started))
 }
