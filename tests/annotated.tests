@@ -1,6 +1,7 @@
 import random
 import ../fewcounters { Block, Plan, arm, choice, exit, sequence, step }
 import ./helpers/answers { check_same_shape }
+import ./helpers/examples { job, leaving_at_once }
 import ./helpers/trees { TreeSize, measurable_tree }
 import ./models/interpreter { random_run }
 
@@ -49,4 +50,19 @@ test "an annotated tree is the user's own, with the right note on each block" (
   started = random_run(tree, edit rng) else []
   report = plan.report(plan.counters().map(counter => started.count(name => name == counter)))
   check_same_shape(report.tree(), tree, name => report.count(name))
+}
+
+test "a plan prints the stops in its formulas" {
+  expect "{Plan.new(job(), allow_stops: true)}" == """
+    job  [counter 0]
+      scan = job
+        row  [counter 1]
+      save = job - stopped(scan) - stopped(row)
+    """
+}
+
+test "a block that no run includes is printed as impossible" {
+  plan = Plan.new(leaving_at_once(), allow_stops: true)
+  expect plan.counters().size == 1 and plan.source("dead") == :impossible
+  expect "{plan}".ends_with("dead = 0  [in no run]")
 }

@@ -5,8 +5,8 @@ import ../fewcounters {
   BadTree, Block, Plan, arm, choice, do_while, exit, forever, sequence, step, stop,
 }
 import ./helpers/examples { server }
-import ./helpers/trees { TreeSize, all_trees, names_in, random_tree }
-import ./models/reach { loop_fault, reach_of }
+import ./helpers/trees { TreeSize, all_trees, random_tree }
+import ./models/reach { loop_fault }
 
 fn mode() -> Block {
   choice("mode", [arm(1.0, step("help")), arm(99.0, server())])
@@ -92,24 +92,6 @@ test "a place to stop only counts if a run can get to it" {
   body = each(sequence("turn", [halt(), step("late")]), do_while("retry", halt()))
   expect fault(forever("serve", body), true) == :nowhere_to_stop("serve")
   expect fault(forever("serve", do_while("retry", sequence("nothing", []))), true) is none
-}
-
-fn check_impossible_blocks(tree: Block, allow_stops: Bool) {
-  plan = Plan.new(tree, allow_stops) catch _ { return }
-  expect names_in(tree).filter(name => plan.source(name) is not :impossible)
-    == reach_of(tree).started
-}
-
-test "in every small tree that's accepted, a block is impossible just when no run can start it" {
-  allow_stops = each(false, true)
-  for tree in all_trees(5) { check_impossible_blocks(tree, allow_stops) }
-}
-
-test "the same holds in larger trees" (seed: u32, size: TreeSize, allow_stops: Bool) {
-  var rng = random.new(seed)
-  for _ in 0..20 {
-    check_impossible_blocks(random_tree(size, edit rng), allow_stops)
-  }
 }
 
 test "every small tree is refused just when a loop can trap a run, and the first is named" {

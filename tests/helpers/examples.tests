@@ -47,3 +47,8 @@ fn two_choices(a_weight: F64, c_weight: F64) -> Block {
     choice("second", [arm(c_weight, step("c")), arm(1.0, step("d"))]),
   ])
 }
+
+// A choice whose two arms are equally likely.
+pub fn either(name: Str, take first: Block, take second: Block) -> Block {
+  choice(name, [arm(1.0, first), arm(1.0, second)])
+}
