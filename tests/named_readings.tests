@@ -4,9 +4,9 @@ import json { Json }
 import random
 import ../fewcounters { Plan, Reading, Stop, reading, stop }
 import ./helpers/examples { flow, retuned }
-import ./helpers/plans { counting, random_plan }
+import ./helpers/plans { counting, random_plan, true_stops }
 import ./helpers/trees { TreeSize, measurable_tree, names_in }
-import ./models/interpreter { random_run_or_stop, times_started }
+import ./models/interpreter { random_runs, times_listed }
 
 // The readings of `flow` after 100 runs, of which 90 went through "a".
 fn saved() -> List<Reading> { [reading("d", 30), reading("b", 10), reading("c", 70)] }
@@ -74,19 +74,17 @@ test "true readings are rejected or give the true counts, whichever plan they we
   var rng = random.new(seed)
   tree = measurable_tree(size, edit rng, allow_stops: true)
   for _ in 0..10 {
-    traces = List
-      .filled_by(rng.below(8), _ => random_run_or_stop(tree, edit rng))
-      .filter_map(trace => trace)
+    traces = random_runs(tree, rng.below(8), true, edit rng)
     started = traces.flat_map(trace => trace.started)
-    stops = traces.filter_map(trace => trace.stopped_at).map(name => stop(name, 1))
+    stops = true_stops(traces)
     taken_under = random_plan(tree, stops.size > 0 or rng.chance(0.5), edit rng)
-    var readings = taken_under.counters().map(name => reading(name, times_started([name], started)))
+    var readings = taken_under.counters().map(name => reading(name, times_listed([name], started)))
     rng.shuffle(edit readings)
 
     plan = random_plan(tree, rng.chance(0.5), edit rng)
     report = plan.report_named(readings, stops) catch _ { continue }
     expect report.completed() == traces.size - stops.size
-    for name in names_in(tree) { expect report.count(name) == times_started([name], started) }
+    for name in names_in(tree) { expect report.count(name) == times_listed([name], started) }
   }
 }
 

@@ -1,19 +1,18 @@
 // Periods of random runs, some of which are under way at either report.
 
 import random { Rng }
-import ../fewcounters { Block, Period, Report, stop }
+import ../fewcounters { Block, Period, Report }
 import ./helpers/answers { check_same_shape }
-import ./helpers/plans { random_plan }
+import ./helpers/plans { random_plan, true_readings, true_stops }
 import ./helpers/trees { TreeSize, measurable_tree, names_in }
-import ./models/interpreter { Trace, outermost_idle, run_for, times_started }
+import ./models/interpreter { Trace, outermost_idle, run_for, times_listed }
 
 // A true report on these runs. Its plan has random counters, and may be an ordinary one if they
 // all completed and the tree has no endless loop.
 fn true_report(tree: Block, traces: [Trace], edit rng: Rng) -> Report {
-  stops = traces.filter_map(trace => trace.stopped_at).map(name => stop(name, 1))
+  stops = true_stops(traces)
   plan = random_plan(tree, stops.size > 0 or rng.chance(0.5), edit rng)
-  started = traces.flat_map(trace => trace.started)
-  plan.report(plan.counters().map(name => times_started([name], started)), stops)
+  plan.report(true_readings(plan, traces), stops)
 }
 
 test "a period shows just what happened between two true reports" (seed: u32, size: TreeSize) {
@@ -39,10 +38,10 @@ test "a period shows just what happened between two true reports" (seed: u32, si
     first = true_report(tree, earlier, edit rng)
     second = true_report(tree, later, edit rng)
     period = Period.between(first, second)
-    for name in names_in(tree) { expect period.count(name) == times_started([name], started) }
+    for name in names_in(tree) { expect period.count(name) == times_listed([name], started) }
     expect period.completed() == completed
     expect period.never_reached() == outermost_idle(tree, started)
-    check_same_shape(period.tree(), tree, name => times_started([name], started))
+    check_same_shape(period.tree(), tree, name => times_listed([name], started))
 
     if names_in(tree).first_where(name => started.has(name)) is some(risen) {
       expect Period.between(second, first) fails :count_fell(name) and name == risen

@@ -1,32 +1,8 @@
 import random
-import ../fewcounters { Block, Plan, arm, choice, do_while, exit, sequence, step, while_loop }
+import ../fewcounters { Plan, arm, choice, do_while, exit, sequence, step, while_loop }
 import ./helpers/examples { search }
 import ./helpers/plans { counting }
-import ./helpers/trees { TreeSize, measurable_tree, measurable_trees, names_in }
-import ./models/interpreter { outermost_idle, random_run, times_started }
-import ./models/possible { possible_counts }
-
-test "readings become a count for every block" {
-  report = counting(search(), ["search", "skip", "found"]).report([10, 50, 7])
-  expect names_in(search()).map(name => report.count(name)) == [10, 10, 57, 50, 7, 3]
-  expect report.never_reached().is_empty()
-  expect report.has("scan") and not report.has("scam")
-}
-
-test "a report can correct the guesses for the next plan" {
-  tree = sequence("main", [
-    choice("auth", [arm(1.0, step("allow")), arm(1.0, exit("deny", "main"))]),
-    choice("size", [arm(1.0, step("small")), arm(1.0, step("large"))]),
-    choice("cache", [arm(9.0, step("hit")), arm(1.0, step("miss"))]),
-  ])
-
-  guessed = Plan.new(tree)
-  expect guessed.counters() == ["deny", "small", "large", "miss"]
-
-  last_report = guessed.report([5, 50, 50, 98])
-  corrected = Plan.from_expected(tree, name => F64(last_report.count(name)))
-  expect corrected.counters() == ["deny", "small", "large", "hit"]
-}
+import ./helpers/trees { TreeSize, measurable_tree, names_in }
 
 test "a negative count is rejected, and its block is named" {
   plan = counting(search(), ["search", "skip", "found"])
@@ -107,67 +83,4 @@ test "a loop whose test would have a negative count is named" {
 test "a loop can't make passes without being entered" {
   plan = counting(search(), ["search", "skip", "found"])
   expect plan.report([0, 5, 0]) fails :never_entered("scan")
-}
-
-test "only the outermost parts are listed as never reached" {
-  plan = counting(search(), ["search", "skip", "found"])
-  expect plan.report([0, 0, 0]).never_reached() == ["search"]
-  expect plan.report([2, 0, 0]).never_reached() == ["item"]
-  expect plan.report([2, 0, 2]).never_reached() == ["skip", "give up"]
-}
-
-test "every count and formula agrees with a counter on each block" (seed: u32, size: TreeSize) {
-  var rng = random.new(seed), started = List<Text>()
-  tree = measurable_tree(size, edit rng)
-  for _ in 0..rng.below(12) {
-    if random_run(tree, edit rng) is some(completed) { started += completed }
-  }
-
-  plan = Plan.new(tree)
-  var readings = List.filled(plan.counters().size, 0)
-  for name in started {
-    if plan.counter_on(name) is some(counter) { readings[counter] += 1 }
-  }
-
-  report = plan.report(readings)
-  expect report.never_reached() == outermost_idle(tree, started)
-  for name in names_in(tree) {
-    expect report.count(name) == times_started([name], started)
-    expect report.count(name) == match plan.source(name) {
-      :counter(counter) => readings[counter]
-      :derived(formula) =>
-        times_started(formula.plus, started) - times_started(formula.minus, started)
-      :impossible => 0
-    }
-  }
-}
-
-// Every list of this size whose items are from 0 to `limit`.
-pub fn all_readings(size: Int, limit: Int) -> List<List<Int>> {
-  if size == 0 { return [[]] }
-  all_readings(size - 1, limit)
-    .flat_map(shorter => List.filled_by(limit + 1, last => shorter + [last]))
-}
-
-// Tries all readings that give no count above `limit`.
-fn check_accepted_readings(tree: Block, limit: Int) {
-  plan = Plan.new(tree)
-  names = names_in(tree)
-  var accepted = Set<List<Int>>()
-  for readings in all_readings(plan.counters().size, limit) {
-    report = plan.report(readings) catch _ { continue }
-    counts = names.map(name => report.count(name))
-    if counts.all(count => count <= limit) { accepted.add(counts) }
-  }
-
-  expect accepted == Set.of(possible_counts(tree, limit))
-}
-
-test "in every small tree, readings are accepted just when completed runs could give them" {
-  for tree in measurable_trees(5) { check_accepted_readings(tree, 3) }
-}
-
-test "the same holds in larger trees" (seed: u32) {
-  var rng = random.new(seed)
-  check_accepted_readings(measurable_tree(6 + rng.below(7), edit rng), 2)
 }

@@ -1,12 +1,10 @@
 // What a user is told when their stops are refused.
 
 import random
-import ../fewcounters { Block, Plan, Stop, arm, choice, exit, sequence, step, stop, while_loop }
+import ../fewcounters { Plan, Stop, arm, choice, exit, sequence, step, stop, while_loop }
 import ./helpers/examples { job, leaving_at_once, request, retry, server }
 import ./helpers/plans { report_on }
-import ./helpers/trees { TreeSize, measurable_tree, measurable_trees, names_in }
-import ./models/possible { possible_counts }
-import ./report { all_readings }
+import ./helpers/trees { TreeSize, measurable_tree, names_in }
 
 // The readings are of "deny", "hit" and "miss".
 fn stops_refusal(stops: [Stop]) -> Text {
@@ -76,41 +74,6 @@ test "each run that stops in a loop, or breaks out of it, has to have entered it
   expect report_on(tree, [2, 5, 1, 9], [stop("row", 1)]).completed() == 10
   expect report_on(tree, [2, 5, 1, 9], [stop("row", 2)]) fails :too_many_stops("scan")
   expect report_on(tree, [2, 5, 3, 9], [stop("save", 1)]) fails :too_many_exits("scan")
-}
-
-// Every list that puts at most `limit` runs at these blocks, with a stop for each run.
-fn all_stops(names: [Text], limit: Int) -> List<List<Stop>> {
-  if names.is_empty() or limit == 0 { return [[]] }
-  all_stops(names[1..], limit) + all_stops(names, limit - 1).map(rest => rest + [stop(names[0], 1)])
-}
-
-// Tries all readings that give no count above `limit`, with up to one stop too many for those.
-fn check_accepted_stops(tree: Block, limit: Int) {
-  plan = Plan.new(tree, allow_stops: true)
-  names = names_in(tree)
-  stop_lists = all_stops(names, limit + 1)
-  var accepted = Set<List<Int>>()
-  for readings in all_readings(plan.counters().size, limit) {
-    for stops in stop_lists {
-      report = plan.report(readings, stops) catch _ { continue }
-      counts = names.map(name => report.count(name))
-      stopped = names.map(name => stops.count(given => given.name == name))
-      if counts.all(count => count <= limit) { accepted.add(counts + stopped) }
-    }
-  }
-
-  expect accepted == Set.of(possible_counts(tree, limit, allow_stops: true))
-}
-
-test "in every small tree, readings and stops are accepted just when runs could give them" {
-  set_time_limit(120s)
-  for tree in measurable_trees(5, allow_stops: true) { check_accepted_stops(tree, 2) }
-}
-
-test "the same holds in larger trees" (seed: u32) {
-  set_time_limit(120s)
-  var rng = random.new(seed)
-  check_accepted_stops(measurable_tree(6 + rng.below(3), edit rng, allow_stops: true), 2)
 }
 
 test "huge readings and stops never panic, and any report on them adds up" (

@@ -1,9 +1,10 @@
 // Makes plans and reports for the tests.
 
 import random { Rng }
-import ../../fewcounters { Block, Plan, Report, Stop }
+import ../../fewcounters { Block, Plan, Report, Stop, stop }
 import ./examples { request }
 import ./trees { names_in }
+import ../models/interpreter { Trace, times_listed }
 import ../models/reach { loop_fault }
 
 // A plan that has counters on just these blocks, which are in the order that they're written.
@@ -26,3 +27,14 @@ pub fn report_on(tree: Block, readings: [Int], stops: [Stop]) -> Report {
 
 // An ordinary plan's report on `request`. The readings are of "deny", "hit" and "miss".
 pub fn requests(readings: [Int]) -> Report { Plan.new(request()).report(readings) }
+
+// What the plan's counters would show after these runs.
+pub fn true_readings(plan: Plan, traces: [Trace]) -> List<Int> {
+  started = traces.flat_map(trace => trace.started)
+  plan.counters().map(name => times_listed([name], started))
+}
+
+// A stop for each of these runs that didn't complete.
+pub fn true_stops(traces: [Trace]) -> List<Stop> {
+  traces.filter_map(trace => trace.stopped_at).map(name => stop(name, 1))
+}

@@ -22,7 +22,23 @@ pub fn random_run_or_stop(tree: Block, edit rng: Rng) -> Trace? {
   run_for(tree, patience, edit rng)
 }
 
-// The same, for this long. With the same dice and more patience, it's the same run at a later time.
+// Tries this many runs, and leaves out those that take too long. Only with `allow_stops` may some
+// be stopped.
+pub fn random_runs(tree: Block, tries: Int, allow_stops: Bool, edit rng: Rng) -> List<Trace> {
+  var traces = List<Trace>()
+  for _ in 0..tries {
+    if allow_stops {
+      traces.push(random_run_or_stop(tree, edit rng) else continue)
+    } else {
+      traces.push(Trace { started: random_run(tree, edit rng) else continue })
+    }
+  }
+
+  traces
+}
+
+// The same as `random_run_or_stop`, for this long. With the same dice and more patience, it's the
+// same run at a later time.
 pub fn run_for(tree: Block, patience: Int, edit rng: Rng) -> Trace? {
   var trace = Trace { patience }
   _ = run(tree, edit trace, edit rng) catch reason {
@@ -76,9 +92,9 @@ fn Trace.may_stop_at(edit self, block: Block) fails Unfinished {
   @patience = patience - 1
 }
 
-// How often these blocks are among those that some runs started.
-pub fn times_started(names: [Text], started: [Text]) -> Int {
-  names.sum(name => started.count(each_name => each_name == name))
+// How often these blocks are in a list, such as that of the blocks which some runs started.
+pub fn times_listed(names: [Text], listed: [Text]) -> Int {
+  names.sum(name => listed.count(each_name => each_name == name))
 }
 
 // The outermost blocks that neither are nor hold one of those that started.

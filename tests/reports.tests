@@ -1,12 +1,34 @@
-// Reports on runs of which some stopped.
+// The counts that true readings and stops give.
 
 import random
-import ../fewcounters { Plan, arm, choice, sequence, step, stop }
+import ../fewcounters { Plan, arm, choice, exit, sequence, step, stop }
 import ./helpers/answers { counts_in }
-import ./helpers/examples { job, leaving_at_once, request, retry, server, watcher }
-import ./helpers/plans { report_on }
+import ./helpers/examples { job, leaving_at_once, request, retry, search, server, watcher }
+import ./helpers/plans { counting, report_on, true_readings, true_stops }
 import ./helpers/trees { TreeSize, measurable_tree, names_in }
-import ./models/interpreter { outermost_idle, random_run_or_stop, times_started }
+import ./models/interpreter { outermost_idle, random_runs, times_listed }
+
+test "readings become a count for every block" {
+  report = counting(search(), ["search", "skip", "found"]).report([10, 50, 7])
+  expect names_in(search()).map(name => report.count(name)) == [10, 10, 57, 50, 7, 3]
+  expect report.never_reached().is_empty()
+  expect report.has("scan") and not report.has("scam")
+}
+
+test "a report can correct the guesses for the next plan" {
+  tree = sequence("main", [
+    choice("auth", [arm(1.0, step("allow")), arm(1.0, exit("deny", "main"))]),
+    choice("size", [arm(1.0, step("small")), arm(1.0, step("large"))]),
+    choice("cache", [arm(9.0, step("hit")), arm(1.0, step("miss"))]),
+  ])
+
+  guessed = Plan.new(tree)
+  expect guessed.counters() == ["deny", "small", "large", "miss"]
+
+  last_report = guessed.report([5, 50, 50, 98])
+  corrected = Plan.from_expected(tree, name => F64(last_report.count(name)))
+  expect corrected.counters() == ["deny", "small", "large", "hit"]
+}
 
 test "a report counts the runs that crashed, and marks where" {
   report =
@@ -23,19 +45,6 @@ test "a report counts the runs that crashed, and marks where" {
      107      miss  [2 stopped]
      985    reply
     """
-}
-
-test "a block where a run stopped was reached, and what follows it wasn't" {
-  report = report_on(request(), [0, 0, 0], [stop("allow", 1)])
-  expect counts_in(report, request()) == [1, 1, 1, 0, 0, 0, 0, 0]
-  expect report.never_reached() == ["deny", "cache", "reply"] and report.completed() == 0
-}
-
-test "a step that crashes every run is only seen if the crashes are given as stops" {
-  valid = choice("valid", [arm(9.0, step("save")), arm(1.0, step("skip"))])
-  tree = sequence("job", [step("load"), valid])
-  expect Plan.new(tree, each(false, true)).report([0, 0]).never_reached() == ["job"]
-  expect report_on(tree, [0, 0], [stop("load", 5)]).never_reached() == ["valid"]
 }
 
 test "a run can stop at an exit, or in a choice before any arm" {
@@ -72,32 +81,37 @@ test "with no stops, every run completed" {
   expect "{report_on(request(), [10, 880, 110], [])}" == "{ordinary}"
 }
 
-test "with true stops, every count and formula agrees with a counter on each block" (
+test "with or without stops, every count and formula agrees with a counter on each block" (
   seed: u32,
   size: TreeSize,
 ) {
-  var rng = random.new(seed), started = List<Text>(), stopped = List<Text>(), completed = 0
-  tree = measurable_tree(size, edit rng, allow_stops: true)
-  for _ in 0..rng.below(12) {
-    trace = random_run_or_stop(tree, edit rng) else continue
-    started += trace.started
-    if trace.stopped_at is some(name) { stopped.push(name) } else { completed += 1 }
+  var rng = random.new(seed)
+  allow_stops = each(false, true)
+  tree = measurable_tree(size, edit rng, allow_stops: allow_stops)
+  traces = random_runs(tree, rng.below(12), allow_stops, edit rng)
+  started = traces.flat_map(trace => trace.started)
+  stopped = traces.filter_map(trace => trace.stopped_at)
+
+  plan = Plan.new(tree, allow_stops)
+  var readings = List.filled(plan.counters().size, 0)
+  for name in started {
+    if plan.counter_on(name) is some(counter) { readings[counter] += 1 }
   }
 
-  plan = Plan.new(tree, allow_stops: true)
-  readings = plan.counters().map(name => times_started([name], started))
-  report = plan.report(readings, stopped.map(name => stop(name, 1)))
+  expect readings == true_readings(plan, traces)
+
+  report = plan.report(readings, true_stops(traces))
   expect report.never_reached() == outermost_idle(tree, started)
-  expect report.completed() == completed
+  expect report.completed() == traces.size - stopped.size
   for name in names_in(tree) {
-    expect report.count(name) == times_started([name], started)
-    expect report.stopped(name) == stopped.count(each_name => each_name == name)
+    expect report.count(name) == times_listed([name], started)
+    expect report.stopped(name) == times_listed([name], stopped)
     expect report.count(name) == match plan.source(name) {
       :counter(counter) => readings[counter]
-      :derived(formula) => times_started(formula.plus, started)
-        + times_started(formula.plus_stopped, stopped)
-        - times_started(formula.minus, started)
-        - times_started(formula.minus_stopped, stopped)
+      :derived(formula) => times_listed(formula.plus, started)
+        + times_listed(formula.plus_stopped, stopped)
+        - times_listed(formula.minus, started)
+        - times_listed(formula.minus_stopped, stopped)
       :impossible => 0
     }
   }
