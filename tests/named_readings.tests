@@ -2,7 +2,8 @@
 
 import json { Json }
 import random
-import ../fewcounters { Plan, Reading, Stop, reading, stop }
+import ../fewcounters { Plan, Reading, reading, stop }
+import ./helpers/answers { verdict }
 import ./helpers/examples { flow, retuned }
 import ./helpers/plans { counting, random_plan, true_stops }
 import ./helpers/trees { TreeSize, measurable_tree, names_in }
@@ -36,35 +37,34 @@ test "the saved names bring their counters back" {
   expect report.completed() == 100 and report.count("a") == 90
 }
 
-fn refusal(readings: [Reading], stops: [Stop] = []) -> Text {
-  plan = Plan.new(flow(), allow_stops: stops.size > 0)
-  _ = plan.report_named(readings, stops) catch problem { return "{problem}" }
-  "accepted"
-}
-
 test "the first repeated or foreign name is given, and failing that the first that's missing" {
   (b, c, d) = (reading("b", 10), reading("c", 70), reading("d", 30))
-  expect refusal([d, b]) == `there's no reading for the counter on "c"`
-  expect refusal([b, c, b, d]) == `there's more than one reading for "b"`
-  expect refusal([b, reading("z", 1), b])
-    == `there's a reading for "z", but the plan has no counter on it`
-  expect refusal([]) == `there's no reading for the counter on "b"`
-  expect refusal([d, c, reading("b", -1)]) == `the readings imply a count of -1 for "b"`
+  (readings, message): (List<Reading>, Str) = each(
+    ([d, b], `there's no reading for the counter on "c"`),
+    ([b, c, b, d], `there's more than one reading for "b"`),
+    ([b, reading("z", 1), b], `there's a reading for "z", but the plan has no counter on it`),
+    ([], `there's no reading for the counter on "b"`),
+    ([d, c, reading("b", -1)], `the readings imply a count of -1 for "b"`),
+  )
+
+  expect verdict(() => Plan.new(flow()).report_named(readings)) == message
+}
+
+test "a fault in the names comes after a bad stop, and before any in the counts" {
+  plan = Plan.new(flow(), allow_stops: true)
+  expect verdict(() => plan.report_named([reading("b", 10)], [stop("cc", 1)]))
+    == `there's a stop at "cc", but no block has that name`
+  expect Plan.new(flow()).report_named([], [stop("c", 0)]) fails :stops_not_allowed("c")
+
+  most = stop("c", Int.max_value())
+  expect verdict(() => plan.report_named([reading("b", -1)], [most, most]))
+    == `there's no reading for the counter on "c"`
 }
 
 test "named readings go with stops" {
   readings = [reading("c", 70), reading("d", 30), reading("b", 10)]
   report = Plan.new(flow(), allow_stops: true).report_named(readings, [stop("c", 2)])
   expect report.count("flow") == 100 and report.completed() == 98
-}
-
-test "a fault in the names comes after a bad stop, and before any in the counts" {
-  expect refusal([reading("b", 10)], [stop("cc", 1)])
-    == `there's a stop at "cc", but no block has that name`
-  expect Plan.new(flow()).report_named([], [stop("c", 0)]) fails :stops_not_allowed("c")
-
-  most = stop("c", Int.max_value())
-  expect refusal([reading("b", -1)], [most, most]) == `there's no reading for the counter on "c"`
 }
 
 test "true readings are rejected or give the true counts, whichever plan they were taken under" (

@@ -28,3 +28,9 @@ pub fn check_same_shape<Note: Owned + Equal>(
   expect annotated.children.size == block.children.size
   for at, child in block.children { check_same_shape(annotated.children[at], child, note_on) }
 }
+
+// What a user is told if this call fails, and otherwise "accepted".
+pub fn verdict<Answer, Problem: Shown>(call: fn() -> Answer fails Problem) -> Text {
+  _ = call() catch problem { return "{problem}" }
+  "accepted"
+}

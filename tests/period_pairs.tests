@@ -2,7 +2,7 @@
 
 import random
 import ../fewcounters { Block, Period, Plan, Report, do_while, sequence, step, stop, while_loop }
-import ./helpers/answers { counts_in }
+import ./helpers/answers { counts_in, verdict }
 import ./helpers/examples { request }
 import ./helpers/plans { report_on, requests }
 import ./helpers/trees { TreeSize, measurable_tree, measurable_trees, names_in }
@@ -67,36 +67,40 @@ test "trees that differ only in their shape are rejected" {
   expect Period.between(blank_report(other), blank_report(flat)) fails :different_trees
 }
 
-fn refusal(earlier: Report, later: Report) -> Text {
-  _ = Period.between(earlier, later) catch problem { return "{problem}" }
-  "accepted"
-}
-
 test "different trees are named first, then a count that fell, then the completed runs" {
   // Fewer runs have completed in each of the later reports, and in two there are fewer hits.
-  earlier = requests([0, 5, 0])
-  expect refusal(earlier, report_on(request(last: "answer"), [0, 4, 1], [stop("miss", 1)]))
-    == "the reports are for different trees"
-  expect refusal(earlier, report_on(request(), [0, 4, 1], [stop("miss", 1)]))
-    == `the count of "hit" is lower in the later report`
-  expect refusal(earlier, report_on(request(), [0, 5, 0], [stop("reply", 1)]))
-    == `fewer runs of "request" have completed in the later report`
+  (later, message) = each(
+    (
+      report_on(request(last: "answer"), [0, 4, 1], [stop("miss", 1)]),
+      "the reports are for different trees",
+    ),
+    (
+      report_on(request(), [0, 4, 1], [stop("miss", 1)]),
+      `the count of "hit" is lower in the later report`,
+    ),
+    (
+      report_on(request(), [0, 5, 0], [stop("reply", 1)]),
+      `fewer runs of "request" have completed in the later report`,
+    ),
+  )
+
+  expect verdict(() => Period.between(requests([0, 5, 0]), later)) == message
 }
 
-test "a loop's guess may differ too" {
+test "two reports give a period even if a loop's guess differs" {
   (earlier, later) = each(
     (while_loop("loop", step("body"), 1.0), while_loop("loop", step("body"), 2.0)),
     (do_while("loop", step("body"), 1.0), do_while("loop", step("body"), 2.0)),
   )
 
-  expect refusal(blank_report(earlier), blank_report(later)) == "accepted"
+  expect Period.between(blank_report(earlier), blank_report(later)) succeeds
 }
 
 test "no two small trees pass for each other" {
   reports = measurable_trees(3, allow_stops: true).map(blank_report)
   for first, earlier in reports {
     for second, later in reports {
-      expect refusal(earlier, later)
+      expect verdict(() => Period.between(earlier, later))
         == if first == second { "accepted" } else { "the reports are for different trees" }
     }
   }

@@ -1,6 +1,9 @@
+// Readings that no runs could have given, and what a user is told about them.
+
 import random
 import ../fewcounters { Plan, arm, choice, do_while, exit, sequence, step, while_loop }
-import ./helpers/examples { search }
+import ./helpers/answers { verdict }
+import ./helpers/examples { either, search }
 import ./helpers/plans { counting }
 import ./helpers/trees { TreeSize, measurable_tree, names_in }
 
@@ -83,4 +86,23 @@ test "a loop whose test would have a negative count is named" {
 test "a loop can't make passes without being entered" {
   plan = counting(search(), ["search", "skip", "found"])
   expect plan.report([0, 5, 0]) fails :never_entered("scan")
+}
+
+test "each fault in the readings has a message that says what they imply" {
+  item = either("item", step("skip"), exit("break", "retry"))
+  plan = counting(do_while("retry", item), ["retry", "skip", "break"])
+  (readings, message): (List<Int>, Str) = each(
+    ([1, 1], "expected 3 readings, but got 2"),
+    ([1, -4, 1], `the readings imply a count of -4 for "skip"`),
+    ([1, Int.max_value(), 1], `the readings imply a count for "item" that's too large for an Int`),
+    ([1, 9, 2], `the readings imply that "retry" was left more often than entered`),
+    ([3, 1, 1], `the readings imply that "retry" was entered more often than its body ran`),
+    ([0, 5, 0], `the readings imply that "retry" was never entered, but its body ran`),
+  )
+
+  expect verdict(() => plan.report(readings)) == message
+}
+
+test "a plan with one counter asks for one reading" {
+  expect verdict(() => Plan.new(step("main")).report([])) == "expected 1 reading, but got 0"
 }

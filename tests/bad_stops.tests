@@ -1,27 +1,35 @@
-// What a user is told when their stops are refused.
+// Stops that no runs could have given, and what a user is told about them.
 
 import random
 import ../fewcounters { Plan, Stop, arm, choice, exit, sequence, step, stop, while_loop }
+import ./helpers/answers { verdict }
 import ./helpers/examples { job, leaving_at_once, request, retry, server }
 import ./helpers/plans { report_on }
 import ./helpers/trees { TreeSize, measurable_tree, names_in }
 
-// The readings are of "deny", "hit" and "miss".
-fn stops_refusal(stops: [Stop]) -> Text {
-  _ = report_on(request(), [0, 5, 1], stops) catch problem { return "{problem}" }
-  "accepted"
-}
-
 const most = Int.max_value()
 
-test stops_refusal {
-  [stop("miss", 2)]                       => `the readings and stops imply that "miss" was stopped or left more often than entered`
-  [stop("hit", 5)]                        => "accepted"
-  [stop("alow", 1)]                       => `there's a stop at "alow", but no block has that name`
-  [stop("request", 0)]                    => `no run stops at "request", since it's a sequence or a loop with no test`
-  [stop("hit", 2), stop("hit", -1)]       => `-1 runs can't have stopped at "hit"`
-  [stop("allow", most), stop("allow", 1)] => `the stops at "allow" add up to more than an Int holds`
-  [stop("allow", most)]                   => `the readings imply a count for "request" that's too large for an Int`
+test "each fault in the stops has a message that names its block" {
+  (stops, message): (List<Stop>, Str) = each(
+    (
+      [stop("miss", 2)],
+      `the readings and stops imply that "miss" was stopped or left more often than entered`,
+    ),
+    ([stop("hit", 5)], "accepted"),
+    ([stop("alow", 1)], `there's a stop at "alow", but no block has that name`),
+    (
+      [stop("request", 0)],
+      `no run stops at "request", since it's a sequence or a loop with no test`,
+    ),
+    ([stop("hit", 2), stop("hit", -1)], `-1 runs can't have stopped at "hit"`),
+    (
+      [stop("allow", most), stop("allow", 1)],
+      `the stops at "allow" add up to more than an Int holds`,
+    ),
+    ([stop("allow", most)], `the readings imply a count for "request" that's too large for an Int`),
+  )
+
+  expect verdict(() => report_on(request(), [0, 5, 1], stops)) == message
 }
 
 test "no run stops at a loop with no test" {
