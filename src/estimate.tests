@@ -88,7 +88,7 @@ test "in every small tree, the estimates match a model's" {
   for tree in all_trees(5) { check_against_model(tree) }
 }
 
-test "they match in larger trees, however lopsided the guesses are" (
+test "in larger trees, the estimates match a model's, however lopsided the guesses are" (
   seed: u32,
   size: TreeSize,
   spread: Spread,

@@ -1,41 +1,11 @@
+// The trees that a plan and a report give.
+
 import random
-import ../fewcounters { Block, Plan, arm, choice, exit, sequence, step }
+import ../fewcounters { Plan }
 import ./helpers/answers { check_same_shape }
-import ./helpers/examples { job, leaving_at_once }
+import ./helpers/plans { true_readings }
 import ./helpers/trees { TreeSize, measurable_tree }
-import ./models/interpreter { random_run }
-
-fn sign_in() -> Block {
-  refuse = sequence("refuse", [exit("return", "sign_in"), step("log")])
-  sequence("sign_in", [
-    choice("check", [arm(9.0, step("accept")), arm(1.0, refuse)]),
-    step("greet"),
-  ])
-}
-
-test "a plan prints each block's counter or formula" {
-  expect "{Plan.new(sign_in())}" == """
-    sign_in = check
-      check = accept + refuse
-        accept  [counter 0]
-        refuse  [counter 1]
-          return = refuse
-          log = 0  [in no completed run]
-      greet = accept
-    """
-}
-
-test "a report prints each block's count, and marks the outermost that weren't reached" {
-  expect "{Plan.new(sign_in()).report([120, 0])}" == """
-    120  sign_in
-    120    check
-    120      accept
-      0      refuse  [never reached]
-      0        return
-      0        log
-    120    greet
-    """
-}
+import ./models/interpreter { random_runs }
 
 test "an annotated tree is the user's own, with the right note on each block" (
   seed: u32,
@@ -47,22 +17,6 @@ test "an annotated tree is the user's own, with the right note on each block" (
   plan = Plan.new(tree, allow_stops)
   check_same_shape(plan.tree(), tree, name => plan.source(name))
 
-  started = random_run(tree, edit rng) else []
-  report = plan.report(plan.counters().map(counter => started.count(name => name == counter)))
+  report = plan.report(true_readings(plan, random_runs(tree, 1, false, edit rng)))
   check_same_shape(report.tree(), tree, name => report.count(name))
-}
-
-test "a plan prints the stops in its formulas" {
-  expect "{Plan.new(job(), allow_stops: true)}" == """
-    job  [counter 0]
-      scan = job
-        row  [counter 1]
-      save = job - stopped(scan) - stopped(row)
-    """
-}
-
-test "a block that no run includes is printed as impossible" {
-  plan = Plan.new(leaving_at_once(), allow_stops: true)
-  expect plan.counters().size == 1 and plan.source("dead") == :impossible
-  expect "{plan}".ends_with("dead = 0  [in no run]")
 }

@@ -41,7 +41,7 @@ test "of nested endless loops the outer is named, after any other fault" {
     == :duplicate_name("spin")
 }
 
-test "a loop that a run can leave isn't named, even if the run is trapped afterward" {
+test "a loop that a run can leave isn't named, even if an endless one follows it" {
   first = forever("first", exit("leave", "first"))
   expect fault(sequence("main", [first, halt()])) == :endless_loop("halt")
 }
@@ -59,7 +59,7 @@ test "a loop that no run can enter is no reason to refuse" {
   expect plan.counters().size == 1 and plan.report([3]).never_reached() == ["halt"]
 }
 
-test "nor is a loop with no test that has a way out" {
+test "a loop with no test that has a way out is no reason to refuse" {
   ready = choice("ready", [arm(9.0, step("sleep")), arm(1.0, exit("leave", "poll"))])
   plan = Plan.new(forever("poll", ready), each(false, true))
   report = plan.report([18, 2])
@@ -75,7 +75,7 @@ test "a tree is refused if a run could be stuck where it can't be reported" {
     and "{problem}" == `no run can be stopped in the loop "halt", so put a step in it`
 }
 
-test "with a step in the loop, such a run can be reported" {
+test "a run that stays in an endless loop can be reported if the loop has a step" {
   tree = go(forever("halt", step("spin")))
   expect fault(tree) == :endless_loop("halt")
 
@@ -94,14 +94,18 @@ test "a place to stop only counts if a run can get to it" {
   expect fault(forever("serve", do_while("retry", sequence("nothing", []))), true) is none
 }
 
-test "every small tree is refused just when a loop can trap a run, and the first is named" {
+test "every small tree is refused for just the first endless loop that a plan can't measure" {
   allow_stops = each(false, true)
   for tree in all_trees(5) {
     expect fault(tree, allow_stops) == loop_fault(tree, allow_stops)
   }
 }
 
-test "so are larger trees" (seed: u32, size: TreeSize, allow_stops: Bool) {
+test "larger trees are refused for just the first endless loop that a plan can't measure" (
+  seed: u32,
+  size: TreeSize,
+  allow_stops: Bool,
+) {
   var rng = random.new(seed)
   for _ in 0..20 {
     tree = random_tree(size, edit rng)

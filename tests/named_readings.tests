@@ -21,7 +21,7 @@ test "saved readings are rejected once a changed guess has moved the counters" {
   expect Plan.new(retuned()).report_named(saved()) fails :not_a_counter("c")
 }
 
-test "bare readings aren't checked" {
+test "bare readings aren't checked against the plan that they were taken under" {
   expect Plan.new(retuned()).report([10, 70, 30]).completed() == 80
 }
 

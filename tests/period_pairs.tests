@@ -29,7 +29,7 @@ test "the root is named if fewer runs have completed" {
   expect Period.between(earlier, later) fails :completed_fell("request")
 }
 
-test "the plans may differ in their guesses, and in allowing stops" {
+test "a period's two plans may differ in their guesses, and in allowing stops" {
   later = report_on(request(hit_weight: 1.0), [10, 1330, 160], [])
   period = Period.between(requests([10, 880, 110]), later)
   expect counts_in(period, request()) == [500, 500, 500, 0, 500, 450, 50, 500]
@@ -38,7 +38,7 @@ test "the plans may differ in their guesses, and in allowing stops" {
   expect period.tree().children[1].kind == :choice([1.0, 1.0])
 }
 
-test "the plans may have different counters" {
+test "a period's two plans may have different counters" {
   plan = Plan.from_expected(request(), name => if name == "hit" { 9.0 } else { 1.0 })
   expect plan.counters() == ["request", "allow", "miss"]
 
@@ -96,7 +96,7 @@ test "two reports give a period even if a loop's guess differs" {
   expect Period.between(blank_report(earlier), blank_report(later)) succeeds
 }
 
-test "no two small trees pass for each other" {
+test "reports on two different small trees never give a period" {
   reports = measurable_trees(3, allow_stops: true).map(blank_report)
   for first, earlier in reports {
     for second, later in reports {
