@@ -48,6 +48,21 @@ test "the first bad stop is named, before any fault in the readings" {
   )
 }
 
+test "a wrong number of readings is named first, then a negative count, then too large a stop" {
+  plan = Plan.new(leaving_at_once(), allow_stops: true)
+  stops = [stop("dead", 1), stop("leave", most), stop("leave", 1)]
+  expect plan.counters() == ["main"]
+  expect plan.report([], stops) fails :wrong_size(1, 0)
+  expect plan.report([-3], stops) fails :negative_count("main", -3)
+  expect plan.report([3], stops) fails :stops_too_large("leave")
+}
+
+test "a stop that no run can get to is named before too many stops at a block" {
+  plan = Plan.new(leaving_at_once(), allow_stops: true)
+  expect plan.report([3], [stop("leave", 4), stop("dead", 1)]) fails :unreachable_stop("dead")
+  expect plan.report([3], [stop("leave", 4)]) fails :too_many_stops("leave")
+}
+
 test "an ordinary plan takes no stops" {
   runs = each(0, 1)
   expect Plan.new(request()).report([0, 5, 1], [stop("hit", runs)]) fails problem

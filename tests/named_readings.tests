@@ -2,9 +2,9 @@
 
 import json { Json }
 import random
-import ../fewcounters { Plan, Reading, reading, stop }
+import ../fewcounters { Plan, Reading, arm, choice, exit, reading, sequence, step, stop }
 import ./helpers/answers { verdict }
-import ./helpers/examples { flow, retuned }
+import ./helpers/examples { flow, retuned, server }
 import ./helpers/plans { counting, random_plan, true_stops }
 import ./helpers/trees { TreeSize, measurable_tree, names_in }
 import ./models/interpreter { random_runs, times_listed }
@@ -35,6 +35,25 @@ test "the saved names bring their counters back" {
   report = plan.report_named(loaded.readings)
   expect plan.counters() == ["b", "c", "d"]
   expect report.completed() == 100 and report.count("a") == 90
+}
+
+test "a server's saved names bring its counters back, and go with its stop" {
+  plan = counting(server(), ["get", "put"], allow_stops: true)
+  report = plan.report_named([reading("put", 10), reading("get", 90)], [stop("kind", 1)])
+  expect ["main", "turn", "wait", "kind"].map(name => report.count(name)) == [1, 101, 101, 101]
+  expect report.completed() == 0 and report.never_reached().is_empty()
+}
+
+test "names don't show that the program was edited, if its counters stay the same" {
+  edited = sequence("flow", [
+    choice("first", [arm(9.0, step("a")), arm(1.0, exit("b", "flow"))]),
+    choice("second", [arm(2.0, step("c")), arm(1.0, step("d"))]),
+  ])
+
+  plan = Plan.new(edited)
+  report = plan.report_named([reading("b", 10), reading("c", 70), reading("d", 30)])
+  expect plan.counters() == ["b", "c", "d"]
+  expect report.completed() == 110 and report.count("a") == 100
 }
 
 test "the first repeated or foreign name is given, and failing that the first that's missing" {

@@ -1,9 +1,11 @@
 // Which pairs of reports give a period, and what a user is told about the others.
 
 import random
-import ../fewcounters { Block, Period, Plan, Report, do_while, sequence, step, stop, while_loop }
+import ../fewcounters {
+  Block, Period, Plan, Report, do_while, reading, sequence, step, stop, while_loop,
+}
 import ./helpers/answers { counts_in, verdict }
-import ./helpers/examples { request }
+import ./helpers/examples { flow, request, retuned }
 import ./helpers/plans { report_on, requests }
 import ./helpers/trees { TreeSize, measurable_tree, measurable_trees, names_in }
 import ./models/reach { loop_fault }
@@ -44,6 +46,21 @@ test "a period's two plans may have different counters" {
 
   period = Period.between(requests([10, 880, 110]), plan.report([1500, 1490, 160]))
   expect counts_in(period, request()) == [500, 500, 500, 0, 500, 450, 50, 500]
+}
+
+test "named readings that were taken under different counters give a period" {
+  earlier = Plan.new(flow()).report_named([reading("b", 10), reading("c", 70), reading("d", 30)])
+  later = Plan.new(retuned()).report_named([reading("a", 130), reading("b", 20), reading("d", 30)])
+  period = Period.between(earlier, later)
+  expect ["a", "b", "c", "d"].map(name => period.count(name)) == [40, 10, 50, 0]
+  expect period.completed() == 50 and period.never_reached() == ["d"]
+}
+
+test "a pair that only a reset could explain still gives a period, if no count fell" {
+  plan = Plan.new(while_loop("loop", step("body")))
+  period = Period.between(plan.report([1, 5]), plan.report([1, 9]))
+  expect period.count("loop") == 0 and period.count("body") == 4
+  expect period.completed() == 0 and period.never_reached().is_empty()
 }
 
 test "trees that differ in a name or an exit's target are rejected" {

@@ -1,7 +1,7 @@
 // How plans and reports print.
 
 import ../fewcounters { Block, Plan, arm, choice, exit, sequence, step }
-import ./helpers/examples { job, leaving_at_once }
+import ./helpers/examples { job, leaving_at_once, server }
 
 fn sign_in() -> Block {
   refuse = sequence("refuse", [exit("return", "sign_in"), step("log")])
@@ -29,6 +29,19 @@ test "a plan prints the stops in its formulas" {
       scan = job
         row  [counter 1]
       save = job - stopped(scan) - stopped(row)
+    """
+}
+
+test "a server's plan prints the stops as the count of its root" {
+  expect "{Plan.new(server(), allow_stops: true)}" == """
+    main = stopped(boot) + stopped(wait) + stopped(kind) + stopped(get) + stopped(put)
+      boot = main
+      serve = boot - stopped(boot)
+        turn = wait
+          wait = kind + stopped(wait)
+          kind = get + put + stopped(kind)
+            get  [counter 0]
+            put  [counter 1]
     """
 }
 
