@@ -218,7 +218,7 @@ A run that's still going at the earlier report adds only what it starts afterwar
 A period of a tree of 400,000 blocks takes about a tenth of a second.
 
 ## What's proved, and what isn't
-The proofs are about your own tree and its runs. src/runs.stet says in a page what a run is, and lets every choice and every loop's test go either way. Below, runs are completed ones for an ordinary plan, and completed or stopped ones for a plan that allows stops.
+The proofs are about your own tree and its runs. src/proof/runs.stet says in a page what a run is, and lets every choice and every loop's test go either way. Below, runs are completed ones for an ordinary plan, and completed or stopped ones for a plan that allows stops.
 
 The proofs have these limits:
 - **They can't tell whether your readings are true.** Your program has to behave as its tree says, and add 1 to a counter each time that its block starts. Bare readings have to go to the plan that they were taken under, and named ones to a plan of the same program. The stops have to list every unfinished run since counting began.

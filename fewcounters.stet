@@ -2,24 +2,30 @@
 
 pub module
 
-part src/tree, src/plan, src/stops, src/report, src/readings, src/period, src/annotated
-part src/plan_proofs, src/unreached_proofs
+part src/public/tree
+part src/public/plan
+part src/public/stops
+part src/public/report
+part src/public/readings
+part src/public/period
+part src/public/annotated
+part src/proof/sources, src/proof/unreached_parts
 
-import ./src/balance { Unbounded, and_stops, source_of, stop_edges, total }
-import ./src/completions { others_completed }
-import ./src/consistency
-import ./src/estimate
-import ./src/flow { Flow, stopping_point }
-import ./src/flow_proofs { has_every_run }
-import ./src/growth { nothing_falls }
-import ./src/independence { counter_is_needed, has_no_other_rules, is_irreplaceable }
-import ./src/matching { is_same_program }
-import ./src/outline { Outline, encloses, is_rising, parent_of, root }
-import ./src/placement
-import ./src/run_counts {
+import ./src/private/consistency
+import ./src/private/estimate
+import ./src/private/flow { Flow, stopping_point }
+import ./src/private/outline { Outline, encloses, is_rising, parent_of, root }
+import ./src/private/placement
+import ./src/private/solver { Equation, Solver, is_known }
+import ./src/proof/balance { Unbounded, and_stops, source_of, stop_edges, total }
+import ./src/proof/completions { others_completed }
+import ./src/proof/growth { nothing_falls }
+import ./src/proof/independence { counter_is_needed, has_no_other_rules, is_irreplaceable }
+import ./src/proof/matching { is_same_program }
+import ./src/proof/reachability { has_every_start, marks_every_start }
+import ./src/proof/round_trips { has_every_run }
+import ./src/proof/run_counts {
   are_possible, counts_of, edge_counts_of, history_balances, history_is_possible, stops_of,
 }
-import ./src/run_walks { number }
-import ./src/runs { History, can_start, cannot_be_deduced }
-import ./src/solver { Equation, Solver, is_known }
-import ./src/starts { has_every_start, marks_every_start }
+import ./src/proof/run_trips { number }
+import ./src/proof/runs { History, can_start, cannot_be_deduced }

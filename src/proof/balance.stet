@@ -1,8 +1,8 @@
 // The terms that the claims about counts are written in, and the proof that round trips balance.
 // None of this is compiled.
 
-import ./flow { Flow }
-import ./outline { is_rising }
+import ../private/flow { Flow }
+import ../private/outline { is_rising }
 
 // A count for each block, which may be of any size. A claim about every `List<Int>` would leave out
 // those that don't fit in an Int.

@@ -2,8 +2,8 @@
 // loop or a stop, since a loop's test, its repeats and the end of a block have no counts of their
 // own.
 
-import ../fewcounters { BadReadings }
-import ./balance { total }
+import ../../fewcounters { BadReadings }
+import ../proof/balance { total }
 import ./outline { Node }
 
 pub fn check(nodes: [Node], counts: [Int], stopped: [Int]) fails BadReadings {

@@ -1,4 +1,4 @@
-import ../fewcounters { arm, choice, exit, sequence, step, while_loop }
+import ../../fewcounters { arm, choice, exit, sequence, step, while_loop }
 
 test "blocks are numbered as they're written, and each exit is tied to its target" {
   outline = Outline.of(sequence("main", [

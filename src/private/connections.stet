@@ -2,8 +2,8 @@
 // of a source and a target.
 
 import graph { Graph, UnionFind }
-import ./components { component, links_join, stays_on_its_side }
-import ./routes { is_closed, leads_back, leads_on, leads_to, link_leads, stays_within }
+import ../proof/components { component, links_join, stays_on_its_side }
+import ../proof/routes { is_closed, leads_back, leads_on, leads_to, link_leads, stays_within }
 
 // A flag for each node, which is set if links lead to it from `start`.
 pub fn reached_from(start: Size, node_count: Size, links: [(Int, Int)]) -> List<Bool> {

@@ -1,20 +1,20 @@
 // The proof that a block's count can change while those of some others stay the same, if its ends
 // are joined by a detour around them. None of this is compiled.
 
+import ../private/connections { are_together, joins_no_more }
+import ../private/flow { Flow }
+import ../private/outline { Outline, root }
+import ../private/placement { crosses, has_hotter_detour, is_colder }
 import ./balance { one_if, source_of }
-import ./connections { are_together, joins_no_more }
 import ./control {
   after, are_links_of, before, has_stops, inside, link_walks, stop_of, trip_along, walks,
   walks_join,
 }
-import ./flow { Flow }
-import ./flow_proofs { is_flow_of, is_live }
-import ./outline { Outline, root }
-import ./placement { crosses, has_hotter_detour, is_colder }
+import ./round_trips { is_flow_of, is_live }
+import ./route_parsing { can_happen, walk_can_happen }
 import ./routes { Route, is_route, leads_on, link_leads }
-import ./run_walks { number, strangers_never_stop, trip_counts, trip_of }
+import ./run_trips { number, strangers_never_stop, trip_counts, trip_of }
 import ./runs { History, cannot_be_deduced, fewer_tell_no_more }
-import ./walk_runs { can_happen, walk_can_happen }
 
 // Whether this counter's reading can't be deduced from the other counters and the stops, even with
 // the counts of all the blocks that are expected to be colder.

@@ -1,4 +1,4 @@
-import ../fewcounters { arm, choice, sequence, step }
+import ../../fewcounters { arm, choice, sequence, step }
 import ./outline { Outline }
 
 // Two choices in a row. Each block is named by its number, and 2, 3 and 5 are counted.

@@ -1,13 +1,13 @@
 // The proof that a tree's runs are round trips in its graph. None of this is compiled.
 
+import ../private/flow { Flow }
+import ../private/outline { Outline, root }
 import ./balance { is_path, is_round_trip, source_of, target_of }
 import ./control {
   after, are_links_of, before, edge_count, has_stops, inside, link_is_sound, trip_along, walks,
 }
-import ./flow { Flow }
-import ./outline { Outline, root }
 import ./routes { Route, is_route, leads_on, leads_to, link_leads }
-import ./run_walks { history_walks, trip_of }
+import ./run_trips { history_walks, trip_of }
 import ./runs { History }
 
 // Whether the blocks and stops that any runs start are a round trip.

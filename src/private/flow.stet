@@ -4,14 +4,14 @@
 // If runs may stop, each block has a second edge, its stop, which leads to the end of the root as a
 // `return` would. A run that's stopped at the block takes that edge, and so it's a round trip too.
 
-import ./balance { stop_edges }
+import ../proof/balance { stop_edges }
+import ../proof/control { is_move, is_move_within, is_stop_move, links_are_complete, point_of_stop }
+import ../proof/independence { detours_free_counts, has_no_other_rules }
+import ../proof/reachability { has_every_start, marks_every_start, start_is_reached }
+import ../proof/round_trips { has_every_run, runs_are_round_trips }
+import ../proof/runs { can_start }
 import ./connections { Groups, leading_to, reached_from }
-import ./control { is_move, is_move_within, is_stop_move, links_are_complete, point_of_stop }
-import ./flow_proofs { has_every_run, runs_are_round_trips }
-import ./independence { detours_free_counts, has_no_other_rules }
 import ./outline { Node, Outline, root }
-import ./runs { can_start }
-import ./starts { has_every_start, marks_every_start, start_is_reached }
 
 pub data Edge { source: Size, target: Size }
 

@@ -1,8 +1,8 @@
 // A checked tree, laid out as a list. Blocks are numbered in the order that they're written, so a
 // loop over the list meets each one before its children, and nothing has to recurse.
 
-import ../fewcounters { BadTree, Block, Kind }
-import ./matching { is_same_program, nodes_match, nodes_tell_programs_apart }
+import ../../fewcounters { BadTree, Block, Kind }
+import ../proof/matching { is_same_program, nodes_match, nodes_tell_programs_apart }
 
 pub const root: Size = 0
 

@@ -2,11 +2,13 @@
 // arrive at it, so when only one of its edges is unknown, the others give that edge's count. A stop
 // is solved as if it were a block with a counter.
 
-part solver_proofs
-
 import big { Integer }
-import ./balance {
+import ../proof/balance {
   Unbounded, arriving, is_balanced, is_listed_once, leaving, one_if, source_of, target_of, total,
+}
+import ../proof/leaf_stripping {
+  count_unknowns, has_its_junctions, is_solved, meeting, nothing_is_left, one_less_unknown,
+  strips_leaves, totals_agree, unknown_count,
 }
 import ./flow { Flow }
 import ./outline { is_rising }

@@ -1,7 +1,7 @@
 // Estimates how often each block starts in one run, from the frequencies in the tree. It treats
 // each choice and each loop's test as a fresh roll of the dice.
 
-import ../fewcounters { Frequency }
+import ../../fewcounters { Frequency }
 import ./exits { Exits }
 import ./flow { Flow }
 import ./outline { Node, Outline, root }

@@ -1,7 +1,7 @@
 // What it means to run a tree. The claims about counts are written in these terms, which know
 // nothing of graphs or counters. None of this is compiled.
 
-import ../fewcounters { Block }
+import ../../fewcounters { Block }
 
 // One start of a block, and all that happened before it ended or the run stopped.
 pub spec data Run {

@@ -1,14 +1,16 @@
 // The proof that stripping leaves solves every block. None of this is compiled.
 
-part of solver
+import ../private/flow { Flow }
+import ../private/placement { is_leaf, leaves_no_cycle }
+import ./balance { arriving, is_listed_once, leaving, source_of, target_of, total }
 
 // Whether a block is counted, or is among the first `limit` of an order from `solving_order`.
-spec fn is_solved(counted: [Int], order: [(Size, Size)], limit: Int, block: Int) -> Bool {
+pub spec fn is_solved(counted: [Int], order: [(Size, Size)], limit: Int, block: Int) -> Bool {
   counted.has(block) or any at, pair in order { at < limit and pair.1 == block }
 }
 
 // Whether each block is the last unknown one at its junction.
-spec fn strips_leaves(flow: Flow, counted: [Int], order: [(Size, Size)]) -> Bool {
+pub spec fn strips_leaves(flow: Flow, counted: [Int], order: [(Size, Size)]) -> Bool {
   every at, pair in order {
     pair.0 < flow.junction_count
       and source_of(flow, pair.1) >= 0
@@ -20,15 +22,15 @@ spec fn strips_leaves(flow: Flow, counted: [Int], order: [(Size, Size)]) -> Bool
   }
 }
 
-spec fn meeting(flow: Flow, junction: Int) -> [Int] {
+pub spec fn meeting(flow: Flow, junction: Int) -> [Int] {
   arriving(flow, junction, flow.edges.size) + leaving(flow, junction, flow.edges.size)
 }
 
-spec fn unknown_count(blocks: [Int], is_unknown: [Bool]) -> Int {
+pub spec fn unknown_count(blocks: [Int], is_unknown: [Bool]) -> Int {
   blocks.count(block => is_unknown.get(block) == true)
 }
 
-proof fn one_less_unknown(blocks: [Int], is_unknown: [Bool], block: Int) {
+pub proof fn one_less_unknown(blocks: [Int], is_unknown: [Bool], block: Int) {
   require is_unknown.get(block) == true
   claim unknown_count(blocks, is_unknown.with_item_at(block, false))
     == unknown_count(blocks, is_unknown) - blocks.count_of(block)
@@ -38,7 +40,7 @@ proof fn one_less_unknown(blocks: [Int], is_unknown: [Bool], block: Int) {
   }
 }
 
-proof fn count_unknowns(blocks: [Int], is_unknown: [Bool], block: Int) {
+pub proof fn count_unknowns(blocks: [Int], is_unknown: [Bool], block: Int) {
   require is_unknown.get(block) == true
   claim (unknown_count(blocks, is_unknown) == blocks.count_of(block))
     == every other in blocks { other == block or is_unknown.get(other) != true }
@@ -55,7 +57,7 @@ proof fn leaf_has_one_unknown(flow: Flow, is_unknown: [Bool], block: Int, juncti
 }
 
 // A forest that has no leaf left has no edge left.
-proof fn nothing_is_left(flow: Flow, counted: [Int], is_unknown: List<Bool>) {
+pub proof fn nothing_is_left(flow: Flow, counted: [Int], is_unknown: List<Bool>) {
   require leaves_no_cycle(flow, counted),
     has_its_junctions(flow),
     is_unknown.size == flow.edges.size
@@ -79,14 +81,14 @@ proof fn nothing_is_left(flow: Flow, counted: [Int], is_unknown: List<Bool>) {
   }
 }
 
-spec fn has_its_junctions(flow: Flow) -> Bool {
+pub spec fn has_its_junctions(flow: Flow) -> Bool {
   every block in 0..flow.edges.size {
     source_of(flow, block) == target_of(flow, block)
       or max(source_of(flow, block), target_of(flow, block)) < flow.junction_count
   }
 }
 
-proof fn totals_agree(blocks: [Int], counts: [Int], others: [Int]) {
+pub proof fn totals_agree(blocks: [Int], counts: [Int], others: [Int]) {
   require every block in blocks { counts.get(block) == others.get(block) }
   claim total(blocks, counts) == total(blocks, others)
 }

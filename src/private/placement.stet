@@ -1,8 +1,8 @@
 // Chooses the blocks that get counters.
 
 import graph { UnionFind }
-import ./balance { and_stops, source_of, target_of }
-import ./components { closes_cycle, component, degree, far_leaf, stays_on_its_side, touches }
+import ../proof/balance { and_stops, source_of, target_of }
+import ../proof/components { closes_cycle, component, degree, far_leaf, stays_on_its_side, touches }
 import ./flow { Flow }
 import ./outline { is_rising }
 

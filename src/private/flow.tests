@@ -1,7 +1,7 @@
 import random
-import ../fewcounters { Block, arm, choice, exit, forever, sequence, step }
-import ../tests/models/interpreter { random_run, random_run_or_stop }
-import ../tests/helpers/trees { TreeSize, random_tree }
+import ../../fewcounters { Block, arm, choice, exit, forever, sequence, step }
+import ../../tests/helpers/trees { TreeSize, random_tree }
+import ../../tests/models/interpreter { random_run, random_run_or_stop }
 
 test "a completed run is a round trip" (seed: u32, size: TreeSize) {
   var rng = random.new(seed)

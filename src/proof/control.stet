@@ -1,7 +1,7 @@
 // The points that control passes in a tree and the links between them, as terms for the claims.
 // None of this is compiled.
 
-import ./outline { Node, Outline, root }
+import ../private/outline { Node, Outline, root }
 import ./routes { Route, is_route, routes_join }
 
 pub spec fn before(block: Int) -> Int { 3 * block }

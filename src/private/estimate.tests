@@ -1,7 +1,7 @@
 import random
-import ../fewcounters { Block, arm, choice, do_while, exit, forever, sequence, step, while_loop }
-import ../tests/models/expectation { expected_starts }
-import ../tests/helpers/trees { Spread, TreeSize, all_trees, random_tree }
+import ../../fewcounters { Block, arm, choice, do_while, exit, forever, sequence, step, while_loop }
+import ../../tests/helpers/trees { Spread, TreeSize, all_trees, random_tree }
+import ../../tests/models/expectation { expected_starts }
 
 fn estimates(tree: Block) -> List<F64> { estimates_in(Outline.of(tree)) }
 fn estimates_in(outline: Outline) -> List<F64> { expected_counts(outline, Flow.of(outline)) }

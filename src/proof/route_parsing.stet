@@ -1,13 +1,13 @@
 // The proof that every walk from the start of a tree back to its start is what some runs do.
 // None of this is compiled.
 
+import ../private/outline { Outline, encloses, root }
 import ./control {
   after, are_links_of, before, has_stops, inside, is_any_move, is_move_within, link_is_sound,
   point_of_stop, stop_of, trip_along, walks,
 }
-import ./outline { Outline, encloses, root }
 import ./routes { Route, is_route }
-import ./run_walks {
+import ./run_trips {
   can_be_inner, end_of, is_run_in, number, point_after, run_fits, trip_of, trip_within,
 }
 import ./runs { History, Run, carries_on, is_run_of }

@@ -1,17 +1,17 @@
 // The proof that the counts of any runs balance, and pass the checks on loops. None of this
 // is compiled.
 
+import ../private/consistency {
+  Escapes, explains_block, explains_loops, parents_ran, passes_loop_tests, stops_started,
+}
+import ../private/flow { Flow }
+import ../private/outline { Outline, is_rising, root }
 import ./balance {
   is_balanced, is_round_trip, one_if, round_trips_balance, tallies, total, total_is_visits, visits,
 }
-import ./consistency {
-  Escapes, explains_block, explains_loops, parents_ran, passes_loop_tests, stops_started,
-}
 import ./control { stop_of }
-import ./flow { Flow }
-import ./flow_proofs { has_every_run }
-import ./outline { Outline, is_rising, root }
-import ./run_walks { is_run_in, number, own_stop, run_fits, trip_counts, trip_of }
+import ./round_trips { has_every_run }
+import ./run_trips { is_run_in, number, own_stop, run_fits, trip_counts, trip_of }
 import ./runs { History, Run, carries_on, stops_here }
 
 // What a counter on each block would show.

@@ -1,8 +1,8 @@
 // What it means for two trees to be the same program, and the proof that their outlines show it.
 // None of this is compiled.
 
-import ../fewcounters { Block, Kind }
-import ./outline { Outline, encloses, parent_of, root }
+import ../../fewcounters { Block, Kind }
+import ../private/outline { Outline, encloses, parent_of, root }
 
 // Whether two trees have the same names, kinds of block, exits' targets and shape.
 pub spec fn is_same_program(first: Block, second: Block) -> Bool {

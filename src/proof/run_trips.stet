@@ -1,10 +1,10 @@
 // The proof that every run of a tree is a walk along its links. None of this is compiled.
 
+import ../private/outline { Outline, root }
 import ./control {
   after, are_links_of, before, has_stops, inside, is_move_of, is_move_of_stop, link_walks,
   move_after, point_of_stop, stop_of, walks, walks_join,
 }
-import ./outline { Outline, root }
 import ./routes { leads_to }
 import ./runs {
   History, Run, carries_on, exit_taken, has_right_end, is_run_of, stops_here, times_started,
