@@ -9,14 +9,16 @@ part src/public/report
 part src/public/readings
 part src/public/period
 part src/public/annotated
+part src/public/printing
 part src/proof/sources, src/proof/unreached_parts
 
 import ./src/private/consistency
 import ./src/private/estimate
 import ./src/private/flow { Flow, stopping_point }
-import ./src/private/outline { Outline, encloses, is_rising, parent_of, root }
+import ./src/private/outline { Outline, encloses, is_rising, number, parent_of, root }
 import ./src/private/placement
 import ./src/private/solver { Equation, Solver, is_known }
+import ./src/proof/annotating { are_waiting, children_come_first }
 import ./src/proof/balance { Unbounded, and_stops, source_of, stop_edges, total }
 import ./src/proof/completions { others_completed }
 import ./src/proof/growth { nothing_falls }
@@ -27,5 +29,4 @@ import ./src/proof/round_trips { has_every_run }
 import ./src/proof/run_counts {
   are_possible, counts_of, edge_counts_of, history_balances, history_is_possible, stops_of,
 }
-import ./src/proof/run_trips { number }
 import ./src/proof/runs { History, can_start, cannot_be_deduced }

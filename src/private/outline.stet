@@ -165,6 +165,9 @@ fn Draft.find_enclosing(self, name: Str, path: [Open]) -> Size? {
 
 // The claims above are written in these terms, which are never compiled.
 
+// This is -1 for a name that isn't in the tree.
+pub spec fn number(outline: Outline, name: Text) -> Int { outline.numbers.get(name) else -1 }
+
 pub spec fn Outline.names(self, blocks: [Int]) -> [Text] {
   blocks.map(block => @nodes.get(block)?.name else "")
 }

@@ -1,10 +1,10 @@
 // The proof that the root's count, less all the stops, is the number of runs that completed. None
 // of this is compiled.
 
-import ../private/outline { Outline, root }
+import ../private/outline { Outline, number, root }
 import ./control { stop_of }
 import ./run_counts { counts_of, history_is_tallied, stops_of }
-import ./run_trips { is_run_in, number, run_fits, trip_of, trip_within }
+import ./run_trips { is_run_in, run_fits, trip_of, trip_within }
 import ./runs { History, Run, is_stopped_inside }
 
 pub proof fn others_completed(outline: Outline, history: History) {

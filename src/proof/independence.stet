@@ -3,7 +3,7 @@
 
 import ../private/connections { are_together, joins_no_more }
 import ../private/flow { Flow }
-import ../private/outline { Outline, root }
+import ../private/outline { Outline, number, root }
 import ../private/placement { crosses, has_hotter_detour, is_colder }
 import ./balance { one_if, source_of }
 import ./control {
@@ -13,7 +13,7 @@ import ./control {
 import ./round_trips { is_flow_of, is_live }
 import ./route_parsing { can_happen, walk_can_happen }
 import ./routes { Route, is_route, leads_on, link_leads }
-import ./run_trips { number, strangers_never_stop, trip_counts, trip_of }
+import ./run_trips { strangers_never_stop, trip_counts, trip_of }
 import ./runs { History, cannot_be_deduced, fewer_tell_no_more }
 
 // Whether this counter's reading can't be deduced from the other counters and the stops, even with

@@ -1,15 +1,13 @@
 // The proof that every walk from the start of a tree back to its start is what some runs do.
 // None of this is compiled.
 
-import ../private/outline { Outline, encloses, root }
+import ../private/outline { Outline, encloses, number, root }
 import ./control {
   after, are_links_of, before, has_stops, inside, is_any_move, is_move_within, link_is_sound,
   point_of_stop, stop_of, trip_along, walks,
 }
 import ./routes { Route, is_route }
-import ./run_trips {
-  can_be_inner, end_of, is_run_in, number, point_after, run_fits, trip_of, trip_within,
-}
+import ./run_trips { can_be_inner, end_of, is_run_in, point_after, run_fits, trip_of, trip_within }
 import ./runs { History, Run, carries_on, is_run_of }
 
 // Whether some runs start just these blocks and stops.
@@ -30,14 +28,14 @@ pub proof fn walk_can_happen(outline: Outline, links: [(Int, Int)], trip: [Int])
       can_happen(outline, has_stops(outline, links), trip_along(route.steps))
     }
   } by {
-    history = read_history(outline, links, route.steps)
+    history = parse_history(outline, links, route.steps)
     prove history.is_of(outline.blocks[root], has_stops(outline, links))
       and trip_of(outline, history.runs) == trip_along(route.steps)
   }
 }
 
 // Reads a route as a parser would.
-spec fn read_history(outline: Outline, links: [(Int, Int)], steps: [(Int, Int)]) -> History {
+spec fn parse_history(outline: Outline, links: [(Int, Int)], steps: [(Int, Int)]) -> History {
   require are_links_of(outline, links), is_route(links, steps, before(root), before(root))
   decreases steps.size
   claim result.is_of(outline.blocks[root], has_stops(outline, links))
@@ -45,18 +43,18 @@ spec fn read_history(outline: Outline, links: [(Int, Int)], steps: [(Int, Int)])
 
   if steps.size == 0 { return History { runs: [] } }
   proof link_is_sound(outline, links, steps[0])
-  first = read_run(outline, links, just_started(outline, root), inside(root), steps[1..])
+  first = parse_run(outline, links, just_started(outline, root), inside(root), steps[1..])
   prove first.run.leaving is none and is_run_of(first.run, outline.blocks[root]) by {
     unfold is_run_in(outline, first.run)
   }
 
   proof link_is_sound(outline, links, first.rest[0])
   prove first.rest[0].1 == before(root)
-  History { runs: [first.run] + read_history(outline, links, first.rest[1..]).runs }
+  History { runs: [first.run] + parse_history(outline, links, first.rest[1..]).runs }
 }
 
 // A run, and the steps that are left after it.
-spec data Reading { run: Run, rest: List<(Int, Int)> }
+spec data Parsed { run: Run, rest: List<(Int, Int)> }
 
 spec fn just_started(outline: Outline, block: Int) -> Run {
   Run { name: outline.nodes.get(block)?.name else "", inner: [], leaving: none, is_stopped: false }
@@ -84,13 +82,13 @@ spec fn is_over(outline: Outline, run: Run) -> Bool {
 }
 
 // Finishes a run that's midway.
-spec fn read_run(
+spec fn parse_run(
   outline: Outline,
   links: [(Int, Int)],
   run: Run,
   point: Int,
   steps: [(Int, Int)],
-) -> Reading {
+) -> Parsed {
   require are_links_of(outline, links),
     is_midway(outline, run, point),
     is_route(links, steps, point, before(root))
@@ -109,26 +107,26 @@ spec fn read_run(
   prove trip_along(steps) == trip_along(rest)
   if next == before(stop_of(outline, block)) {
     proof stop_ends_run(outline, links, block, rest)
-    return Reading { run: Run { ..run, is_stopped: true }, rest: rest[2..] }
+    return Parsed { run: Run { ..run, is_stopped: true }, rest: rest[2..] }
   }
 
   if outline.nodes[block].kind is :exit(target) {
-    return Reading { run: Run { ..run, leaving: target }, rest }
+    return Parsed { run: Run { ..run, leaving: target }, rest }
   }
 
-  if next == after(block) { return Reading { run, rest } }
-  if next == inside(block) { return read_run(outline, links, run, next, rest) }
+  if next == after(block) { return Parsed { run, rest } }
+  if next == inside(block) { return parse_run(outline, links, run, next, rest) }
 
   child = next / 3
   proof link_is_sound(outline, links, rest[0])
   prove trip_along(rest) == [child] + trip_along(rest[1..])
-  inner = read_run(outline, links, just_started(outline, child), inside(child), rest[1..])
+  inner = parse_run(outline, links, just_started(outline, child), inside(child), rest[1..])
   longer = with_inner(run, inner.run)
   proof inner_run_is_added(outline, run, inner.run)
   prove trip_within(outline, longer) + trip_along(inner.rest)
     == trip_within(outline, run) + trip_along(steps)
-  if not carries_on(inner.run) { return Reading { run: longer, rest: inner.rest } }
-  read_run(outline, links, longer, after(child), inner.rest)
+  if not carries_on(inner.run) { return Parsed { run: longer, rest: inner.rest } }
+  parse_run(outline, links, longer, after(child), inner.rest)
 }
 
 spec fn with_inner(run: Run, inner: Run) -> Run {
@@ -137,7 +135,7 @@ spec fn with_inner(run: Run, inner: Run) -> Run {
 }
 
 // Whether a run that's midway can start this child next.
-spec fn can_start(outline: Outline, run: Run, child: Int) -> Bool {
+spec fn can_come_next(outline: Outline, run: Run, child: Int) -> Bool {
   node = outline.nodes.get(number(outline, run.name)) else return false
   (any place, listed in node.children {
     listed == child and (node.kind is not :sequence or place == run.inner.size)
@@ -159,7 +157,7 @@ proof fn next_move(outline: Outline, links: [(Int, Int)], run: Run, point: Int, 
     is_midway(outline, run, next)
   } else {
     next % 3 == 0
-      and can_start(outline, run, next / 3)
+      and can_come_next(outline, run, next / 3)
       and is_midway(outline, run, point_after(outline, run, run.inner.size))
   }
 
@@ -203,7 +201,7 @@ proof fn owner_moves(outline: Outline, allow_stops: Bool, block: Int, from: Int,
 
 proof fn inner_run_is_added(outline: Outline, run: Run, inner: Run) {
   require is_midway(outline, run, point_after(outline, run, run.inner.size))
-  require is_over(outline, inner), can_start(outline, run, number(outline, inner.name))
+  require is_over(outline, inner), can_come_next(outline, run, number(outline, inner.name))
 
   spec longer = with_inner(run, inner)
   claim trip_within(outline, longer) == trip_within(outline, run) + trip_within(outline, inner)

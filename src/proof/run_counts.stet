@@ -5,13 +5,13 @@ import ../private/consistency {
   Escapes, explains_block, explains_loops, parents_ran, passes_loop_tests, stops_started,
 }
 import ../private/flow { Flow }
-import ../private/outline { Outline, is_rising, root }
+import ../private/outline { Outline, is_rising, number, root }
 import ./balance {
   is_balanced, is_round_trip, one_if, round_trips_balance, tallies, total, total_is_visits, visits,
 }
 import ./control { stop_of }
 import ./round_trips { has_every_run }
-import ./run_trips { is_run_in, number, own_stop, run_fits, trip_counts, trip_of }
+import ./run_trips { is_run_in, own_stop, run_fits, trip_counts, trip_of }
 import ./runs { History, Run, carries_on, stops_here }
 
 // What a counter on each block would show.
@@ -167,8 +167,8 @@ proof fn run_is_accounted(outline: Outline, run: Run, block: Int) {
 
   own = number(outline, run.name)
   node = outline.nodes[block]
-  is_listed_once(node.children, own)
-  is_listed_once(node.exits, own)
+  rising_has_no_repeats(node.children, own)
+  rising_has_no_repeats(node.exits, own)
   prove stops_in(outline, own_stop(outline, run)) == if stops_here(run) { [own] } else { [] }
   prove visits(node.children, own_stop(outline, run)) == 0
     and visits(node.exits, own_stop(outline, run)) == 0
@@ -231,9 +231,9 @@ proof fn runs_are_accounted(outline: Outline, runs: [Run], block: Int) {
   }
 }
 
-proof fn is_listed_once(blocks: [Int], block: Int) {
+proof fn rising_has_no_repeats(blocks: [Int], block: Int) {
   require is_rising(blocks)
   claim blocks.count_of(block) == one_if(blocks.has(block))
 
-  if blocks.size > 0 { is_listed_once(blocks[..blocks.size - 1], block) }
+  if blocks.size > 0 { rising_has_no_repeats(blocks[..blocks.size - 1], block) }
 }

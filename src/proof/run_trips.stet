@@ -1,6 +1,6 @@
 // The proof that every run of a tree is a walk along its links. None of this is compiled.
 
-import ../private/outline { Outline, root }
+import ../private/outline { Outline, number, root }
 import ./control {
   after, are_links_of, before, has_stops, inside, is_move_of, is_move_of_stop, link_walks,
   move_after, point_of_stop, stop_of, walks, walks_join,
@@ -10,9 +10,6 @@ import ./runs {
   History, Run, carries_on, exit_taken, has_right_end, is_run_of, stops_here, times_started,
   times_stopped,
 }
-
-// This is -1 for a name that isn't in the tree.
-pub spec fn number(outline: Outline, name: Text) -> Int { outline.numbers.get(name) else -1 }
 
 // Whether it's a run of the block that has its name.
 pub spec fn is_run_in(outline: Outline, run: Run) -> Bool {
@@ -254,7 +251,9 @@ pub proof fn trip_counts(outline: Outline, runs: [Run], block: Int) {
   claim trip_of(outline, runs).count_of(stop_of(outline, block))
     == History { runs }.stopped(outline.nodes[block].name)
 
-  prove every run in runs { is_counted(outline, run, block) } by { run_counts(outline, run, block) }
+  prove every run in runs { is_counted(outline, run, block) } by {
+    run_is_counted(outline, run, block)
+  }
 
   counts_add_up(outline, runs, block)
 }
@@ -265,12 +264,12 @@ spec fn is_counted(outline: Outline, run: Run, block: Int) -> Bool {
     and trip_within(outline, run).count_of(stop_of(outline, block)) == times_stopped(run, node.name)
 }
 
-proof fn run_counts(outline: Outline, run: Run, block: Int) {
+proof fn run_is_counted(outline: Outline, run: Run, block: Int) {
   require 0 <= block < outline.nodes.size
   claim is_counted(outline, run, block)
 
   prove every inner in run.inner { is_counted(outline, inner, block) } by {
-    run_counts(outline, inner, block)
+    run_is_counted(outline, inner, block)
   }
 
   counts_add_up(outline, run.inner, block)

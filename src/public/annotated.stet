@@ -1,4 +1,4 @@
-// A plan, a report or a period as a tree, for programs to walk and for people to read.
+// A plan, a report or a period as a tree, for programs to walk.
 
 part of fewcounters
 
@@ -53,70 +53,6 @@ fn annotate<Note: Owned + Copy>(outline: Outline, notes: [Note]) -> Annotated<No
   }
 
   built.pop() else panic("a tree has a root")
-}
-
-// A line for each block, with its counter or its formula.
-Plan is Shown {
-  fn text(self) -> Text {
-    var lines = indented_names(@outline)
-    for block, source in @sources {
-      lines[block] += match source {
-        :counter(counter) => "  [counter {counter}]"
-        :derived(formula) => " = {formula}"
-        :impossible if @solver.flow.allows_stops() => " = 0  [in no run]"
-        :impossible => " = 0  [in no completed run]"
-      }
-    }
-
-    lines.join("\n")
-  }
-}
-
-// A line for each block, with its count in the margin.
-Report is Shown {
-  fn text(self) -> Text {
-    var lines = lines_with_counts(@outline, @counts, block => @is_outermost_unreached(block))
-    for block, runs in @stops {
-      if runs > 0 { lines[block] += "  [{runs} stopped]" }
-    }
-
-    lines.join("\n")
-  }
-}
-
-// The same lines as a report's, with no stops.
-Period is Shown {
-  fn text(self) -> Text {
-    is_listed = @unreached_marks()
-    lines_with_counts(@outline, @counts, block => is_listed[block]).join("\n")
-  }
-}
-
-fn lines_with_counts(
-  outline: Outline,
-  counts: [Int],
-  is_unreached: fn(Size) -> Bool,
-) -> List<Text> {
-  width = "{counts.max() else panic("a tree has a root")}".size
-  var lines = List<Text>()
-  for block, name in indented_names(outline) {
-    margin = "{counts[block]}".pad_start(width)
-    mark = if is_unreached(block) { "  [never reached]" } else { "" }
-    lines.push("{margin}  {name}{mark}")
-  }
-
-  lines
-}
-
-fn indented_names(outline: Outline) -> List<Text> {
-  var depths = List<Int>(), lines = List<Text>()
-  for node in outline.nodes {
-    depth = if node.parent is some(parent) { depths[parent] + 1 } else { 0 }
-    depths.push(depth)
-    lines.push("  ".repeat(depth) + node.name)
-  }
-
-  lines
 }
 
 // The claims above are written in these terms, which are never compiled.

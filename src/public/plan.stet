@@ -11,14 +11,6 @@ pub data Formula {
   minus_stopped: List<Text> = [],
 }
 
-Formula is Shown {
-  fn text(self) -> Text {
-    added = @plus + @plus_stopped.map(name => "stopped({name})")
-    subtracted = @minus + @minus_stopped.map(name => "stopped({name})")
-    added.join(" + ") + subtracted.map(term => " - {term}").join("")
-  }
-}
-
 // Where a block's count comes from.
 pub type Source =
   | counter(Size)     // The counter's position among the readings.
