@@ -10,7 +10,7 @@ part src/public/readings
 part src/public/period
 part src/public/annotated
 part src/public/printing
-part src/proof/sources, src/proof/unreached_parts
+part src/proof/sources
 
 import ./src/private/consistency
 import ./src/private/estimate
@@ -18,12 +18,14 @@ import ./src/private/flow { Flow, stopping_point }
 import ./src/private/outline { Outline, encloses, is_rising, number, parent_of, root }
 import ./src/private/placement
 import ./src/private/solver { Equation, Solver, is_known }
+import ./src/private/unreached { ran, unreached_parts }
 import ./src/proof/annotating { are_waiting, children_come_first }
 import ./src/proof/balance { Unbounded, and_stops, source_of, stop_edges, total }
 import ./src/proof/completions { others_completed }
 import ./src/proof/growth { nothing_falls }
 import ./src/proof/independence { counter_is_needed, has_no_other_rules, is_irreplaceable }
 import ./src/proof/matching { is_same_program }
+import ./src/proof/outermost { is_in_unreached_part, own_count_decides, parts_are_exact }
 import ./src/proof/reachability { has_every_start, marks_every_start }
 import ./src/proof/round_trips { has_every_run }
 import ./src/proof/run_counts {

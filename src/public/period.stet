@@ -56,7 +56,7 @@ pub fn Period.between(earlier: Report, later: Report) -> Period fails BadPair {
   claim if not is_same {
     fails :different_trees
   } else if fallen is some(block) {
-    fails :count_fell(name) and name == later.name_of(block)
+    fails :count_fell(name) and name == later.outline.nodes[block].name
   } else if later.completed() < earlier.completed() {
     fails :completed_fell(name) and name == later.outline.blocks[root].name
   } else {
@@ -96,47 +96,22 @@ pub fn Period.completed(self) -> Int { @completed_runs }
 // written. A block whose count is 0 isn't listed if a run that was already in it started another
 // block there.
 pub fn Period.never_reached(self) -> List<Text> {
-  claim result == @outline.names(@unreached_parts(@counts.size))
+  claim result == @outline.names(unreached_parts(@outline, @counts, @counts.size))
 
-  is_listed = @unreached_marks()
-  var names = List<Text>()
-  for block, node in @outline.nodes {
-    invariant names == @outline.names(@unreached_parts(block))
-
-    if is_listed[block] { names.push(node.name) }
-  }
-
-  names
+  has_run = unreached.blocks_that_ran(@outline, @counts)
+  unreached.names(@outline, block => has_run[block])
 }
 
-// For each block, whether it's one of the parts that were never reached.
-fn Period.unreached_marks(self) -> List<Bool> {
-  claim result.size == @counts.size
-  claim every block, is_listed in result { is_listed == @is_unreached_part(block) } by {
-    parent_decides_in_period(self, block)
-  }
+// The listed parts hold every block in which nothing started, and no other. So they never hold a
+// block whose count rose.
+pub proof fn period_parts_are_exact(period: Period, block: Int) {
+  require 0 <= block < period.counts.size
 
-  ran = @blocks_that_ran()
-  List.filled_by(ran.size, block => match @outline.nodes[block].parent {
-    some(parent) => ran[parent] and not ran[block]
-    none => not ran[block]
-  })
-}
+  spec is_listed = is_in_unreached_part(period.outline, period.counts, block)
+  claim is_listed == not ran(period.outline, period.counts, block)
+  claim if period.counts[block] > 0 { not is_listed }
 
-// For each block, whether it or one inside it started.
-fn Period.blocks_that_ran(self) -> List<Bool> {
-  claim result.size == @counts.size and every block, has_run in result { has_run == @ran(block) }
-
-  var ran = List.filled(@counts.size, false)
-  for block, node in reverse @outline.nodes {
-    invariant ran.size == @counts.size
-    invariant every later in block..ran.size { ran[later] == @ran(later) }
-
-    proof children_decide(self, block)
-    ran[block] = @counts[block] > 0 or node.children.any(child => ran[child])
-  }
-
-  ran
+  parts_are_exact(period.outline, period.counts, block)
 }
 
 // The claims above are written in these terms, which are never compiled.
@@ -154,21 +129,4 @@ spec fn Period.shows(self, before: History, after: History) -> Bool {
     and every block, node in @outline.nodes {
       @counts[block] == after.count(node.name) - before.count(node.name)
     }
-}
-
-// Whether this block, or one inside it at any depth, started in the period.
-spec fn Period.ran(self, block: Int) -> Bool {
-  any inner in 0..@counts.size { @counts[inner] > 0 and @outline.is_within(inner, block) }
-}
-
-// Whether a block didn't run, though every block around it did.
-spec fn Period.is_unreached_part(self, block: Int) -> Bool {
-  not @ran(block) and every outer in 0..@counts.size {
-    if outer != block and @outline.is_within(block, outer) { @ran(outer) }
-  }
-}
-
-// The unreached parts whose numbers are below `limit`.
-spec fn Period.unreached_parts(self, limit: Int) -> [Int] {
-  range_list(0, limit).filter(block => @is_unreached_part(block))
 }

@@ -30,7 +30,7 @@ Plan is Shown {
 // A line for each block, with its count in the margin.
 Report is Shown {
   fn text(self) -> Text {
-    var lines = lines_with_counts(@outline, @counts, block => @is_outermost_unreached(block))
+    var lines = lines_with_counts(@outline, @counts, block => @counts[block] > 0)
     for block, runs in @stops {
       if runs > 0 { lines[block] += "  [{runs} stopped]" }
     }
@@ -42,21 +42,17 @@ Report is Shown {
 // The same lines as a report's, with no stops.
 Period is Shown {
   fn text(self) -> Text {
-    is_listed = @unreached_marks()
-    lines_with_counts(@outline, @counts, block => is_listed[block]).join("\n")
+    has_run = unreached.blocks_that_ran(@outline, @counts)
+    lines_with_counts(@outline, @counts, block => has_run[block]).join("\n")
   }
 }
 
-fn lines_with_counts(
-  outline: Outline,
-  counts: [Int],
-  is_unreached: fn(Size) -> Bool,
-) -> List<Text> {
+fn lines_with_counts(outline: Outline, counts: [Int], has_run: fn(Size) -> Bool) -> List<Text> {
   width = "{counts.max() else panic("a tree has a root")}".size
   var lines = List<Text>()
   for block, name in indented_names(outline) {
     margin = "{counts[block]}".pad_start(width)
-    mark = if is_unreached(block) { "  [never reached]" } else { "" }
+    mark = if unreached.is_listed(outline, block, has_run) { "  [never reached]" } else { "" }
     lines.push("{margin}  {name}{mark}")
   }
 

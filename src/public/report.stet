@@ -203,24 +203,22 @@ pub fn Report.completed(self) -> Int {
 // The outermost blocks that never started, in the order that they're written. Code that ran can be
 // among them if unfinished runs were left out.
 pub fn Report.never_reached(self) -> List<Text> {
-  claim result == @unreached_parts(@counts.size).map(block => @name_of(block))
+  claim result == @outline.names(unreached_parts(@outline, @counts, @counts.size))
 
-  var names = List<Text>()
-  for block, node in @outline.nodes {
-    invariant names == @unreached_parts(block).map(listed => @name_of(listed))
-
-    if @is_outermost_unreached(block) { names.push(node.name) }
+  prove every block, count in @counts { ran(@outline, @counts, block) == (count > 0) } by {
+    own_count_decides(@outline, @counts, block)
   }
 
-  names
+  unreached.names(@outline, block => @counts[block] > 0)
 }
 
-fn Report.is_outermost_unreached(self, block: Size) -> Bool {
-  claim result == @is_unreached_part(block) by { parent_decides(self, block) }
+// The listed parts hold every block that didn't start, and none that did.
+pub proof fn unreached_parts_are_exact(report: Report, block: Int) {
+  require 0 <= block < report.counts.size
+  claim is_in_unreached_part(report.outline, report.counts, block) == (report.counts[block] == 0)
 
-  if @counts[block] != 0 { return false }
-  parent = @outline.nodes[block].parent else return true
-  @counts[parent] != 0
+  parts_are_exact(report.outline, report.counts, block)
+  own_count_decides(report.outline, report.counts, block)
 }
 
 // The claims above are written in these terms, which are never compiled.
@@ -264,17 +262,3 @@ spec fn Report.shows(self, history: History) -> Bool {
       and @stops.get(block) == history.stopped(node.name)
   }
 }
-
-// Whether a block never ran, though every block around it did.
-spec fn Report.is_unreached_part(self, block: Int) -> Bool {
-  @counts.get(block) == 0 and every outer in 0..@counts.size {
-    if outer != block and @outline.is_within(block, outer) { @counts[outer] > 0 }
-  }
-}
-
-// The unreached parts whose numbers are below `limit`.
-spec fn Report.unreached_parts(self, limit: Int) -> [Int] {
-  range_list(0, limit).filter(block => @is_unreached_part(block))
-}
-
-spec fn Report.name_of(self, block: Int) -> Text { @outline.nodes.get(block)?.name else "" }
