@@ -14,7 +14,7 @@ part src/proof/sources
 
 import ./src/private/consistency
 import ./src/private/estimate
-import ./src/private/flow { Flow, stopping_point }
+import ./src/private/flow { Flow, block_of, is_stop, stop_edge, stopping_point }
 import ./src/private/outline { Outline, encloses, is_rising, number, parent_of, root }
 import ./src/private/placement
 import ./src/private/solver { Equation, Solver, is_known }
@@ -22,6 +22,7 @@ import ./src/private/unreached { ran, unreached_parts }
 import ./src/proof/annotating { are_waiting, children_come_first }
 import ./src/proof/balance { Unbounded, and_stops, source_of, stop_edges, total }
 import ./src/proof/completions { others_completed }
+import ./src/proof/control { stop_of }
 import ./src/proof/growth { nothing_falls }
 import ./src/proof/independence { counter_is_needed, has_no_other_rules, is_irreplaceable }
 import ./src/proof/matching { is_same_program }

@@ -5,7 +5,9 @@
 // `return` would. A run that's stopped at the block takes that edge, and so it's a round trip too.
 
 import ../proof/balance { stop_edges }
-import ../proof/control { is_move, is_move_within, is_stop_move, links_are_complete, point_of_stop }
+import ../proof/control {
+  is_move, is_move_within, is_stop_move, links_are_complete, point_of_stop, stop_of,
+}
 import ../proof/independence { detours_free_counts, has_no_other_rules }
 import ../proof/reachability { has_every_start, marks_every_start, start_is_reached }
 import ../proof/round_trips { has_every_run, runs_are_round_trips }
@@ -16,8 +18,8 @@ import ./outline { Node, Outline, root }
 pub data Edge { source: Size, target: Size }
 
 // The edges run between junctions. A junction is a group of points in the program that control
-// moves between without starting a block. The blocks' edges come first, and then any stops, in the
-// same order. An edge is none if no run can take it.
+// moves between without starting a block. `stop_edge` says how the edges are numbered. An edge is
+// none if no run can take it.
 pub data Flow {
   edges: List<Edge?>,
   block_count: Size,
@@ -64,6 +66,21 @@ pub fn Flow.of(outline: Outline, allow_stops: Bool = false) -> Flow {
   proof runs_are_round_trips(flow, outline, links, junctions.labels)
   proof detours_free_counts(flow, outline, links, live_moves, junctions.labels)
   flow
+}
+
+// The edge of the stop at this block. A block's own edge has the block's number, and the stops come
+// after all of those, in the same order.
+pub fn stop_edge(outline: Outline, block: Size) -> Int {
+  claim result == stop_of(outline, block)
+
+  outline.nodes.size + block
+}
+
+pub fn is_stop(outline: Outline, edge: Size) -> Bool { edge >= stop_edge(outline, root) }
+
+// The block that this edge starts, or stops at.
+pub fn block_of(outline: Outline, edge: Size) -> Size {
+  if is_stop(outline, edge) { edge - stop_edge(outline, root) } else { edge }
 }
 
 pub fn Flow.allows_stops(self) -> Bool { @edges.size > @block_count }
@@ -170,7 +187,7 @@ fn moves_of_stops(outline: Outline) -> List<(Int, Int)> {
   var moves = List<(Int, Int)>()
   for block, node in outline.nodes {
     point = stopping_point(block, node) else continue
-    stop = outline.nodes.size + block
+    stop = stop_edge(outline, block)
     moves.push((point, before(stop)))
     moves.push((inside(stop), after(root)))
   }

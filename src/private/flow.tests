@@ -26,7 +26,7 @@ test "a stopped run is a round trip that ends with its stop" (seed: u32, size: T
   for _ in 0..10 {
     trace = random_run_or_stop(tree, edit rng) else continue
     var trip: List<Int> = trace.started.map(name => outline.number_of(name))
-    if trace.stopped_at is some(name) { trip.push(flow.block_count + outline.number_of(name)) }
+    if trace.stopped_at is some(name) { trip.push(stop_edge(outline, outline.number_of(name))) }
     for at, taken in trip {
       expect flow.edges[taken] is some(edge)
         and flow.edges[trip[(at + 1) % trip.size]]?.source == edge.target

@@ -147,11 +147,8 @@ fn terms_of(outline: Outline, edges: [Size]) -> (List<Text>, List<Text>) {
     invariant started == started_names(outline, edges[..at])
       and stopped == stopped_names(outline, edges[..at])
 
-    if edge < outline.nodes.size {
-      started.push(outline.nodes[edge].name)
-    } else {
-      stopped.push(outline.nodes[edge - outline.nodes.size].name)
-    }
+    name = outline.nodes[block_of(outline, edge)].name
+    if is_stop(outline, edge) { stopped.push(name) } else { started.push(name) }
   }
 
   (started, stopped)

@@ -140,9 +140,8 @@ pub fn Plan.report(self, readings: [Int], stops: [Stop] = []) -> Report fails Ba
   totals = @stop_totals(stops)
   if readings.size != @counted.size { fail :wrong_size(@counted.size, readings.size) }
 
-  block_count = @outline.nodes.size
   given = readings.map(reading => i128(reading))
-    + @solver.flow.stops().map(edge => totals[edge - block_count])
+    + @solver.flow.stops().map(edge => totals[block_of(@outline, edge)])
   prove given == @given(readings, stops)
   var counts = @solver.solve(given) catch bad {
     if not bad.count.negative {
@@ -156,7 +155,7 @@ pub fn Plan.report(self, readings: [Int], stops: [Stop] = []) -> Report fails Ba
   }
 
   proof answer_is_implied(self, readings, stops, counts)
-  counts.truncate(block_count)
+  counts.truncate(@outline.nodes.size)
   stopped = @narrow(totals)
   @check_stops_are_reachable(stopped)
   consistency.check(@outline.nodes, counts, stopped)

@@ -66,7 +66,7 @@ fn Plan.check_stops_are_reachable(self, stopped: [Int]) fails BadReadings {
   claim if fails { fails :unreachable_stop(_) and not @can_take(stopped) }
 
   for block, runs in stopped {
-    if runs > 0 and @solver.flow.edges[stopped.size + block] is none {
+    if runs > 0 and @solver.flow.edges[stop_edge(@outline, block)] is none {
       fail :unreachable_stop(@outline.nodes[block].name)
     }
   }
@@ -112,6 +112,6 @@ spec fn Plan.are_true(self, stops: [Stop], history: History) -> Bool {
 // Whether runs only stopped at blocks whose stops have edges.
 spec fn Plan.can_take(self, stopped: [Int]) -> Bool {
   every block, runs in stopped {
-    runs <= 0 or source_of(@solver.flow, stopped.size + block) >= 0
+    runs <= 0 or source_of(@solver.flow, stop_of(@outline, block)) >= 0
   }
 }
