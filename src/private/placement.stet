@@ -52,28 +52,28 @@ pub fn coldest_blocks(flow: Flow, expected_counts: [F64]) -> List<Size> {
 
 // The claims above are written in these terms, which are never compiled.
 
-// Whether the edges that aren't counted form a forest. That's so if any choice of them has a leaf.
-pub spec fn leaves_no_cycle(flow: Flow, counted: [Int]) -> Bool {
+// Whether the edges that aren't measured form a forest. That's so if any choice of them has a leaf.
+pub spec fn leaves_no_cycle(flow: Flow, measured: [Int]) -> Bool {
   opaque
 
   every is_chosen: List<Bool> {
     if is_chosen.size == flow.edges.size
-        and (every block in counted { is_chosen.get(block) != true })
-        and (any block in 0..flow.edges.size { is_chosen[block] and source_of(flow, block) >= 0 }) {
-      any block in 0..flow.edges.size {
-        is_leaf(flow, is_chosen, block, source_of(flow, block))
-          or is_leaf(flow, is_chosen, block, target_of(flow, block))
+        and (every edge in measured { is_chosen.get(edge) != true })
+        and (any edge in 0..flow.edges.size { is_chosen[edge] and source_of(flow, edge) >= 0 }) {
+      any edge in 0..flow.edges.size {
+        is_leaf(flow, is_chosen, edge, source_of(flow, edge))
+          or is_leaf(flow, is_chosen, edge, target_of(flow, edge))
       }
     }
   }
 }
 
-// Whether `block` joins this junction to another, and no other chosen block touches it.
-pub spec fn is_leaf(flow: Flow, is_chosen: [Bool], block: Int, junction: Int) -> Bool {
-  source_of(flow, block) != target_of(flow, block)
-    and is_chosen.get(block) == true
+// Whether `edge` joins this junction to another, and no other chosen edge touches it.
+pub spec fn is_leaf(flow: Flow, is_chosen: [Bool], edge: Int, junction: Int) -> Bool {
+  source_of(flow, edge) != target_of(flow, edge)
+    and is_chosen.get(edge) == true
     and every other, chosen in is_chosen {
-      if chosen and touches(ends_of(flow, other), junction) { other == block }
+      if chosen and touches(ends_of(flow, other), junction) { other == edge }
     }
 }
 
@@ -108,6 +108,6 @@ pub spec fn is_colder(expected_counts: [F64], block: Int, other: Int) -> Bool {
     and expected_counts[block] < expected_counts[other]
 }
 
-pub spec fn ends_of(flow: Flow, block: Int) -> (Int, Int) {
-  (source_of(flow, block), target_of(flow, block))
+pub spec fn ends_of(flow: Flow, edge: Int) -> (Int, Int) {
+  (source_of(flow, edge), target_of(flow, edge))
 }

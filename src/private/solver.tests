@@ -1,7 +1,7 @@
 import ../../fewcounters { arm, choice, sequence, step }
 import ./outline { Outline }
 
-// Two choices in a row. Each block is named by its number, and 2, 3 and 5 are counted.
+// Two choices in a row. Each block is named by its number, and 2, 3 and 5 are measured.
 fn two_choices() -> Solver {
   tree = sequence("0", [
     choice("1", [arm(1.0, step("2")), arm(1.0, step("3"))]),
@@ -16,9 +16,9 @@ test "three readings give all seven counts" {
 }
 
 test "a negative count is refused, whether it's read or derived" {
-  expect two_choices().solve([3, -1, 0]) fails OutOfRange { block: 3, count }
+  expect two_choices().solve([3, -1, 0]) fails OutOfRange { edge: 3, count }
     and count.to_int() == -1
-  expect two_choices().solve([3, 7, 12]) fails OutOfRange { block: 6, count }
+  expect two_choices().solve([3, 7, 12]) fails OutOfRange { edge: 6, count }
     and count.to_int() == -2
 }
 

@@ -1,33 +1,31 @@
 // The terms that the claims about counts are written in, and the proof that round trips balance.
-// None of this is compiled.
+// An edge may be a block's or a stop's. None of this is compiled.
 
 import ../private/flow { Flow }
 import ../private/outline { is_rising }
 
-// A count for each block, which may be of any size. A claim about every `List<Int>` would leave out
-// those that don't fit in an Int.
+// A count for each block or edge, which may be of any size. A claim about every `List<Int>` would
+// leave out those that don't fit in an Int.
 pub spec data Unbounded { counts: List<Int> }
 
-// Whether each block of a trip ends at the junction where the next begins, and the last leads back
+// Whether each edge of a trip ends at the junction where the next begins, and the last leads back
 // to the first. Several runs, one after another, are one round trip.
 pub spec fn is_round_trip(flow: Flow, trip: [Int]) -> Bool {
-  (every block in trip {
-    0 <= block < flow.edges.size and flow.edges[block] is not none
-  })
+  (every edge in trip { 0 <= edge < flow.edges.size and flow.edges[edge] is not none })
     and is_path(flow, trip)
     and (trip.size == 0 or target_of(flow, trip[trip.size - 1]) == source_of(flow, trip[0]))
 }
 
-// What a counter on each block would show after a trip.
+// How often a trip takes each edge.
 pub spec fn tallies(flow: Flow, trip: [Int]) -> [Int] {
-  range_list(0, flow.edges.size).map(block => trip.count_of(block))
+  range_list(0, flow.edges.size).map(edge => trip.count_of(edge))
 }
 
-// Whether as much leaves each junction as arrives, and a block with no edge has a count of 0.
+// Whether as much leaves each junction as arrives, and an edge that's none has a count of 0.
 pub spec fn is_balanced(flow: Flow, counts: [Int]) -> Bool {
   counts.size == flow.edges.size
-    and (every block, edge in flow.edges {
-      if edge is none { counts[block] == 0 }
+    and (every edge, ends in flow.edges {
+      if ends is none { counts[edge] == 0 }
     })
     and every junction in 0..flow.junction_count {
       total(arriving(flow, junction, flow.edges.size), counts)
@@ -35,29 +33,27 @@ pub spec fn is_balanced(flow: Flow, counts: [Int]) -> Bool {
     }
 }
 
-pub spec fn total(blocks: [Int], counts: [Int]) -> Int {
-  blocks.sum(block => counts.get(block) else 0)
-}
+pub spec fn total(edges: [Int], counts: [Int]) -> Int { edges.sum(edge => counts.get(edge) else 0) }
 
-// The blocks below `limit` whose edges come to a junction from another.
+// The edges below `limit` that come to a junction from another.
 pub spec fn arriving(flow: Flow, junction: Int, limit: Int) -> [Int] {
   range_list(0, limit)
-    .filter(block => target_of(flow, block) == junction and source_of(flow, block) != junction)
+    .filter(edge => target_of(flow, edge) == junction and source_of(flow, edge) != junction)
 }
 
-// The blocks below `limit` whose edges go from a junction to another.
+// The edges below `limit` that go from a junction to another.
 pub spec fn leaving(flow: Flow, junction: Int, limit: Int) -> [Int] {
   range_list(0, limit)
-    .filter(block => source_of(flow, block) == junction and target_of(flow, block) != junction)
+    .filter(edge => source_of(flow, edge) == junction and target_of(flow, edge) != junction)
 }
 
-// These two are -1, which is no junction, for a block that has no edge.
-pub spec fn source_of(flow: Flow, block: Int) -> Int {
-  if 0 <= block < flow.edges.size and flow.edges[block] is some(edge) { edge.source } else { -1 }
+// These two are -1, which is no junction, for an edge that's none.
+pub spec fn source_of(flow: Flow, edge: Int) -> Int {
+  if 0 <= edge < flow.edges.size and flow.edges[edge] is some(ends) { ends.source } else { -1 }
 }
 
-pub spec fn target_of(flow: Flow, block: Int) -> Int {
-  if 0 <= block < flow.edges.size and flow.edges[block] is some(edge) { edge.target } else { -1 }
+pub spec fn target_of(flow: Flow, edge: Int) -> Int {
+  if 0 <= edge < flow.edges.size and flow.edges[edge] is some(ends) { ends.target } else { -1 }
 }
 
 // The stops below `limit` that have edges.
@@ -98,14 +94,14 @@ pub proof fn round_trips_balance(flow: Flow, trip: [Int]) {
   }
 }
 
-pub spec fn visits(blocks: [Int], path: [Int]) -> Int { path.sum(block => blocks.count_of(block)) }
+pub spec fn visits(edges: [Int], path: [Int]) -> Int { path.sum(edge => edges.count_of(edge)) }
 
-pub proof fn total_is_visits(blocks: [Int], counts: [Int], trip: [Int]) {
-  require every block in blocks { counts.get(block) == trip.count_of(block) }
-  claim total(blocks, counts) == visits(blocks, trip)
+pub proof fn total_is_visits(edges: [Int], counts: [Int], trip: [Int]) {
+  require every edge in edges { counts.get(edge) == trip.count_of(edge) }
+  claim total(edges, counts) == visits(edges, trip)
 
-  if blocks.last() is some(last) {
-    rest = blocks[..blocks.size - 1]
+  if edges.last() is some(last) {
+    rest = edges[..edges.size - 1]
     total_is_visits(rest, counts, trip)
   }
 }
@@ -129,13 +125,13 @@ pub spec fn one_if(condition: Bool) -> Int {
   if condition { 1 } else { 0 }
 }
 
-pub proof fn is_listed_once(flow: Flow, junction: Int, limit: Int, block: Int) {
-  spec is_source = source_of(flow, block) == junction
-  spec is_target = target_of(flow, block) == junction
-  claim arriving(flow, junction, limit).count_of(block)
-    == one_if(0 <= block < limit and is_target and not is_source)
-  claim leaving(flow, junction, limit).count_of(block)
-    == one_if(0 <= block < limit and is_source and not is_target)
+pub proof fn is_listed_once(flow: Flow, junction: Int, limit: Int, edge: Int) {
+  spec is_source = source_of(flow, edge) == junction
+  spec is_target = target_of(flow, edge) == junction
+  claim arriving(flow, junction, limit).count_of(edge)
+    == one_if(0 <= edge < limit and is_target and not is_source)
+  claim leaving(flow, junction, limit).count_of(edge)
+    == one_if(0 <= edge < limit and is_source and not is_target)
 
-  if limit > 0 { is_listed_once(flow, junction, limit - 1, block) }
+  if limit > 0 { is_listed_once(flow, junction, limit - 1, edge) }
 }

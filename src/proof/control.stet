@@ -163,7 +163,7 @@ pub proof fn links_are_complete(
   moves: List<(Int, Int)>,
 ) {
   require starts.size == edge_count(outline, allow_stops),
-    every block, start in starts { start == (before(block), inside(block)) }
+    every edge, start in starts { start == (before(edge), inside(edge)) }
   require every move in moves { is_any_move(outline, allow_stops, move) }
   require every move: (Int, Int) {
     if is_any_move(outline, allow_stops, move) { moves.has(move) }

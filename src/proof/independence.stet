@@ -170,8 +170,8 @@ spec fn goes_around(links: [(Int, Int)], trips: Trips, from: Int, to: Int) -> Bo
   walks(links, before(root), trips.first, from) and walks(links, to, trips.second, before(root))
 }
 
-// Whether some walk to this point starts each watched block as often as `base` does, together with
-// some runs. That spreads both ways along each live link that starts no watched block.
+// Whether some walk to this point takes each watched edge as often as `base` does, together with
+// some runs. That spreads both ways along each live link that takes no watched edge.
 spec fn is_level(links: [(Int, Int)], watched: [Int], base: [Int], point: Int) -> Bool {
   opaque
 
@@ -187,8 +187,8 @@ spec fn shows_level(
 ) -> Bool {
   walks(links, before(root), trips.first, point)
     and walks(links, before(root), trips.second, before(root))
-    and every block in watched {
-      trips.first.count_of(block) == trips.second.count_of(block) + base.count_of(block)
+    and every edge in watched {
+      trips.first.count_of(edge) == trips.second.count_of(edge) + base.count_of(edge)
     }
 }
 

@@ -25,19 +25,20 @@ pub spec fn is_live(links: [(Int, Int)], point: Int) -> Bool {
   leads_to(links, before(root), point) and leads_to(links, point, after(root))
 }
 
-// Whether each live block has an edge between the junctions of its points, which `labels` gives.
+// Whether each live block or stop has an edge between the junctions of its points, which
+// `labels` gives.
 pub spec fn is_flow_of(flow: Flow, outline: Outline, links: [(Int, Int)], labels: [Int]) -> Bool {
   are_links_of(outline, links)
     and flow.block_count == outline.nodes.size
     and flow.edges.size == edge_count(outline, has_stops(outline, links))
     and labels.size == before(flow.edges.size)
-    and (every block, edge in flow.edges {
-      if is_live(links, before(block)) {
-        edge is some(ends)
-          and ends.source == labels[before(block)]
-          and ends.target == labels[inside(block)]
+    and (every edge, slot in flow.edges {
+      if is_live(links, before(edge)) {
+        slot is some(ends)
+          and ends.source == labels[before(edge)]
+          and ends.target == labels[inside(edge)]
       } else {
-        edge is none
+        slot is none
       }
     })
     and every link in links {
@@ -101,7 +102,7 @@ proof fn route_is_path(
 
   spec trip = trip_along(steps)
   claim is_live(links, from)
-  claim is_path(flow, trip) and every block in trip { source_of(flow, block) >= 0 }
+  claim is_path(flow, trip) and every edge in trip { source_of(flow, edge) >= 0 }
   claim if trip.size == 0 {
     labels.get(from) == labels[before(root)]
   } else {

@@ -9,7 +9,7 @@ spec fn Plan.is_true_of(self, history: History) -> Bool {
   })
     and every equation in @solver.equations {
       if @covers(history) {
-        history.count(@outline.nodes[equation.block].name)
+        history.count(@outline.nodes[equation.edge].name)
           == times_taken(@outline, equation.plus, history)
             - times_taken(@outline, equation.minus, history)
       }
@@ -29,12 +29,12 @@ proof fn solver_is_true(plan: Plan, history: History) {
   counts = edge_counts_of(plan.solver.flow, plan.outline, history)
   prove every equation in plan.solver.equations {
     if plan.covers(history) {
-      history.count(plan.outline.nodes[equation.block].name)
+      history.count(plan.outline.nodes[equation.edge].name)
         == times_taken(plan.outline, equation.plus, history)
           - times_taken(plan.outline, equation.minus, history)
     }
   } by {
-    prove equation.block < plan.outline.nodes.size
+    prove equation.edge < plan.outline.nodes.size
     totals_by_name(plan, history, equation.plus)
     totals_by_name(plan, history, equation.minus)  // The same goes for what's subtracted.
     prove equation.holds_for(counts)
@@ -63,7 +63,7 @@ proof fn terms_come_first(plan: Plan, block: Int) {
   }
 
   prove every at, equation in plan.solver.equations {
-    if equation.block == block {
+    if equation.edge == block {
       plan.turn_of(name) == at + 1
         and plan.names_known(equation.plus, at)
         and plan.names_known(equation.minus, at)
@@ -84,7 +84,7 @@ proof fn known_edges_are_named(plan: Plan, edges: [Int], turn: Int) {
   require 0 <= turn,
     every edge in edges {
       0 <= edge < plan.solver.flow.edges.size
-        and is_known(plan.solver.counted, plan.solver.equations, turn, edge)
+        and is_known(plan.solver.measured, plan.solver.equations, turn, edge)
     }
 
   claim plan.names_known(edges, turn)
@@ -116,8 +116,8 @@ proof fn sources_are_equations(plan: Plan, readings: [Int], stops: [Stop], count
 
   if counts.size == plan.outline.nodes.size {
     prove every equation in plan.solver.equations {
-      equation.block < counts.size
-        and plan.sources[equation.block] is :derived(formula)
+      equation.edge < counts.size
+        and plan.sources[equation.edge] is :derived(formula)
         and formula.is_for(plan.outline, equation)
         and plan.value_of(formula, stops, counts)
           == total(equation.plus, edge_counts) - total(equation.minus, edge_counts)

@@ -88,11 +88,11 @@ pub proof fn tree_has_no_cycle(flow: Flow, order: [Int], counted: [Int]) {
 proof fn choice_has_leaf(flow: Flow, order: [Int], counted: [Int], is_chosen: [Bool], at: Int) {
   require is_order(flow, order), are_those_left_out(flow, order, counted)
   require is_chosen.size == flow.edges.size,
-    every block in and_stops(flow, counted) { is_chosen.get(block) != true }
+    every edge in and_stops(flow, counted) { is_chosen.get(edge) != true }
   require 0 <= at < order.size, is_chosen[order[at]], source_of(flow, order[at]) >= 0
-  claim any block in 0..flow.edges.size {
-    is_leaf(flow, is_chosen, block, source_of(flow, block))
-      or is_leaf(flow, is_chosen, block, target_of(flow, block))
+  claim any edge in 0..flow.edges.size {
+    is_leaf(flow, is_chosen, edge, source_of(flow, edge))
+      or is_leaf(flow, is_chosen, edge, target_of(flow, edge))
   }
 
   links = links_of(flow, order)

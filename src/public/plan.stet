@@ -20,12 +20,12 @@ pub type Source =
 pub type Plan {
   outline: Frozen<Outline>,
   counted: List<Size>,  // The blocks that have counters.
-  solver: Solver,       // It's given their readings, and then the runs that took each stop.
+  solver: Solver,       // Its measured edges are theirs, and then the stops'.
   sources: List<Source>,
 }
   claim @solver.flow.block_count == @outline.nodes.size and has_every_run(@solver.flow, @outline)
   claim has_every_start(@solver.flow, @outline)
-  claim @solver.counted == and_stops(@solver.flow, @counted)
+  claim @solver.measured == and_stops(@solver.flow, @counted)
   claim every block in @counted { block < @outline.nodes.size }
   // The sources say just what the solver does.
   claim @sources.size == @outline.nodes.size
@@ -122,7 +122,7 @@ fn Plan.place(take outline: Outline, take flow: Flow, expected_counts: [F64]) ->
   for at, equation in solver.equations {
     invariant sources.size == outline.nodes.size
     invariant every other, source in sources {
-      if is_known(solver.counted, solver.equations, at, other) {
+      if is_known(solver.measured, solver.equations, at, other) {
         describes(outline, solver, other, source)
       } else {
         source is :impossible
@@ -131,7 +131,7 @@ fn Plan.place(take outline: Outline, take flow: Flow, expected_counts: [F64]) ->
 
     (plus, plus_stopped) = terms_of(outline, equation.plus)
     (minus, minus_stopped) = terms_of(outline, equation.minus)
-    sources[equation.block] = :derived(Formula { plus, minus, plus_stopped, minus_stopped })
+    sources[equation.edge] = :derived(Formula { plus, minus, plus_stopped, minus_stopped })
   }
 
   Plan { outline: Frozen.of(outline), counted, solver, sources }
@@ -257,19 +257,19 @@ spec fn Plan.is_coldest(self, expected_counts: [F64]) -> Bool {
 spec fn Plan.turn_of(self, name: Text) -> Int {
   claim result >= 0
 
-  at = @solver.equations.find_where(equation => equation.block == number(@outline, name))
+  at = @solver.equations.find_where(equation => equation.edge == number(@outline, name))
     else return 0
   at + 1
 }
 
 spec fn describes(outline: Outline, solver: Solver, block: Int, source: Source) -> Bool {
   match source {
-    :counter(counter) => solver.counted.get(counter) is some(counted) and counted == block
+    :counter(counter) => solver.measured.get(counter) is some(edge) and edge == block
     :derived(formula) => any equation in solver.equations {
-      equation.block == block and formula.is_for(outline, equation)
+      equation.edge == block and formula.is_for(outline, equation)
     }
     :impossible => source_of(solver.flow, block) < 0
-      and not any counted in solver.counted { counted == block }
+      and not any edge in solver.measured { edge == block }
   }
 }
 

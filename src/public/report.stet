@@ -147,11 +147,11 @@ pub fn Plan.report(self, readings: [Int], stops: [Stop] = []) -> Report fails Ba
     if not bad.count.negative {
       // Too many stops make the counts around them too large as well, so they're named first.
       _ = @narrow(totals)
-      fail :count_too_large(@outline.nodes[bad.block].name)
+      fail :count_too_large(@outline.nodes[bad.edge].name)
     }
 
     count = bad.count.to_i128() else panic("a count has each reading and each stop at most once")
-    fail :negative_count(@outline.nodes[bad.block].name, count)
+    fail :negative_count(@outline.nodes[bad.edge].name, count)
   }
 
   proof answer_is_implied(self, readings, stops, counts)
