@@ -13,6 +13,7 @@ part src/public/printing
 part src/proof/sources
 
 import ./src/private/consistency
+import ./src/private/endless
 import ./src/private/estimate
 import ./src/private/flow { Flow, block_of, is_stop, stop_edge, stopping_point }
 import ./src/private/outline { Outline, encloses, is_rising, number, parent_of, root }

@@ -102,7 +102,7 @@ fn check_named(tree: Block) {
   }
 }
 
-// Each of the nested loops can be left, but a run that leaves them all is trapped in the last loop.
+// Each of the nested loops can be left, but a run that leaves them all then enters an endless one.
 fn check_refused(allow_stops: Bool) {
   var tree = sequence("body", List.filled_by(levels, level => guard(level, "loop {level}")))
   for level in 0..levels { tree = forever("loop {level}", tree) }

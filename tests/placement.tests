@@ -40,7 +40,7 @@ test "a loop whose only exit has a weight of 0 is still left by that exit" {
   expect plan.counters().size == 4 and plan.counters().last_items(2) == ["heads", "tails"]
 }
 
-test "a run that enters a loop with no way out doesn't warm what comes after it" {
+test "a run that enters an endless loop doesn't warm what comes after it" {
   plan = Plan.new(rarely_skipping(forever("spin", step("wait"))), allow_stops: true)
   expect plan.counters() == ["wait", "heads", "tails"]
 }

@@ -42,8 +42,8 @@ fn rates_of(outline: Outline, flow: Flow) -> List<F64> {
     var ending = Ending { carries_on: chance_of_finishing(node, inner, inner_rates) }
     if node.kind is :exit(target) { ending.exits = Exits.to(outline.number_of(target)) }
 
-    // A loop that never ends keeps a run from all that follows, as a return does. If a completed
-    // run can include it, then it does end, and its chance was only too small for a float.
+    // An endless loop keeps a run from all that follows, as a return does. If a completed run can
+    // include it, then it does end, and its chance was only too small for a float.
     if node.kind is :forever and inner[0].exits.chance() == 0.0 and flow.edges[block] is none {
       ending.exits = Exits.to(root)
     }
@@ -73,7 +73,7 @@ fn child_rates(node: Node, inner: [Ending]) -> List<F64> {
     :while_loop(passes) => [max(passes, rarest) / arrivals_per_stop(passes, inner[0])]
     :do_while(repeats) => [(1.0 + repeats) / arrivals_per_stop(repeats, inner[0])]
     :forever => {
-      // A loop that never ends is very hot, but still has a finite rate.
+      // An endless loop is very hot, but still has a finite rate.
       leaves = inner[0].exits.chance()
       [min(1.0 / if leaves == 0.0 { F64.epsilon() } else { leaves }, F64.max_value())]
     }

@@ -85,6 +85,14 @@ pub fn block_of(outline: Outline, edge: Size) -> Size {
 
 pub fn Flow.allows_stops(self) -> Bool { @edges.size > @block_count }
 
+// Whether a run can start this block, even one that never ends.
+pub fn Flow.reaches(self, block: Size) -> Bool { @is_reachable[before(block)] }
+
+// Whether stops are allowed, and a run can get to this block's.
+pub fn Flow.can_stop_at(self, outline: Outline, block: Size) -> Bool {
+  @allows_stops() and @edges[stop_edge(outline, block)] is not none
+}
+
 // The edges of the stops that a run can take, in order.
 pub fn Flow.stops(self) -> List<Size> {
   claim result == stop_edges(self, @edges.size)
@@ -95,39 +103,6 @@ pub fn Flow.stops(self) -> List<Size> {
   }
 
   stops
-}
-
-// The first loop that a run can enter and never leave, even by a stop. While there is one, some
-// blocks that can start have no edge, and would pass for dead code.
-pub fn Flow.first_trap(self, outline: Outline) -> Size? {
-  proved require @block_count == outline.nodes.size and marks_every_start(self, outline)
-  claim if result is none { has_every_start(self, outline) }
-
-  for block in 0..@block_count {
-    if @is_reachable[before(block)] and @edges[block] is none {
-      return @closed_loops(outline).min() else panic("only a loop can keep a run from its end")
-    }
-  }
-
-  none
-}
-
-// A loop that a run can leave isn't listed, even if it's then sure to be trapped by another.
-fn Flow.closed_loops(self, outline: Outline) -> List<Size> {
-  // For each block, the outermost one whose end a run can jump to from within it.
-  var outermost: List<Size> = List.filled(@block_count, @block_count), closed = List<Size>()
-  for block, node in reverse outline.nodes {
-    if not @is_reachable[before(block)] { continue }
-    if node.kind is :exit(target) { outermost[block] = outline.number_of(target) }
-    if @allows_stops() and stopping_point(block, node) is some(point) and @is_reachable[point] {
-      outermost[block] = root
-    }
-
-    if node.kind is :forever and outermost[block] > block { closed.push(block) }
-    if node.parent is some(parent) { outermost[parent] = min(outermost[parent], outermost[block]) }
-  }
-
-  closed
 }
 
 // Control is at one of these points just before a block starts, just after it starts, and when it

@@ -85,11 +85,7 @@ fn Plan.place(take outline: Outline, take flow: Flow, expected_counts: [F64]) ->
   proved require marks_every_start(flow, outline)
   claim if succeeds { result.is_coldest(expected_counts) }
 
-  if flow.first_trap(outline) is some(trap) {
-    name = outline.nodes[trap].name
-    fail if flow.allows_stops() { BadTree.nowhere_to_stop(name) } else { :endless_loop(name) }
-  }
-
+  endless.check(outline, flow)
   counted = placement.coldest_blocks(flow, expected_counts)
   prove every block in counted {
     is_irreplaceable(outline, flow.allows_stops(), counted, expected_counts, block)

@@ -66,7 +66,7 @@ fn Plan.check_stops_are_reachable(self, stopped: [Int]) fails BadReadings {
   claim if fails { fails :unreachable_stop(_) and not @can_take(stopped) }
 
   for block, runs in stopped {
-    if runs > 0 and @solver.flow.edges[stop_edge(@outline, block)] is none {
+    if runs > 0 and not @solver.flow.can_stop_at(@outline, block) {
       fail :unreachable_stop(@outline.nodes[block].name)
     }
   }

@@ -83,7 +83,7 @@ pub type BadTree =
   | choice_without_arms(Text)
   | stray_exit(Text, Text)  // The exit, and a target that doesn't enclose it.
   | endless_loop(Text)      // A run can enter it and none can leave, and stops aren't allowed.
-  | nowhere_to_stop(Text)   // A run can enter this loop, and none can be stopped in it.
+  | nowhere_to_stop(Text)   // The loop is endless, and no run can be stopped in it.
 
 BadTree is Shown {
   fn text(self) -> Text {
