@@ -51,13 +51,14 @@ pub fn Plan.new(tree: Block, allow_stops: Bool = false) -> Plan fails BadTree {
   }
 
   outline = Outline.of(tree)
-  flow = Flow.of(outline)
-  expected_counts = estimate.expected_counts(outline, flow)
-  Plan.place(
-    outline,
-    if allow_stops { Flow.of(outline, allow_stops) } else { flow },
-    expected_counts,
-  )
+
+  // The estimates need the graph of completed runs, in which an endless loop has no edge. Stops
+  // would give it one, so a plan that allows them gets a second graph.
+  completed_runs = Flow.of(outline)
+  expected_counts = estimate.expected_counts(outline, completed_runs)
+  flow = if allow_stops { Flow.of(outline, allow_stops) } else { completed_runs }
+  endless.check(outline, flow)
+  Plan.place(outline, flow, expected_counts)
 }
 
 // Places the counters by how often you expect the block with each name to start, as an earlier
@@ -75,17 +76,19 @@ pub fn Plan.from_expected(
   outline = Outline.of(tree)
   expected_counts: List<F64> = outline.nodes.map(node => expected_count(node.name))
   flow = Flow.of(outline, allow_stops)
+  endless.check(outline, flow)
   Plan.place(outline, flow, expected_counts)
 }
 
-fn Plan.place(take outline: Outline, take flow: Flow, expected_counts: [F64]) -> Plan
-    fails BadTree {
+// Puts the counters on the coldest blocks of a tree that has been accepted.
+fn Plan.place(take outline: Outline, take flow: Flow, expected_counts: [F64]) -> Plan {
   proved require flow.block_count == outline.nodes.size
   proved require has_every_run(flow, outline) and has_no_other_rules(flow, outline)
-  proved require marks_every_start(flow, outline)
-  claim if succeeds { result.is_coldest(expected_counts) }
+  proved require has_every_start(flow, outline)
+  claim identical(result.outline, Frozen.of(old outline))
+    and identical(result.solver.flow, old flow)
+  claim result.is_coldest(expected_counts)
 
-  endless.check(outline, flow)
   counted = placement.coldest_blocks(flow, expected_counts)
   prove every block in counted {
     is_irreplaceable(outline, flow.allows_stops(), counted, expected_counts, block)
@@ -100,6 +103,16 @@ fn Plan.place(take outline: Outline, take flow: Flow, expected_counts: [F64]) ->
   }
 
   solver = Solver.new(flow, counted + flow.stops())
+  sources = sources_of(outline, solver, counted)
+  Plan { outline: Frozen.of(outline), counted, solver, sources }
+}
+
+// Says for each block, by name, how the solver gets its count.
+fn sources_of(outline: Outline, solver: Solver, counted: [Size]) -> List<Source> {
+  proved require solver.flow.block_count == outline.nodes.size
+  proved require solver.measured == and_stops(solver.flow, counted)
+  claim result.size == outline.nodes.size
+  claim every block, source in result { describes(outline, solver, block, source) }
 
   var sources = List.filled(outline.nodes.size, Source.impossible)
   for counter, block in counted {
@@ -130,7 +143,7 @@ fn Plan.place(take outline: Outline, take flow: Flow, expected_counts: [F64]) ->
     sources[equation.edge] = :derived(Formula { plus, minus, plus_stopped, minus_stopped })
   }
 
-  Plan { outline: Frozen.of(outline), counted, solver, sources }
+  sources
 }
 
 // The names of the blocks that these edges start, and of those that they stop at.
