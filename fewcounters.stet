@@ -12,13 +12,14 @@ part src/public/annotated
 part src/public/printing
 part src/proof/sources
 
+import big { Integer }
 import ./src/private/consistency
 import ./src/private/endless
 import ./src/private/estimate
 import ./src/private/flow { Flow, block_of, is_stop, stop_edge, stopping_point }
 import ./src/private/outline { Outline, encloses, is_rising, number, parent_of, root }
 import ./src/private/placement
-import ./src/private/solver { Equation, Solver, is_known }
+import ./src/private/solver { Equation, Solver, is_known, values_of }
 import ./src/private/unreached { ran, unreached_parts }
 import ./src/proof/annotating { are_waiting, children_come_first }
 import ./src/proof/balance { Unbounded, and_stops, source_of, stop_edges, total }

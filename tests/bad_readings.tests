@@ -2,8 +2,8 @@
 
 import random
 import ../fewcounters { Plan, arm, choice, do_while, exit, sequence, step, while_loop }
-import ./helpers/answers { verdict }
-import ./helpers/examples { either, search }
+import ./helpers/answers { counts_in, verdict }
+import ./helpers/examples { either, flow, search }
 import ./helpers/plans { counting }
 import ./helpers/trees { TreeSize, measurable_tree, names_in }
 
@@ -20,6 +20,14 @@ test "there has to be one reading for each counter, and every count has to fit" 
   expect plan.report([1, 1, 1, 1]) fails :wrong_size(3, 4)
   expect plan.report([1, Int.max_value(), 1]) fails :count_too_large("item")
   expect plan.report([1, Int.max_value() - 1, 1]).count("item") == Int.max_value()
+}
+
+test "a count can be as large as an Int, and no larger" {
+  most = Int.max_value()
+  plan = counting(flow(), ["a", "b", "c"])
+  report = plan.report([most - 1, 1, most])
+  expect counts_in(report, flow()) == [most, most, most - 1, 1, most, most, 0]
+  expect plan.report([most, 1, 1]) fails :count_too_large("flow")
 }
 
 test "a negative count is named even if another count is too large" {

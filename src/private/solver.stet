@@ -38,8 +38,8 @@ pub type Solver {
     ends is none or is_known(@measured, @equations, @equations.size, edge)
   }
 
-// The measurements give an edge a count that's negative, or too large for an Int.
-pub data OutOfRange { edge: Size, count: Integer }
+// The measurements give an edge a count that's negative.
+pub data NegativeCount { edge: Size, count: Integer }
 
 pub fn Solver.new(take flow: Flow, take measured: List<Size>) -> Solver {
   proved require is_rising(measured) and every edge in measured { source_of(flow, edge) >= 0 }
@@ -77,60 +77,26 @@ pub fn Solver.new(take flow: Flow, take measured: List<Size>) -> Solver {
   Solver { flow, measured, equations }
 }
 
-// Returns every edge's count, given one for each of the measured edges, in their order.
-pub fn Solver.solve(self, measurements: [i128]) -> List<Int> fails OutOfRange {
+// Returns every edge's count, given one for each of the measured edges, in their order. The counts
+// are exact however large they get, so that a large one can't hide a negative one.
+pub fn Solver.solve(self, measurements: [i128]) -> List<Integer> fails NegativeCount {
   require measurements.size == @measured.size
 
-  // The measured edges are enough: there's always an answer, or a count that's out of range.
-  claim never panics
-  claim if succeeds {
-    @explains(result, measurements) and every count in result { count >= 0 }
-  }
-
-  // If some counts meet the equations and match the measurements, they're the answer, unless one
-  // of them is out of range. One that's too large is only named if none is negative.
-  claim if succeeds {
-    every implied: Unbounded {
-      if @explains(implied.counts, measurements) { result == implied.counts }
-    }
-  }
-
-  claim if fails OutOfRange { edge, count } {
-    every implied: Unbounded {
-      if @explains(implied.counts, measurements) {
-        implied.counts.get(edge) == count.value()
-          and (count.negative
-            or (count.value() > Int.max_value() and implied.counts.all(other => other >= 0)))
-      }
-    }
-  }
-
-  exact = @exact_counts(measurements)
-  var counts = List<Int>()
-  for edge, count in exact {
-    invariant counts == values_of(exact)[..edge]
-
-    counts.push(count.to_int() else fail OutOfRange { edge, count })
-  }
-
-  counts
-}
-
-// Works the counts out however large they get, so that a large one can't hide a negative one.
-fn Solver.exact_counts(self, measurements: [i128]) -> List<Integer> fails OutOfRange {
-  proved require measurements.size == @measured.size
+  // The measured edges are enough: there's always an answer, or a count that's negative.
   claim never panics
   claim if succeeds {
     @explains(values_of(result), measurements) and every count in result { count.value() >= 0 }
   }
 
+  // If some counts meet the equations and match the measurements, they're the answer, unless one of
+  // them is negative.
   claim if succeeds {
     every implied: Unbounded {
       if @explains(implied.counts, measurements) { values_of(result) == implied.counts }
     }
   }
 
-  claim if fails OutOfRange { edge, count } {
+  claim if fails NegativeCount { edge, count } {
     count.negative and every implied: Unbounded {
       if @explains(implied.counts, measurements) { implied.counts.get(edge) == count.value() }
     }
@@ -196,8 +162,8 @@ fn Solver.exact_counts(self, measurements: [i128]) -> List<Integer> fails OutOfR
   counts
 }
 
-fn not_negative(edge: Size, take count: Integer) -> Integer fails OutOfRange {
-  if count.negative { fail OutOfRange { edge, count } }
+fn not_negative(edge: Size, take count: Integer) -> Integer fails NegativeCount {
+  if count.negative { fail NegativeCount { edge, count } }
   count
 }
 
@@ -404,7 +370,7 @@ pub spec fn Equation.holds_for(self, counts: [Int]) -> Bool {
 
 spec fn Equation.is_met_by(self, known: [Integer?]) -> Bool { @holds_for(or_zero(known)) }
 
-spec fn values_of(counts: [Integer]) -> [Int] { counts.map(count => count.value()) }
+pub spec fn values_of(counts: [Integer]) -> [Int] { counts.map(count => count.value()) }
 
 spec fn or_zero(known: [Integer?]) -> [Int] {
   known.map(slot => if slot is some(count) { count.value() } else { 0 })

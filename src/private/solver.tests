@@ -11,20 +11,21 @@ fn two_choices() -> Solver {
   Solver.new(Flow.of(Outline.of(tree)), [2, 3, 5])
 }
 
-test "three readings give all seven counts" {
-  expect two_choices().solve([3, 7, 4]) == [10, 10, 3, 7, 10, 4, 6]
+fn solved(measurements: [i128]) -> List<i128> {
+  two_choices().solve(measurements).map(count => count.to_i128() else panic("it's not that large"))
 }
 
+test "three readings give all seven counts" { expect solved([3, 7, 4]) == [10, 10, 3, 7, 10, 4, 6] }
+
 test "a negative count is refused, whether it's read or derived" {
-  expect two_choices().solve([3, -1, 0]) fails OutOfRange { edge: 3, count }
+  expect two_choices().solve([3, -1, 0]) fails NegativeCount { edge: 3, count }
     and count.to_int() == -1
-  expect two_choices().solve([3, 7, 12]) fails OutOfRange { edge: 6, count }
+  expect two_choices().solve([3, 7, 12]) fails NegativeCount { edge: 6, count }
     and count.to_int() == -2
 }
 
-test "a count can be as large as an Int, and no larger" {
-  most = Int.max_value()
-  expect two_choices().solve([most - 1, 1, most]) == [most, most, most - 1, 1, most, most, 0]
-  expect two_choices().solve([most, 1, 1]) fails OutOfRange { count, .. }
-    and count.to_i128() == 0x8000_0000_0000_0000
+test "a count is exact, even if it's too large for an Int" {
+  most = i128(Int.max_value())
+  expect solved([most - 1, 1, most]) == [most, most, most - 1, 1, most, most, 0]
+  expect solved([most, 1, 1]) == [most + 1, most + 1, most, 1, most + 1, 1, most]
 }

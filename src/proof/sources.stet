@@ -104,7 +104,7 @@ spec fn Plan.runs_taking(self, edge: Int, stops: [Stop]) -> Int {
 }
 
 // What the solver is given.
-spec fn Plan.given(self, readings: [Int], stops: [Stop]) -> [Int] {
+spec fn Plan.measurements(self, readings: [Int], stops: [Stop]) -> [Int] {
   readings
     + stop_edges(@solver.flow, @solver.flow.edges.size).map(edge => @runs_taking(edge, stops))
 }
@@ -112,7 +112,7 @@ spec fn Plan.given(self, readings: [Int], stops: [Stop]) -> [Int] {
 proof fn sources_are_equations(plan: Plan, readings: [Int], stops: [Stop], counts: [Int]) {
   spec edge_counts = plan.edge_counts(counts, stops)
   claim plan.implies(readings, stops, counts)
-    == plan.solver.explains(edge_counts, plan.given(readings, stops))
+    == plan.solver.explains(edge_counts, plan.measurements(readings, stops))
 
   if counts.size == plan.outline.nodes.size {
     prove every equation in plan.solver.equations {
@@ -143,7 +143,7 @@ proof fn names_find_counts(plan: Plan, edges: [Int], stops: [Stop], counts: [Int
 
 // The solver's answer ends with just the stops that it was given.
 proof fn answer_is_implied(plan: Plan, readings: [Int], stops: [Stop], answer: [Int]) {
-  require plan.solver.explains(answer, plan.given(readings, stops))
+  require plan.solver.explains(answer, plan.measurements(readings, stops))
 
   spec counts = answer[..plan.outline.nodes.size]
   claim plan.implies(readings, stops, counts)
@@ -165,7 +165,7 @@ proof fn truth_is_implied(plan: Plan, readings: [Int], stops: [Stop], history: H
   history_is_possible(plan.outline, history)
   edge_counts = edge_counts_of(plan.solver.flow, plan.outline, history)
   prove edge_counts == plan.edge_counts(counts, stops)
-  prove plan.solver.explains(edge_counts, plan.given(readings, stops))
+  prove plan.solver.explains(edge_counts, plan.measurements(readings, stops))
   sources_are_equations(plan, readings, stops, counts)
 }
 

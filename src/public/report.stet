@@ -120,13 +120,6 @@ pub fn Plan.report(self, readings: [Int], stops: [Stop] = []) -> Report fails Ba
     }
   }
 
-  prove every implied: Unbounded {
-    @implies(readings, stops, implied.counts)
-      == @solver.explains(@edge_counts(implied.counts, stops), @given(readings, stops))
-  } by {
-    sources_are_equations(self, readings, stops, implied.counts)
-  }
-
   prove every history: History {
     if @allows(history) and @would_read(readings, history) and @are_true(stops, history) {
       @implies(readings, stops, counts_of(@outline, history))
@@ -140,26 +133,81 @@ pub fn Plan.report(self, readings: [Int], stops: [Stop] = []) -> Report fails Ba
   totals = @stop_totals(stops)
   if readings.size != @counted.size { fail :wrong_size(@counted.size, readings.size) }
 
-  given = readings.map(reading => i128(reading))
-    + @solver.flow.stops().map(edge => totals[block_of(@outline, edge)])
-  prove given == @given(readings, stops)
-  var counts = @solver.solve(given) catch bad {
-    if not bad.count.negative {
-      // Too many stops make the counts around them too large as well, so they're named first.
-      _ = @narrow(totals)
-      fail :count_too_large(@outline.nodes[bad.edge].name)
-    }
-
-    count = bad.count.to_i128() else panic("a count has each reading and each stop at most once")
-    fail :negative_count(@outline.nodes[bad.edge].name, count)
-  }
-
-  proof answer_is_implied(self, readings, stops, counts)
-  counts.truncate(@outline.nodes.size)
-  stopped = @narrow(totals)
+  exact = @exact_counts(readings, totals, proof_only(stops))
+  stopped = @narrow_stops(totals)
+  counts = @narrow_counts(exact)
   @check_stops_are_reachable(stopped)
   consistency.check(@outline.nodes, counts, stopped)
   Report { outline: @outline, counts, stops: stopped }
+}
+
+// Works out every block's count however large it is, or names one that's negative.
+fn Plan.exact_counts(
+  self,
+  readings: [Int],
+  totals: [i128],
+  stops: ProofOnly<List<Stop>>,
+) -> List<Integer> fails BadReadings {
+  proved require readings.size == @counted.size and @are_totals(totals, stops)
+  claim if succeeds {
+    result.size == @outline.nodes.size
+      and @implies(readings, stops, values_of(result))
+      and every count in result { count.value() >= 0 }
+  }
+
+  claim if succeeds {
+    every implied: Unbounded {
+      if @implies(readings, stops, implied.counts) { implied.counts == values_of(result) }
+    }
+  }
+
+  claim if fails {
+    fails :negative_count(name, count) and count < 0 and every implied: Unbounded {
+      if @implies(readings, stops, implied.counts) {
+        implied.counts.get(number(@outline, name)) is some(implied_count) and implied_count == count
+      }
+    }
+  }
+
+  prove every implied: Unbounded {
+    @implies(readings, stops, implied.counts)
+      == @solver.explains(@edge_counts(implied.counts, stops), @measurements(readings, stops))
+  } by {
+    sources_are_equations(self, readings, stops, implied.counts)
+  }
+
+  measurements = readings.map(reading => i128(reading))
+    + @solver.flow.stops().map(edge => totals[block_of(@outline, edge)])
+  prove measurements == @measurements(readings, stops)
+  var counts = @solver.solve(measurements) catch negative {
+    count =
+      negative.count.to_i128() else panic("a count has each reading and each stop at most once")
+    fail :negative_count(@outline.nodes[negative.edge].name, count)
+  }
+
+  proof answer_is_implied(self, readings, stops, values_of(counts))
+  counts.truncate(@outline.nodes.size)  // The rest are the stops'.
+  counts
+}
+
+// Turns the counts into Ints, or names the first that doesn't fit in one.
+fn Plan.narrow_counts(self, exact: [Integer]) -> List<Int> fails BadReadings {
+  proved require exact.size == @outline.nodes.size and every count in exact { count.value() >= 0 }
+  claim if succeeds { result == values_of(exact) }
+  claim if fails {
+    fails :count_too_large(name)
+      and values_of(exact).get(number(@outline, name)) is some(count)
+      and count > Int.max_value()
+  }
+
+  var counts = List<Int>()
+  for block, count in exact {
+    invariant counts == values_of(exact)[..block]
+
+    counts.push(count.to_int() else fail :count_too_large(@outline.nodes[block].name))
+  }
+
+  counts
 }
 
 // Whether the tree has a block with this name.

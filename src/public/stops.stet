@@ -13,11 +13,7 @@ pub fn stop(name: Str, runs: Int) -> Stop { Stop { name, runs } }
 fn Plan.stop_totals(self, stops: [Stop]) -> List<i128> fails BadReadings {
   claim succeeds == @takes_all(stops)
   claim if fails problem { @is_first_fault(problem, stops) }
-  claim if succeeds {
-    result.size == @outline.nodes.size and every block, runs in result {
-      runs == runs_at(@outline.nodes[block].name, stops) and runs >= 0
-    }
-  }
+  claim if succeeds { @are_totals(result, stops) }
 
   var totals = List.filled(@outline.nodes.size, i128(0))
   for at, given in stops {
@@ -45,7 +41,7 @@ fn Plan.fault_in(self, given: Stop) -> BadReadings? {
 }
 
 // Turns the totals into Ints, or names the first that doesn't fit in one.
-fn Plan.narrow(self, totals: [i128]) -> List<Int> fails BadReadings {
+fn Plan.narrow_stops(self, totals: [i128]) -> List<Int> fails BadReadings {
   claim succeeds == totals.all(runs => Int.min_value() <= runs <= Int.max_value())
   claim if succeeds {
     result.size == totals.size and every block, runs in result { runs == totals[block] }
@@ -77,6 +73,13 @@ fn Plan.check_stops_are_reachable(self, stopped: [Int]) fails BadReadings {
 // How many runs a list says stopped at the block with this name.
 spec fn runs_at(name: Text, stops: [Stop]) -> Int {
   stops.sum(given => if given.name == name { given.runs } else { 0 })
+}
+
+// Whether these are the runs that the list says stopped at each block.
+spec fn Plan.are_totals(self, totals: [Int], stops: [Stop]) -> Bool {
+  totals.size == @outline.nodes.size and every block, runs in totals {
+    runs == runs_at(@outline.nodes[block].name, stops) and runs >= 0
+  }
 }
 
 // Whether the plan allows stops, and this one has a known name, a number that isn't negative and a
