@@ -23,6 +23,7 @@ pub fn Plan.report_named(self, readings: [Reading], stops: [Stop] = []) -> Repor
     }
   } by {
     true_stops_are_allowed(self, stops, history)
+    truth_is_implied(self, @bare(readings), stops, history)
   }
 
   // If the names are right, the answer is the one that the bare readings give.
@@ -40,8 +41,7 @@ pub fn Plan.report_named(self, readings: [Reading], stops: [Stop] = []) -> Repor
     fails problem and @is_first_misfit(problem, readings)
   }
 
-  _ = @stop_totals(stops)  // A bad stop is named before any fault in the readings.
-  @report(@in_counter_order(readings), stops)
+  @checked_report(:named(readings), stops)
 }
 
 fn Plan.in_counter_order(self, readings: [Reading]) -> List<Int> fails BadReadings {

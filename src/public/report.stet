@@ -130,8 +130,19 @@ pub fn Plan.report(self, readings: [Int], stops: [Stop] = []) -> Report fails Ba
     truth_is_implied(self, readings, stops, history)
   }
 
+  @checked_report(:bare(readings), stops)
+}
+
+// Readings in either of the forms that a user can give them.
+type GivenReadings = bare([Int]) | named([Reading])
+
+// Each step rejects one kind of fault, so this is the order in which they're looked for.
+fn Plan.checked_report(self, given: GivenReadings, stops: [Stop]) -> Report fails BadReadings {
   totals = @stop_totals(stops)
-  if readings.size != @counted.size { fail :wrong_size(@counted.size, readings.size) }
+  readings = match given {
+    :bare(bare) => @one_per_counter(bare)
+    :named(named) => @in_counter_order(named)
+  }
 
   exact = @exact_counts(readings, totals, proof_only(stops))
   stopped = @narrow_stops(totals)
@@ -139,6 +150,11 @@ pub fn Plan.report(self, readings: [Int], stops: [Stop] = []) -> Report fails Ba
   @check_stops_are_reachable(stopped)
   consistency.check(@outline.nodes, counts, stopped)
   Report { outline: @outline, counts, stops: stopped }
+}
+
+fn Plan.one_per_counter(self, readings: [Int]) -> List<Int> fails BadReadings {
+  if readings.size != @counted.size { fail :wrong_size(@counted.size, readings.size) }
+  readings
 }
 
 // Works out every block's count however large it is, or names one that's negative.
