@@ -139,7 +139,7 @@ type GivenReadings = bare([Int]) | named([Reading])
 // Each step rejects one kind of fault, so this is the order in which they're looked for.
 fn Plan.checked_report(self, given: GivenReadings, stops: [Stop]) -> Report fails BadReadings {
   totals = @stop_totals(stops)
-  readings = match given {
+  readings: [Int] = match given {
     :bare(bare) => @one_per_counter(bare)
     :named(named) => @in_counter_order(named)
   }
@@ -152,7 +152,9 @@ fn Plan.checked_report(self, given: GivenReadings, stops: [Stop]) -> Report fail
   Report { outline: @outline, counts, stops: stopped }
 }
 
-fn Plan.one_per_counter(self, readings: [Int]) -> List<Int> fails BadReadings {
+fn Plan.one_per_counter(self, readings: [Int]) -> [Int] fails BadReadings {
+  from readings
+
   if readings.size != @counted.size { fail :wrong_size(@counted.size, readings.size) }
   readings
 }
@@ -217,6 +219,7 @@ fn Plan.narrow_counts(self, exact: [Integer]) -> List<Int> fails BadReadings {
   }
 
   var counts = List<Int>()
+  counts.reserve(exact.size)
   for block, count in exact {
     invariant counts == values_of(exact)[..block]
 
