@@ -15,12 +15,6 @@ pub fn names(outline: Outline, has_run: fn(Size) -> Bool) -> List<Text> {
 
   var listed = List<Text>()
   for block, node in outline.nodes {
-    invariant every counts: List<Int> {
-      if tells_what_ran(outline, counts, has_run) {
-        listed == outline.names(unreached_parts(outline, counts, block))
-      }
-    }
-
     if is_listed(outline, block, has_run) { listed.push(node.name) }
   }
 
@@ -50,7 +44,6 @@ pub fn blocks_that_ran(outline: Outline, counts: [Int]) -> List<Bool> {
 
   var has_run = List.filled(counts.size, false)
   for block, node in reverse outline.nodes {
-    invariant has_run.size == counts.size
     invariant every later in block..counts.size { has_run[later] == ran(outline, counts, later) }
 
     proof children_decide(outline, counts, block)

@@ -31,7 +31,7 @@ pub proof fn own_count_decides(outline: Outline, counts: [Int], block: Int) {
   decreases counts.size - block
   claim ran(outline, counts, block) == (counts[block] > 0)
 
-  children_decide(outline, counts, block)
+  children_decide(outline, counts, block)  // If it didn't start, it only ran if a child did.
   prove every child in outline.nodes[block].children {
     ran(outline, counts, child) == (counts[child] > 0)
   } by {

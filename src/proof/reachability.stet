@@ -68,9 +68,8 @@ proof fn child_is_reached(outline: Outline, links: [(Int, Int)], block: Int, pla
     link_leads(links, before(block), point)
   }
 
-  prove is_move_of(block, outline.nodes[block], (point, before(children[place])))
-  link_leads(links, point, before(children[place]))  // That move finishes the route.
-  leads_on(links, before(block), point, before(children[place]))
+  // One of the block's own moves finishes the route.
+  link_leads(links, point, before(children[place]))
 }
 
 proof fn end_is_reached(outline: Outline, links: [(Int, Int)], block: Int) {

@@ -98,8 +98,6 @@ proof fn history_is_accounted(outline: Outline, history: History, block: Int) {
 
   prove every run in history.runs {
     is_run_in(outline, run) and number(outline, run.name) == root
-  } by {
-    unfold is_run_in(outline, run)
   }
 
   prove every run in history.runs { is_accounted(outline, [run], block) } by {

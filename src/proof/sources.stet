@@ -34,7 +34,6 @@ proof fn solver_is_true(plan: Plan, history: History) {
           - times_taken(plan.outline, equation.minus, history)
     }
   } by {
-    prove equation.edge < plan.outline.nodes.size
     totals_by_name(plan, history, equation.plus)
     totals_by_name(plan, history, equation.minus)  // The same goes for what's subtracted.
     prove equation.holds_for(counts)

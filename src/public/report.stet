@@ -221,8 +221,6 @@ fn Plan.narrow_counts(self, exact: [Integer]) -> List<Int> fails BadReadings {
   var counts = List<Int>()
   counts.reserve(exact.size)
   for block, count in exact {
-    invariant counts == values_of(exact)[..block]
-
     counts.push(count.to_int() else fail :count_too_large(@outline.nodes[block].name))
   }
 
@@ -259,7 +257,6 @@ pub fn Report.completed(self) -> Int {
       result == history.completed()
     }
   } by {
-    prove @counts == counts_of(@outline, history) and @stops == stops_of(@outline, history)
     others_completed(@outline, history)
   }
 
@@ -284,7 +281,7 @@ pub proof fn unreached_parts_are_exact(report: Report, block: Int) {
   claim is_in_unreached_part(report.outline, report.counts, block) == (report.counts[block] == 0)
 
   parts_are_exact(report.outline, report.counts, block)
-  own_count_decides(report.outline, report.counts, block)
+  own_count_decides(report.outline, report.counts, block)  // In a report, to run is to start.
 }
 
 // The claims above are written in these terms, which are never compiled.
