@@ -16,8 +16,8 @@ import big { Integer }
 import ./src/private/consistency
 import ./src/private/endless
 import ./src/private/estimate
-import ./src/private/flow { Flow, block_of, is_stop, stop_edge, stopping_point }
-import ./src/private/outline { Outline, encloses, is_rising, number, parent_of, root }
+import ./src/private/flow { Flow, block_of, is_stop, stopping_point }
+import ./src/private/outline { Outline, number, root }
 import ./src/private/placement
 import ./src/private/solver { Equation, Solver, is_known, values_of }
 import ./src/private/unreached { ran, unreached_parts }
@@ -29,7 +29,7 @@ import ./src/proof/growth { nothing_falls }
 import ./src/proof/independence { counter_is_needed, has_no_other_rules, is_irreplaceable }
 import ./src/proof/matching { is_same_program }
 import ./src/proof/outermost { is_in_unreached_part, own_count_decides, parts_are_exact }
-import ./src/proof/reachability { has_every_start, marks_every_start }
+import ./src/proof/reachability { has_every_start }
 import ./src/proof/round_trips { has_every_run }
 import ./src/proof/run_counts {
   are_possible, counts_of, edge_counts_of, history_balances, history_is_possible, stops_of,

@@ -9,7 +9,7 @@ import ../proof/control {
   is_move, is_move_within, is_stop_move, links_are_complete, point_of_stop, stop_of,
 }
 import ../proof/independence { detours_free_counts, has_no_other_rules }
-import ../proof/reachability { has_every_start, marks_every_start, start_is_reached }
+import ../proof/reachability { marks_every_start, start_is_reached }
 import ../proof/round_trips { has_every_run, runs_are_round_trips }
 import ../proof/runs { can_start }
 import ./connections { Groups, leading_to, reached_from }

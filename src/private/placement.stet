@@ -2,7 +2,7 @@
 
 import graph { UnionFind }
 import ../proof/balance { and_stops, source_of, target_of }
-import ../proof/components { closes_cycle, component, degree, far_leaf, stays_on_its_side, touches }
+import ../proof/components { closes_cycle, component, touches }
 import ../proof/spanning_tree { are_distinct, links_of, tree_has_detour, tree_has_no_cycle }
 import ./flow { Flow }
 import ./outline { is_rising }

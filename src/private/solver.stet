@@ -4,7 +4,7 @@
 
 import big { Integer }
 import ../proof/balance {
-  Unbounded, arriving, is_balanced, is_listed_once, leaving, one_if, source_of, target_of, total,
+  Unbounded, arriving, is_balanced, is_listed_once, leaving, one_if, source_of, total,
 }
 import ../proof/leaf_stripping {
   count_unknowns, has_its_junctions, is_solved, meeting, nothing_is_left, one_less_unknown,
@@ -12,7 +12,7 @@ import ../proof/leaf_stripping {
 }
 import ./flow { Flow }
 import ./outline { is_rising }
-import ./placement { is_leaf, leaves_no_cycle }
+import ./placement { leaves_no_cycle }
 
 // The count of `edge` is the total of those in `plus`, less the total of those in `minus`.
 pub data Equation { edge: Size, plus: List<Size>, minus: List<Size> }

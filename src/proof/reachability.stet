@@ -4,7 +4,7 @@
 import ../private/flow { Flow }
 import ../private/outline { Outline, number, root }
 import ./balance { source_of }
-import ./control { after, are_links_of, before, inside, is_move_of }
+import ./control { after, are_links_of, before, inside }
 import ./routes { leads_on, leads_to, link_leads }
 import ./run_trips { run_walks }
 import ./runs { Run, can_carry_on, can_start, carries_on, is_run_of }

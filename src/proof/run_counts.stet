@@ -7,7 +7,7 @@ import ../private/consistency {
 import ../private/flow { Flow }
 import ../private/outline { Outline, is_rising, number, root }
 import ./balance {
-  is_balanced, is_round_trip, one_if, round_trips_balance, tallies, total, total_is_visits, visits,
+  is_balanced, one_if, round_trips_balance, tallies, total, total_is_visits, visits,
 }
 import ./control { stop_of }
 import ./round_trips { has_every_run }

@@ -2,8 +2,8 @@
 
 import ../private/outline { Outline, number, root }
 import ./control {
-  after, are_links_of, before, has_stops, inside, is_move_of, is_move_of_stop, link_walks,
-  move_after, point_of_stop, stop_of, walks, walks_join,
+  after, are_links_of, before, has_stops, inside, is_move_of, link_walks, move_after, point_of_stop,
+  stop_of, walks, walks_join,
 }
 import ./routes { leads_to }
 import ./runs {

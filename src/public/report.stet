@@ -136,7 +136,9 @@ pub fn Plan.report(self, readings: [Int], stops: [Stop] = []) -> Report fails Ba
 // Readings in either of the forms that a user can give them.
 type GivenReadings = bare([Int]) | named([Reading])
 
-// Each step rejects one kind of fault, so this is the order in which they're looked for.
+// Each step can fail, so this is the order in which faults are looked for: a bad stop, readings
+// that don't suit the counters, a negative count, too large a stop and then too large a count, a
+// stop that no run can get to, and anything else that no runs could have given.
 fn Plan.checked_report(self, given: GivenReadings, stops: [Stop]) -> Report fails BadReadings {
   totals = @stop_totals(stops)
   readings: [Int] = match given {
